@@ -1,0 +1,71 @@
+// What a macro is made of: keys, the pointer's button, and the things that happen to them.
+
+pub table Modifier | label: Str | web_name: Str {
+  control          | "Ctrl"     | "Control"
+  alt              | "Alt"      | "Alt"
+  shift            | "Shift"    | "Shift"
+  meta             | "Meta"     | "Meta"
+}
+
+// The keys that the practice form knows, apart from those that type a character.
+pub table NamedKey | symbol: Str | web_name: Str {
+  tab              | "⇥"         | "Tab"
+  enter            | "↵"         | "Enter"
+  backspace        | "⌫"         | "Backspace"
+  delete           | "⌦"         | "Delete"
+  left             | "←"         | "ArrowLeft"
+  right            | "→"         | "ArrowRight"
+  up               | "↑"         | "ArrowUp"
+  down             | "↓"         | "ArrowDown"
+  home             | "⇱"         | "Home"
+  end              | "⇲"         | "End"
+}
+
+pub type Key = modifier(Modifier) | named(NamedKey) | character(Char)
+
+// Anything that can be pressed, and so has to be released.
+pub type Control = button | key(Key)
+
+// A place on the practice form, in the form's own pixels, whatever size it's drawn at.
+pub type Pixel = Int where 0 <= it <= 1000
+pub data Point { x: Pixel, y: Pixel }
+
+// A key's auto-repeat is recorded as events of its own, so the length of a hold means nothing.
+pub type Action =
+  | key_down(Key)
+  | key_repeat(Key)
+  | key_up(Key)
+  | button_down(Point)
+  | pointer_move(Point)
+  | button_up(Point)
+
+// Milliseconds, counted from the start of a macro.
+pub type Millis = Size
+
+// The cleanup leaves a press alone if it's pinned.
+pub data Event { at: Millis, action: Action, is_pinned: Bool = false }
+
+pub fn Action.pressed(self) -> Control? {
+  match self {
+    :key_down(key) => :key(key)
+    :button_down(_) => :button
+    else => none
+  }
+}
+
+pub fn Action.released(self) -> Control? {
+  match self {
+    :key_up(key) => :key(key)
+    :button_up(_) => :button
+    else => none
+  }
+}
+
+pub fn Action.point(self) -> Point? {
+  match self {
+    :button_down(point) | :pointer_move(point) | :button_up(point) => point
+    else => none
+  }
+}
+
+pub fn Control.is_modifier(self) -> Bool { self is :key(:modifier(_)) }

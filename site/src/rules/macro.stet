@@ -1,0 +1,116 @@
+// A Macro is a list of events in which every press has exactly one release. The only way to put
+// events in one is through a Builder, so no recording, cut or loop can leave a key held.
+import ./events { Action, Control, Event, Millis, Point }
+
+// How many more times the control has been pressed than released.
+pub spec fn depth(events: [Event], control: Control) -> Int {
+  events.count(event => event.action.pressed() == control)
+    - events.count(event => event.action.released() == control)
+}
+
+// Nothing is pressed while it's down, or released while it's up.
+pub spec fn alternates(events: [Event]) -> Bool {
+  every control: Control {
+    every count in 0..=events.size { 0 <= depth(events[..count], control) <= 1 }
+  }
+}
+
+pub spec fn is_in_order(events: [Event]) -> Bool {
+  every later in 0..events.size {
+    every earlier in 0..later { events[earlier].at <= events[later].at }
+  }
+}
+
+pub type Macro { pub readonly events: List<Event>, pub readonly length: Millis }
+  // Every press has exactly one release: the two take turns, and nothing is down at the end.
+  claim alternates(@events)
+  claim every control: Control { depth(@events, control) == 0 }
+  claim is_in_order(@events)
+  claim every event in @events { event.at < @length }
+
+pub fn Macro.empty() -> Macro { Macro { events: [], length: 0 } }
+
+// Makes a macro of any events at all, by mending them as a Builder does.
+pub fn Macro.of(events: [Event], length: Millis) -> Macro {
+  var builder = Builder()
+  for event in events {
+    builder.wait_until(event.at)
+    builder.add(event.action, is_pinned: event.is_pinned)
+  }
+
+  builder.wait_until(length)
+  builder.finish()
+}
+
+// How many events come before this time.
+pub fn Macro.count_before(self, time: Int) -> Size {
+  @events.partition_point(event => event.at < time)
+}
+
+// A macro that's being written, in which controls may still be down.
+pub type Builder {
+  pub readonly events: List<Event> = [],
+  pub readonly now: Millis = 0,
+  // What's down, in the order that it was pressed.
+  pub readonly held: List<Control> = [],
+  pointer: Point = Point { x: 0, y: 0 },
+}
+  claim alternates(@events)
+  claim every control: Control {
+    depth(@events, control) == if @held.has(control) { 1 } else { 0 }
+  }
+  claim is_in_order(@events)
+  claim every event in @events { event.at <= @now }
+
+pub fn Builder.new() -> Builder { Builder {} }
+
+pub fn Builder.wait(edit self, pause: Millis) { @now += pause }
+
+pub fn Builder.wait_until(edit self, time: Millis) { @now = max(@now, time) }
+
+// A press is only possible while its control is up, and a repeat or a release while it's down.
+fn Builder.allows(self, action: Action) -> Bool {
+  match action {
+    :key_down(key) => not @held.has(:key(key))
+    :key_repeat(key) | :key_up(key) => @held.has(:key(key))
+    :button_down(_) => not @held.has(:button)
+    :button_up(_) => @held.has(:button)
+    :pointer_move(_) => true
+  }
+}
+
+// Adds the action at the present time, unless it's impossible.
+pub fn Builder.add(edit self, action: Action, is_pinned: Bool = false) {
+  claim if old @allows(action) {
+    @events == old @events + [Event { at: @now, action, is_pinned }]
+  } else {
+    identical(self, old self)
+  }
+
+  if not @allows(action) { return }
+  @events.push(Event { at: @now, action, is_pinned })
+  if action.pressed() is some(control) { @held.push(control) }
+  if action.released() is some(control) { @held.retain(other => other != control) }
+  @pointer = action.point() else @pointer
+}
+
+// The button is released wherever the pointer last was.
+pub fn Builder.release(edit self, control: Control) {
+  @add(match control {
+    :key(key) => :key_up(key)
+    :button => :button_up(@pointer)
+  })
+}
+
+// The latest press is released first, so a modifier outlasts what it modifies.
+pub fn Builder.release_all(edit self) {
+  claim @held.is_empty()
+
+  while @held.last() is some(control) { @release(copy control) }
+}
+
+pub fn Builder.finish(take self) -> Macro {
+  @release_all()
+  end = if @events.last() is some(last) { last.at + 1 } else { 0 }
+  Macro { events: @events, length: max(@now, end) }
+}
