@@ -69,3 +69,13 @@ pub fn Action.point(self) -> Point? {
 }
 
 pub fn Control.is_modifier(self) -> Bool { self is :key(:modifier(_)) }
+
+// A letter's key is known by what it types without Shift, so that cutting Shift changes its case.
+// Any other key is known by what it typed when it was recorded, since layouts differ.
+pub fn other_case(character: Char) -> Char {
+  match character {
+    'a'..='z' => Char(u32(character) - 32)
+    'A'..='Z' => Char(u32(character) + 32)
+    else => character
+  }
+}
