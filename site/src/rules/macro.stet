@@ -1,5 +1,5 @@
-// A Macro is a list of events in which every press has exactly one release. The only way to put
-// events in one is through a Builder, so no recording, cut or loop can leave a key held.
+// A Macro is a list of events in which every press has exactly one release. Only this file can make
+// one, so no recording, cut or loop can leave a key held.
 import ./events { Action, Control, Event, Millis, Point }
 
 // How many more times the control has been pressed than released.
@@ -40,6 +40,37 @@ pub fn Macro.of(events: [Event], length: Millis) -> Macro {
 
   builder.wait_until(length)
   builder.finish()
+}
+
+pub spec fn has_same_actions(a: [Event], b: [Event]) -> Bool {
+  a.size == b.size and every i in 0..a.size { a[i].action == b[i].action }
+}
+
+// The same actions at other times. The result ends with its last event.
+pub fn Macro.retimed(self, take events: List<Event>) -> Macro {
+  proved require has_same_actions(events, @events) and is_in_order(events)
+  claim result.events == events
+
+  prove every control: Control {
+    every count in 0..=events.size {
+      depth(events[..count], control) == depth(@events[..count], control)
+    }
+  } by {
+    same_depth(events[..count], @events[..count], control)
+  }
+
+  Macro { events, length: end_of(events) }
+}
+
+pub proof fn same_depth(a: [Event], b: [Event], control: Control) {
+  require has_same_actions(a, b)
+  claim depth(a, control) == depth(b, control)
+
+  if a.size > 0 { same_depth(a[..a.size - 1], b[..b.size - 1], control) }
+}
+
+fn end_of(events: [Event]) -> Millis {
+  if events.last() is some(last) { last.at + 1 } else { 0 }
 }
 
 // How many events come before this time.
@@ -111,6 +142,5 @@ pub fn Builder.release_all(edit self) {
 
 pub fn Builder.finish(take self) -> Macro {
   @release_all()
-  end = if @events.last() is some(last) { last.at + 1 } else { 0 }
-  Macro { events: @events, length: max(@now, end) }
+  Macro { events: @events, length: max(@now, end_of(@events)) }
 }

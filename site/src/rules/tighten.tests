@@ -1,0 +1,51 @@
+import ./events { Point }
+import ./helpers { Move, Pause, clicks_in, macro_of, times_of }
+import ./script { Script }
+
+const spot = Point { x: 100, y: 100 }
+
+fn two_clicks(pause: Millis, second: Point) -> Macro {
+  var script = Script()
+  script.click(spot)
+  script.wait(pause)
+  script.click(second)
+  script.macro()
+}
+
+test "long pauses shrink to the pace, and short ones stay" {
+  var script = Script()
+  script.wait(3000)
+  script.write("ab")
+  script.wait(3000)
+  tight = tighten(script.macro(), 60)
+  expect times_of(tight) == [60, 120, 170, 230] and tight.length == 231
+}
+
+test "two clicks on one spot stay two clicks" {
+  tight = tighten(two_clicks(2000, spot), 20)
+  expect times_of(tight) == [0, 20, 550, 570]
+  expect clicks_in(tight) == [:single, :single]
+}
+
+test "clicks that were only just separate aren't pushed further apart" {
+  expect times_of(tighten(two_clicks(351, spot), 20)) == [0, 20, 501, 521]
+}
+
+test "a double click, and clicks in two places, don't wait" {
+  expect times_of(tighten(two_clicks(350, spot), 20)) == [0, 20, 40, 60]
+  expect times_of(tighten(two_clicks(2000, Point { x: 105, y: 100 }), 20)) == [0, 20, 40, 60]
+}
+
+test "keys typed between two clicks count toward keeping them apart" {
+  var script = Script()
+  script.click(spot)
+  script.write("abc")
+  script.click(spot)
+  expect times_of(tighten(script.macro(), 20)) == [0, 20, 40, 60, 80, 100, 120, 140, 550, 570]
+}
+
+test "tightening twice is the same as once" (moves: List<(Pause, Move)>, pace: Pace) {
+  once = tighten(macro_of(moves), pace)
+  expect tighten(once, pace) == once
+  expect inputs(once.events) == inputs(macro_of(moves).events)
+}
