@@ -79,3 +79,11 @@ pub fn other_case(character: Char) -> Char {
     else => character
   }
 }
+
+// The control that an action is about. A move counts as the button's, since it may be in a drag.
+pub fn Action.control(self) -> Control {
+  match self {
+    :key_down(key) | :key_repeat(key) | :key_up(key) => :key(key)
+    else => :button
+  }
+}
