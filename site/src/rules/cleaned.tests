@@ -1,0 +1,47 @@
+import ./layout { Part }
+import ./script { Script }
+
+fn may_remove(script: Script, positions: [Size]) -> Bool {
+  var cleaned = Cleaned(script.macro())
+  cleaned.try_removing(Set.of(positions))
+}
+
+test "a removal is kept only if the form ends up identical" {
+  var script = Script()
+  script.press(:tab)
+  script.write("a")
+  script.press(:backspace)
+  expect may_remove(script, [2, 3, 4, 5])
+  expect not may_remove(script, [4, 5])
+}
+
+test "the focus and the selection are part of the form" {
+  var script = Script()
+  script.press(:tab)
+  script.write("a")
+  script.chord(:control, :character('a'))
+  script.press(:tab, times: 7)
+  expect may_remove(script, [4, 5, 6, 7])
+  expect not may_remove(script, [4, 5, 6, 7] + List.filled_by(14, i => Size(8 + i)))
+  expect not may_remove(script, [20, 21])
+}
+
+test "a modifier stays if it applies to anything, even where the form ignores it" {
+  var script = Script()
+  script.press(:tab)
+  script.write("@")
+  expect not may_remove(script, [2, 5])
+}
+
+test "a click stays if it's all that parts two others" {
+  var script = Script()
+  for part in [Part.more, Part.name, Part.more] { script.click(part.middle()) }
+  expect not may_remove(script, [2, 3])
+}
+
+test "half of a hold can't be removed" {
+  var script = Script()
+  script.press(:left)
+  expect may_remove(script, [0, 1])
+  expect not may_remove(script, [0]) and not may_remove(script, [1])
+}
