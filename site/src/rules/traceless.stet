@@ -1,0 +1,126 @@
+// Looks for actions that left no trace. It's free to guess, since Cleaned checks each guess.
+import ./cleaned { Cleaned }
+import ./clips { Clip, clips_of, hover_positions }
+import ./events { Event }
+import ./form { Form, replay }
+import ./layout { part_at }
+import ./macro { Macro }
+import ./meaning { Input, inputs }
+
+// How many clips a mistake and its correction may take together.
+const longest_detour = 60
+
+pub fn clean(source: Macro) -> Cleaned {
+  var cleaned = Cleaned(source)
+  cleaned.try_removing(Set.of(hover_positions(source)))
+
+  // One removal can allow another, as when a Shift is left with nothing to modify.
+  while sweep(edit cleaned) {}
+  cleaned
+}
+
+// Tries each clip in turn, and says whether any went.
+fn sweep(edit cleaned: Cleaned) -> Bool {
+  size_before = cleaned.kept.size
+  var survey = Survey(cleaned.macro), next = 0
+
+  // `form` is the form after `played` events. Removals come later than those, so it stays right.
+  var form = Form {}, played = 0
+  while survey.clips.get(next) is some(clip) {
+    for input in survey.meanings[played..clip.first] { form.apply(input) }
+    played = clip.first
+    if remove_any(edit cleaned, survey.proposals(next, form)) {
+      survey = Survey(cleaned.macro)
+    } else {
+      next += 1
+    }
+  }
+
+  cleaned.kept.size < size_before
+}
+
+fn remove_any(edit cleaned: Cleaned, proposals: [Set<Size>]) -> Bool {
+  for positions in proposals {
+    if cleaned.try_removing(positions) { return true }
+  }
+
+  false
+}
+
+type Survey { events: List<Event>, meanings: List<Input>, clips: List<Clip>, end: Form }
+
+fn Survey.new(macro: Macro) -> Survey {
+  meanings = inputs(macro.events)
+  Survey { events: macro.events, clips: clips_of(macro), end: replay(meanings), meanings }
+}
+
+// The sets of events that are worth checking, for the clip at `index`. `before` is the form just
+// before it.
+fn Survey.proposals(self, index: Size, before: Form) -> List<Set<Size>> {
+  clip = @clips[index]
+  if clip.is_pinned { return [] }
+  if clip.kind == :modifier {
+    is_idle = @meanings[clip.first..clip.last].all(input => input == :nothing)
+    return if is_idle { [@positions_of([clip])] } else { [] }
+  }
+
+  later = @clips[index + 1..min(index + longest_detour, @clips.size)].filter(
+    other => other.kind != :modifier
+  )
+  var groups: List<List<Clip>> = [[clip]]
+  if @detour([clip] + later, before) is some(group) { groups.insert(0, group) }
+  if later.first() is some(second) { groups.push([clip, second]) }
+  if later.first_where(other => has_same_target(clip, other)) is some(again) {
+    groups.push([clip, again])
+  }
+
+  groups
+    .filter(group => not group.any(member => member.is_pinned))
+    .map(group => @positions_of(group))
+    .filter(positions => @ends_the_same(before, clip.first, positions))
+}
+
+// The first few of these clips, if they bring the form back to how it was, like a typo and its
+// Backspaces.
+fn Survey.detour(self, clips: [Clip], before: Form) -> List<Clip>? {
+  var form = copy before
+  for index, clip in clips {
+    end = clips.get(index + 1)?.first else @meanings.size
+    for input in @meanings[clip.first..end] { form.apply(input) }
+    if form == before { return clips[..index + 1] }
+  }
+
+  none
+}
+
+fn has_same_target(a: Clip, b: Clip) -> Bool {
+  (a.point(), b.point()) is (some(first), some(second)) and part_at(first) == part_at(second)
+}
+
+fn Survey.positions_of(self, clips: [Clip]) -> Set<Size> {
+  var positions = Set<Size>()
+  for clip in clips {
+    for index in clip.first..=clip.last {
+      if clip.has(index, @events[index]) { positions.add(index) }
+    }
+  }
+
+  positions
+}
+
+// A quick trial that rules out most guesses, starting from the form as it was at event `from`.
+fn Survey.ends_the_same(self, before: Form, from: Size, skipped: Set<Size>) -> Bool {
+  var form = copy before
+  for index in from..@meanings.size {
+    if skipped.has(index) { continue }
+    count = form.accounts.size
+    form.apply(@meanings[index])
+
+    // Nothing changes an account once it's added.
+    if form.accounts.size > count and form.accounts.get(count) != @end.accounts.get(count) {
+      return false
+    }
+  }
+
+  form == @end
+}

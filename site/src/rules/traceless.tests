@@ -1,0 +1,83 @@
+import ./form { final_form }
+import ./helpers { Move, Pause, macro_of }
+import ./layout { Part }
+import ./script { Script }
+import ./splice { set_pinned }
+
+// What's left of a macro that starts with a Tab into the name.
+fn survivors(perform: fn(edit Script)) -> Text {
+  var script = Script()
+  script.press(:tab)
+  perform(edit script)
+  clips_of(clean(script.macro()).macro).map(clip => clip.label()).join(" ")
+}
+
+test "a typo goes, with the Backspaces that mended it" {
+  left = survivors((edit script) => {
+    script.write("teH")
+    script.press(:backspace, times: 2)
+    script.write("he")
+  })
+
+  expect left == "⇥ t h e"
+}
+
+test "a word goes, with the held Backspace that erased it" {
+  left = survivors((edit script) => {
+    script.write("a word")
+    script.hold(:named(:backspace), 4)
+  })
+
+  expect left == "⇥ a"
+}
+
+test "text that was selected and typed over goes" {
+  left = survivors((edit script) => {
+    script.write("old")
+    script.chord(:control, :character('a'))
+    script.write("N")
+  })
+
+  expect left == "⇥ Shift N"
+}
+
+test "a box that's ticked, and unticked later, is left alone" {
+  left = survivors((edit script) => {
+    for part in [Part.admin, Part.more, Part.admin, Part.add] { script.click(part.middle()) }
+  })
+
+  expect left == "More seats Add account"
+}
+
+test "a tick that got into an account stays" {
+  left = survivors((edit script) => {
+    for part in [Part.admin, Part.add, Part.admin] { script.click(part.middle()) }
+  })
+
+  expect left == "Admin Add account Admin"
+}
+
+test "hovering goes, and the moves of a drag stay" {
+  var script = Script()
+  script.glide(Part.storage.middle())
+  script.drag(Part.storage.middle(), Part.storage.point_at(200))
+  expect clean(script.macro()).kept == [6, 7, 8, 9, 10, 11, 12, 13]
+}
+
+test "a pinned clip stays, with what it needs" {
+  var script = Script()
+  script.chord(:control, :character('s'))
+  expect clean(script.macro()).kept == []
+  expect clean(set_pinned(script.macro(), [1], true)).kept == [0, 1, 2, 3]
+}
+
+test "cleaning keeps the form and the pins, and leaves nothing for next time" (
+  moves: List<(Pause, Move)>,
+) {
+  recorded = macro_of(moves)
+  pins = clips_of(recorded).map(clip => clip.first).filter(position => position % 5 == 4)
+  cleaned = clean(set_pinned(recorded, pins, true))
+  expect final_form(cleaned.macro) == final_form(recorded)
+  expect pins.all(pin => cleaned.kept.has(pin))
+  expect clean(cleaned.macro).macro == cleaned.macro
+}
