@@ -1,5 +1,7 @@
 import icons { Icon }
+import widgets/tooltips
 import ./views/stage { Stage }
+import ./views/timeline { Timeline }
 
 view Page() {
   <div class="app dark">
@@ -11,6 +13,8 @@ view Page() {
     </header>
     <main>
       <Stage/>
+      <Timeline/>
     </main>
+    <tooltips.Tooltips/>
   </div>
 }

@@ -1,0 +1,25 @@
+// How much of the timeline shows at once.
+import page
+
+const closest = 32
+
+pub var is_narrow = Window.size().0 < 640
+
+// The timeline is this many times as wide as its frame. A phone starts close enough to read it.
+pub var zoom = if @is_narrow { 4 } else { 1 }
+
+pub live can_zoom_in = @zoom < closest
+pub live can_zoom_out = @zoom > 1
+
+pub fn zoom_in() { @zoom = min(@zoom * 2, closest) }
+
+pub fn zoom_out() { @zoom = max(@zoom / 2, 1) }
+
+// Scrolls sideways to put the playhead in the middle, if it has left the frame.
+pub fn reveal_playhead() {
+  if @zoom == 1 { return }
+  (some(frame), some(reel), some(playhead)) =
+    (page.rect("#frame"), page.rect(".reel"), page.rect(".playhead")) else return
+  if frame.x <= playhead.x <= frame.x + frame.width { return }
+  Window.scroll("frame", (playhead.x - reel.x - frame.width / 2.0).to_int_clamped(0, 1_000_000), 0)
+}

@@ -1,0 +1,82 @@
+// The parts of one strip of the timeline.
+import ../rules/clips { Clip }
+import ../rules/events { Millis }
+import ../rules/lanes { Lane, Placed, place, tick_label, ticks }
+import ../state/zoom
+import ./scale { Scale }
+
+// Calls `on.scrub` with the time under the pointer, for as long as it's down.
+pub view Scrubber(scale: Scale, on.scrub: Int, children: view(), ...div) {
+  var is_down = false
+
+  <div
+    on.pointerdown={
+      if event.button != 0 { return }
+      @is_down = true
+      on.scrub(scale.time_at(event))
+    }
+    on.pointermove={if @is_down { on.scrub(scale.time_at(event)) }}
+    on.pointerup={@is_down = false}
+    on.pointercancel={@is_down = false}
+    ...
+  >
+    children()
+  </div>
+}
+
+pub view Ruler(scale: Scale) {
+  live most = (if zoom.is_narrow { 4 } else { 16 }) * zoom.zoom
+
+  <div class="ruler" aria-hidden="true">
+    for time in ticks(scale.length, @most) {
+      <span style.left="{scale.percent(time)}%">{tick_label(time)}</span>
+    }
+  </div>
+}
+
+pub view Lanes(clips: [Clip], hovers: [(Millis, Millis)], scale: Scale) {
+  for lane in Lane.all {
+    <div class="lane lane-{lane.name}">
+      if lane == :pointer {
+        for index, hover in hovers key index {
+          <Stretch class="hover" from={hover.0} to={hover.1} scale={scale}/>
+        }
+      }
+      for placed in place(clips, lane) key placed.clip.first {
+        <ClipBox placed={placed} scale={scale}/>
+      }
+    </div>
+  }
+}
+
+view ClipBox(placed: Placed, scale: Scale) {
+  live clip = placed.clip
+
+  <div
+    class="clip tone-{@clip.kind.name}"
+    class.repeating={@clip.repeats > 0}
+    data-tip={@clip.name()}
+    style.left="{scale.percent(@clip.from)}%"
+    style.width="{scale.percent(@clip.to - @clip.from)}%"
+    style.top="{100 * placed.row / placed.rows}%"
+    style.height="{100 / placed.rows}%"
+  >
+    <span>{@clip.label()}</span>
+  </div>
+}
+
+// A box that covers a stretch of time.
+pub view Stretch(from: Int, to: Int, scale: Scale, children: view(), ...div) {
+  <div
+    class="stretch"
+    style.left="{scale.percent(from)}%"
+    style.width="{scale.percent(to - from)}%"
+    ...
+  >
+    children()
+  </div>
+}
+
+pub view Playhead(time: Int, scale: Scale) {
+  <div class="playhead" style.left="{scale.percent(time)}%"></div>
+}

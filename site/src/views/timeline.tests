@@ -1,0 +1,45 @@
+import test_tabs { css, open_tab }
+import ../pages { name_in, scrub, text_in }
+
+with test_tabs
+
+test "holds, clicks and drags are clips in their lanes" {
+  tab = open_tab("/")
+  expect text_in(tab, ".edit-strip .lane-modifiers .clip") == "Shift|Shift|Shift|Ctrl|Shift"
+  expect tab.texts(css(".edit-strip .lane-keys .clip")).join("") == "Ada␣Kign⌫⌫ng⇥qa@ex.devzBea↵"
+  expect text_in(tab, ".edit-strip .tone-drag") == "Storage"
+  expect tab.count(css(".edit-strip .tone-click")) == 8
+}
+
+test "a clip is drawn at its time, for as long as it's held" {
+  tab = open_tab("/")
+  (strip, drag) =
+    (tab.bounding_box(css(".edit-strip")), tab.bounding_box(css(".edit-strip .tone-drag")))
+  expect ((drag.x - strip.x) / strip.width * 14_800.0 - 10_000.0).abs() < 10.0
+  expect (drag.width / strip.width * 14_800.0 - 500.0).abs() < 10.0
+}
+
+test "dragging along the ruler scrubs, until the button is released" {
+  tab = open_tab("/")
+  ruler = css(".edit-strip .ruler")
+  second = tab.bounding_box(ruler).width / 14.8
+  tab.point_at(ruler, 1.6 * second, 10.0)
+  tab.pointer_down()
+  expect name_in(tab) == "Ada"
+  tab.point_at(ruler, 2.8 * second, 10.0)
+  tab.pointer_up()
+  tab.point_at(ruler, 5.0 * second, 10.0)
+  expect name_in(tab) == "Ada Kign"
+}
+
+test "zooming widens the timeline, and keeps the playhead in view" {
+  tab = open_tab("/")
+  width = tab.bounding_box(css(".edit-strip")).width
+  expect tab.is_disabled("Zoom out")
+  scrub(tab, 12_000)
+  tab.click("Zoom in")
+  tab.click("Zoom in")
+  expect (tab.bounding_box(css(".edit-strip")).width - 4.0 * width).abs() < 1.0
+  (frame, playhead) = (tab.bounding_box(css("#frame")), tab.bounding_box(css(".playhead")))
+  expect frame.x < playhead.x < frame.x + frame.width
+}
