@@ -90,6 +90,8 @@ pub fn Clip.typed(self) -> Char? {
 // What's written on the clip, where there's little room.
 pub fn Clip.label(self) -> Text {
   match @control {
+    :button if @input is :press(_, _, clicks) and clicks != :single =>
+      "{@target()} ×{Int(clicks) + 1}"
     :button => @target()
     :key(:modifier(modifier)) => modifier.label
     :key(:named(named)) => named.symbol

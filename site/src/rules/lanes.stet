@@ -16,8 +16,9 @@ fn lane_of(clip: Clip) -> Lane {
   }
 }
 
-// Clips that overlap share their lane's height, like meetings in a calendar.
-pub data Placed { clip: Clip, row: Size, rows: Size }
+// Clips that overlap share their lane's height, like meetings in a calendar. A clip's caption can
+// run on until `next`, which is when the next clip in its row starts.
+pub data Placed { clip: Clip, row: Size, rows: Size, next: Millis? = none }
 
 pub fn place(clips: [Clip], lane: Lane) -> List<Placed> {
   var placed = List<Placed>()
@@ -33,6 +34,10 @@ pub fn place(clips: [Clip], lane: Lane) -> List<Placed> {
       for edit earlier in placed[group..] { earlier.rows = row_ends.size }
     } else {
       row_ends[row] = clip.to
+    }
+
+    if placed.find_last_where(earlier => earlier.row == row) is some(previous) {
+      placed[previous].next = clip.from
     }
 
     placed.push(Placed { clip, row, rows: row_ends.size })

@@ -10,5 +10,5 @@ test "the sample adds two accounts, with a stray z in their email" {
 test "cleaning the sample leaves just the chore, and the stray z" {
   expect clips_of(clean(sample()).macro).map(clip => clip.label()).join(" ")
     == "Name Shift A d a ␣ Shift K i n g ⇥ q a Shift @ e x . d e v z More seats More seats Storage Add account "
-      + "Name Name Shift B e a ↵"
+      + "Name Name ×2 Shift B e a ↵"
 }

@@ -13,26 +13,34 @@
 
 .lane { position: relative; height: calc(var(--lane-height) - 4px); border-block: 2px solid transparent; box-sizing: content-box; background: #ffffff09 padding-box; }
 
-.stretch, .clip, .playhead { position: absolute; }
+.stretch, .slot, .caption, .clip, .playhead { position: absolute; }
+
+.slot { inset-inline: 0; pointer-events: none; }
 
 .clip {
-  display: flex;
-  align-items: center;
-  justify-content: safe center;
-  min-width: 3px;
-  overflow: hidden;
+  inset-block: 0;
+  z-index: 1;
+  display: grid;
+  place-content: center;
+  min-width: 5px;
   border-radius: 3px;
   color: var(--on-tone);
-  background-color: var(--tone);
-  box-shadow: 0 0 0 1px var(--card);
+  background: linear-gradient(to top, var(--tone) 38%, color-mix(in srgb, var(--tone) 20%, transparent) 0);
   font: 600 11px/1 var(--mono);
-  white-space: nowrap;
+  pointer-events: auto;
 }
 
-.clip.tone-key { min-width: 9px; }
-.clip.repeating { background-image: repeating-linear-gradient(90deg, transparent 0 4px, #0002 4px 5px); }
+.tone-key .clip { min-width: 9px; background: var(--tone); box-shadow: 0 0 0 1px var(--card); }
+.tone-key .clip.repeating { background-image: repeating-linear-gradient(90deg, transparent 0 4px, #0002 4px 5px); }
 
-.hover { top: 50%; border-top: 2px dotted #ffffff50; }
+.caption { top: 0; z-index: 2; container-type: inline-size; color: var(--tone); font-size: 11px; line-height: 14px; }
+.caption span { display: block; overflow: hidden; padding-left: 2px; white-space: nowrap; text-overflow: ellipsis; }
+
+@container (max-width: 24px) {
+  .caption span { opacity: 0; }
+}
+
+.hover { bottom: 4px; border-top: 2px dotted #ffffff50; }
 
 .playhead { inset-block: 0; z-index: 3; width: 2px; margin-left: -1px; background: white; pointer-events: none; }
 

@@ -49,19 +49,34 @@ pub view Lanes(clips: [Clip], hovers: [(Millis, Millis)], scale: Scale) {
   }
 }
 
+// A key's label fits on its clip. Other clips are bars, with a caption over them.
 view ClipBox(placed: Placed, scale: Scale) {
   live clip = placed.clip
+  live left = scale.percent(@clip.from)
 
   <div
-    class="clip tone-{@clip.kind.name}"
-    class.repeating={@clip.repeats > 0}
-    data-tip={@clip.name()}
-    style.left="{scale.percent(@clip.from)}%"
-    style.width="{scale.percent(@clip.to - @clip.from)}%"
+    class="slot tone-{@clip.kind.name}"
     style.top="{100 * placed.row / placed.rows}%"
     style.height="{100 / placed.rows}%"
   >
-    <span>{@clip.label()}</span>
+    if @clip.kind != :key {
+      <div
+        class="caption"
+        style.left="{@left}%"
+        style.width="{scale.percent((placed.next else scale.length) - @clip.from)}%"
+      >
+        <span>{@clip.label()}</span>
+      </div>
+    }
+    <div
+      class="clip"
+      class.repeating={@clip.repeats > 0}
+      data-tip={@clip.name()}
+      style.left="{@left}%"
+      style.width="{scale.percent(@clip.to - @clip.from)}%"
+    >
+      if @clip.kind == :key { {@clip.label()} }
+    </div>
   </div>
 }
 

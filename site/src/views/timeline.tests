@@ -5,16 +5,17 @@ with test_tabs
 
 test "holds, clicks and drags are clips in their lanes" {
   tab = open_tab("/")
-  expect text_in(tab, ".edit-strip .lane-modifiers .clip") == "Shift|Shift|Shift|Ctrl|Shift"
+  expect text_in(tab, ".edit-strip .lane-modifiers .caption") == "Shift|Shift|Shift|Ctrl|Shift"
   expect tab.texts(css(".edit-strip .lane-keys .clip")).join("") == "Ada␣Kign⌫⌫ng⇥qa@ex.devzBea↵"
   expect text_in(tab, ".edit-strip .tone-drag") == "Storage"
-  expect tab.count(css(".edit-strip .tone-click")) == 8
+  expect text_in(tab, ".edit-strip .tone-click")
+    == "Name|Admin|Admin|More seats|More seats|Add account|Name|Name ×2"
 }
 
 test "a clip is drawn at its time, for as long as it's held" {
   tab = open_tab("/")
   (strip, drag) =
-    (tab.bounding_box(css(".edit-strip")), tab.bounding_box(css(".edit-strip .tone-drag")))
+    (tab.bounding_box(css(".edit-strip")), tab.bounding_box(css(".edit-strip .tone-drag .clip")))
   expect ((drag.x - strip.x) / strip.width * 14_800.0 - 10_000.0).abs() < 10.0
   expect (drag.width / strip.width * 14_800.0 - 500.0).abs() < 10.0
 }
