@@ -1,9 +1,10 @@
 // A clip is one press with its release, and any repeats or dragging between them.
-import ./events { Control, Event, Millis, Point, other_case }
+import ./events { Control, Event, Millis, Modifier, Point, other_case }
 import ./form { is_shortcut }
 import ./layout { part_at }
 import ./macro { Macro }
-import ./meaning { Input, inputs, is_same_spot }
+import ./meaning { Input, Modifiers, inputs, is_same_spot }
+import ./words { key_name }
 
 pub type Kind = modifier | key | click | drag
 
@@ -104,18 +105,21 @@ fn Clip.target(self) -> Text {
   @point().map(point => part_at(point)?.label else "the background") else ""
 }
 
-// What the clip is called in a sentence.
+// What the clip is called in a sentence, as in "Shift+Tab".
 pub fn Clip.name(self) -> Text {
-  name = match (@input, @control) {
-    (:press(_, _, _), _) if @kind == :drag => "Drag on {@target()}"
-    (:press(_, _, clicks), _) => "{clicks.label} on {@target()}"
-    (_, :key(:named(named))) => named.web_name
-    (_, :key(:character(' '))) => "Space"
-    (_, :key(:character(_))) => "“{@label()}”"
+  name = match @input {
+    :press(_, held, _) if @kind == :drag => "{prefix(held)}Drag on {@target()}"
+    :press(_, held, clicks) => "{prefix(held)}{clicks.label} on {@target()}"
+    :stroke(_, _) if @typed() is some(character) and character != ' ' => "“{character}”"
+    :stroke(key, held) => "{prefix(held)}{key_name(key)}"
     else => @label()
   }
 
   if @repeats > 0 { "{name} held for {@repeats + 1} strokes" } else { name }
+}
+
+fn prefix(held: Modifiers) -> Text {
+  Modifier.all.filter(modifier => held.has(modifier)).map(modifier => "{modifier.label}+").join("")
 }
 
 // The stretches of time in which the pointer moves with its button up.

@@ -1,0 +1,41 @@
+import ./layout { Part }
+import ./sample { sample }
+import ./script { Script }
+import ./tighten { tighten }
+import ./traceless { clean }
+
+test "the sample's removals are named" {
+  cleaned = clean(sample())
+  expect removals(cleaned).map(removal => (removal.from, removal.text)) == [
+    (2300, "“gn”, Backspace ×2"),
+    (7100, "Click on Admin ×2"),
+    (11_700, "Ctrl with no other key"),
+  ]
+  expect hovers_removed(cleaned) == 6 * 6
+}
+
+test "a run ends at a long pause, and between the keys and the pointer" {
+  var script = Script()
+  script.chord(:control, :character('s'))
+  script.hold(:character('x'), 2)
+  script.wait(2000)
+  script.write("Hi")
+  script.click(Part.name.middle())
+  script.click(Part.email.middle())
+  expect removals(clean(script.macro())).map(removal => removal.text)
+    == ["Ctrl+s, “x” held for 3 strokes", "“Hi”", "Click on Name"]
+}
+
+test "the only wait in the tidied sample is between the two clicks on one button" {
+  [wait] = waits(tighten(clean(sample()).macro, 60), 60) else panic("one wait was expected")
+  expect wait.target == "More seats" and wait.span.length() == 550 - 60
+}
+
+test "hovering counts as idle" {
+  var script = Script()
+  script.glide(Part.name.middle())
+  script.wait(100)
+  script.click(Part.name.middle())
+  script.wait(1000)
+  expect idle_spans(script.macro()) == [Span { from: 0, to: 400 }, Span { from: 500, to: 1550 }]
+}
