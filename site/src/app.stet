@@ -1,6 +1,7 @@
 import icons { Icon }
 import widgets/tooltips
 import ./views/stage { Stage }
+import ./views/summary { Summary }
 import ./views/timeline { Timeline }
 
 view Page() {
@@ -13,6 +14,7 @@ view Page() {
     </header>
     <main>
       <Stage/>
+      <Summary/>
       <Timeline/>
     </main>
     <tooltips.Tooltips/>

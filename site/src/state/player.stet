@@ -3,19 +3,46 @@ import ../rules/events { Millis }
 import ../rules/scene { scene_after }
 import ./project
 
+pub table Version | label: Str {
+  edited          | "Your edit"
+  tidied          | "Tidied"
+}
+
+pub var version = Version.edited
 var position: Millis = 0
 pub var is_playing = false
 
-pub live macro = project.edited
+pub live macro = if @version == :edited { project.edited } else { project.tidied }
 pub live time: Millis = min(@position, @macro.length)
 
 // How many events have happened. The scene is only worked out again when this changes.
 pub live played = @macro.count_before(@time + 1)
 pub live scene = scene_after(@macro.events[..@played])
 
-pub fn seek(time: Int) {
+pub fn seek(shown: Version, to: Int) {
   @is_playing = false
-  @position = time.clamp(0, @macro.length)
+  @version = shown
+  @position = to.clamp(0, @macro.length)
+}
+
+// Shows the same moment of the chore in the other version.
+pub fn switch_to(shown: Version) {
+  if shown == @version { return }
+  kept = project.cleaned.kept
+  count = if shown == :tidied {
+    kept.count(index => index < @played)
+  } else {
+    kept[..@played].last().map(index => index + 1) else 0
+  }
+
+  was_at_end = @time == @macro.length
+  @version = shown
+  @position = if was_at_end { @macro.length } else { @macro.events[..count].last()?.at else 0 }
+}
+
+pub fn play_tidied() {
+  seek(:tidied, 0)
+  @is_playing = true
 }
 
 pub fn toggle_play() {

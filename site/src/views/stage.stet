@@ -4,7 +4,7 @@ import icons { Icon }
 import ../rules/events { Control }
 import ../rules/form { Account }
 import ../rules/words { account_details, account_name, key_name, seconds }
-import ../state/player
+import ../state/player { Version }
 import ./form_picture { FormPicture }
 
 pub view Stage() {
@@ -40,6 +40,13 @@ view Transport() {
   >
     <Icon name={if player.is_playing { icons.pause } else { icons.play }}/>
   </button>
+  <div class="segmented" role="group" aria-label="Version to show">
+    for version in Version.all {
+      <button aria-pressed={version == player.version} on.click={player.switch_to(version)}>
+        {version.label}
+      </button>
+    }
+  </div>
   <input
     type="range"
     aria-label="Playhead"
@@ -47,7 +54,7 @@ view Transport() {
     min="0"
     max={player.macro.length}
     value={Int(player.time)}
-    on.input={player.seek(value)}
+    on.input={player.seek(player.version, value)}
   />
   <span class="clock">"{seconds(player.time)} of {seconds(player.macro.length)}"</span>
 }

@@ -40,6 +40,10 @@
   .caption span { opacity: 0; }
 }
 
+.removed .clip { color: var(--tone); background: none; outline: 1px dashed var(--tone); outline-offset: -1px; }
+.removed .clip, .removed .caption { opacity: 0.65; }
+.removed .caption span { text-decoration: line-through; }
+
 .hover { bottom: 4px; border-top: 2px dotted #ffffff50; }
 
 .playhead { inset-block: 0; z-index: 3; width: 2px; margin-left: -1px; background: white; pointer-events: none; }

@@ -34,7 +34,12 @@ pub view Ruler(scale: Scale) {
   </div>
 }
 
-pub view Lanes(clips: [Clip], hovers: [(Millis, Millis)], scale: Scale) {
+pub view Lanes(
+  clips: [Clip],
+  hovers: [(Millis, Millis)],
+  scale: Scale,
+  removed: Set<Size> = Set(),
+) {
   for lane in Lane.all {
     <div class="lane lane-{lane.name}">
       if lane == :pointer {
@@ -43,19 +48,20 @@ pub view Lanes(clips: [Clip], hovers: [(Millis, Millis)], scale: Scale) {
         }
       }
       for placed in place(clips, lane) key placed.clip.first {
-        <ClipBox placed={placed} scale={scale}/>
+        <ClipBox placed={placed} scale={scale} is_removed={removed.has(placed.clip.first)}/>
       }
     </div>
   }
 }
 
 // A key's label fits on its clip. Other clips are bars, with a caption over them.
-view ClipBox(placed: Placed, scale: Scale) {
+view ClipBox(placed: Placed, scale: Scale, is_removed: Bool) {
   live clip = placed.clip
   live left = scale.percent(@clip.from)
 
   <div
     class="slot tone-{@clip.kind.name}"
+    class.removed={is_removed}
     style.top="{100 * placed.row / placed.rows}%"
     style.height="{100 / placed.rows}%"
   >
@@ -71,7 +77,7 @@ view ClipBox(placed: Placed, scale: Scale) {
     <div
       class="clip"
       class.repeating={@clip.repeats > 0}
-      data-tip={@clip.name()}
+      data-tip={if is_removed { "{@clip.name()}: left no trace" } else { @clip.name() }}
       style.left="{@left}%"
       style.width="{scale.percent(@clip.to - @clip.from)}%"
     >

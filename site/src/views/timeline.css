@@ -1,4 +1,4 @@
-.timeline { grid-column: 1 / -1; --ruler-height: 24px; --lane-height: 30px; }
+.timeline { grid-column: 1 / -1; --ruler-height: 24px; --lane-height: 30px; --ribbons-height: 48px; }
 
 .toolbar { display: flex; flex-wrap: wrap; align-items: center; gap: 0.4rem 1rem; padding: 0.5rem 0.75rem; }
 .tools { display: flex; flex-wrap: wrap; align-items: center; gap: 0.35rem; }
@@ -6,10 +6,41 @@
 
 .tracks { display: grid; grid-template-columns: auto minmax(0, 1fr); border-top: 1px solid var(--border); }
 
-.gutter { display: flex; flex-direction: column; padding: 0 0.75rem; font-size: 0.8rem; }
+.gutter { display: flex; flex-direction: column; gap: var(--ribbons-height); padding: 0 0.75rem; font-size: 0.8rem; }
+.gutter div { display: flex; flex-direction: column; color: var(--muted-foreground); }
 .gutter b { height: var(--ruler-height); line-height: var(--ruler-height); font-size: 0.9rem; }
-.gutter span { height: var(--lane-height); line-height: var(--lane-height); color: var(--muted-foreground); }
+.gutter b.shown { color: var(--good); }
+.gutter span { height: var(--lane-height); line-height: var(--lane-height); }
+
+/* The tidied strip has its ruler underneath, so its name goes in the gap above. */
+.gutter div + div { margin-top: calc(-1 * var(--ruler-height)); }
 
 #frame { overflow-x: auto; padding: 0 10px 8px 6px; scrollbar-width: thin; }
 
 .strip { position: relative; user-select: none; touch-action: none; cursor: col-resize; }
+
+.idle {
+  inset-block: calc(var(--ruler-height) + 2px) 2px;
+  background: repeating-linear-gradient(135deg, #ffffff12 0 2px, transparent 2px 7px);
+}
+
+.wait {
+  top: var(--lane-height);
+  display: flex;
+  align-items: center;
+  justify-content: center;
+  gap: 0.3rem;
+  box-sizing: border-box;
+  height: calc(var(--lane-height) - 2px);
+  container-type: inline-size;
+  overflow: hidden;
+  border: solid var(--caution);
+  border-width: 0 1px 1px;
+  color: var(--caution);
+  font-size: 11px;
+  white-space: nowrap;
+}
+
+@container (max-width: 80px) {
+  .wait span { display: none; }
+}

@@ -1,12 +1,14 @@
-// The timeline: a toolbar, and the macro's clips in their lanes.
+// The timeline. The edit is above the tidied macro, and each is stretched to the full width.
 import icons { Icon }
 import ../rules/clips { clips_of, hovers_of }
 import ../rules/lanes { Lane }
-import ../state/player
+import ../rules/report { idle_spans, removals, waits }
+import ../state/player { Version }
 import ../state/project
 import ../state/zoom
+import ./ribbons { Ribbons }
 import ./scale { Scale }
-import ./strip { Lanes, Playhead, Ruler, Scrubber }
+import ./strip { Lanes, Playhead, Ruler, Scrubber, Stretch }
 
 pub view Timeline() {
   task follow_playhead {
@@ -22,12 +24,18 @@ pub view Timeline() {
     </div>
     <div class="tracks">
       <div class="gutter">
-        <b>"Your edit"</b>
-        for lane in Lane.all { <span>{lane.label}</span> }
+        for version in Version.all {
+          <div>
+            <b class.shown={version == player.version}>{version.label}</b>
+            for lane in Lane.all { <span>{lane.label}</span> }
+          </div>
+        }
       </div>
       <div id="frame">
         <div class="reel" style.width="{100 * zoom.zoom}%">
           <EditStrip/>
+          <Ribbons/>
+          <TidiedStrip/>
         </div>
       </div>
     </div>
@@ -59,10 +67,44 @@ view ZoomButtons() {
 
 view EditStrip() {
   live scale = Scale { length: project.edited.length }
+  live removed = Set.of(removals(project.cleaned).flat_map(removal => removal.presses))
 
-  <Scrubber class="strip edit-strip" scale={@scale} on.scrub={player.seek(value)}>
+  <Scrubber class="strip edit-strip" scale={@scale} on.scrub={player.seek(:edited, value)}>
     <Ruler scale={@scale}/>
-    <Lanes clips={clips_of(project.edited)} hovers={hovers_of(project.edited)} scale={@scale}/>
-    <Playhead time={player.time} scale={@scale}/>
+    if project.removes_idle {
+      for span in idle_spans(project.edited) key span.from {
+        <Stretch class="idle" from={span.from} to={span.to} scale={@scale}/>
+      }
+    }
+    <Lanes
+      clips={clips_of(project.edited)}
+      hovers={hovers_of(project.edited)}
+      scale={@scale}
+      removed={@removed}
+    />
+    if player.version == :edited { <Playhead time={player.time} scale={@scale}/> }
+  </Scrubber>
+}
+
+view TidiedStrip() {
+  live scale = Scale { length: project.tidied.length }
+
+  <Scrubber class="strip tidied-strip" scale={@scale} on.scrub={player.seek(:tidied, value)}>
+    <Lanes clips={clips_of(project.tidied)} hovers={hovers_of(project.tidied)} scale={@scale}/>
+    if project.removes_idle {
+      for wait in waits(project.tidied, project.pace) {
+        <Stretch
+          class="wait"
+          data-tip="This pause stays, or the two clicks would be a double click."
+          from={wait.span.from}
+          to={wait.span.to}
+          scale={@scale}
+        >
+          <Icon name={icons.shield_check}/><span>"kept apart"</span>
+        </Stretch>
+      }
+    }
+    <Ruler scale={@scale}/>
+    if player.version == :tidied { <Playhead time={player.time} scale={@scale}/> }
   </Scrubber>
 }

@@ -1,0 +1,34 @@
+.summary { display: flex; flex-direction: column; gap: 0.55rem; padding: 0.7rem 1rem 0.4rem; }
+
+header { display: flex; flex-wrap: wrap; align-items: center; justify-content: space-between; gap: 0.5rem; }
+
+dl { display: flex; gap: 1.5rem; margin: 0; }
+dt { color: var(--muted-foreground); font-size: 0.8rem; }
+dd { margin: 0; white-space: nowrap; font-variant-numeric: tabular-nums; }
+dd span { color: var(--muted-foreground); }
+dd b { color: var(--good); font-size: 1.5rem; line-height: 1.1; }
+
+.settings { display: flex; flex-wrap: wrap; align-items: center; gap: 0.2rem 0.75rem; }
+.pace { display: flex; flex: 1 1 12rem; align-items: center; gap: 0.5rem; }
+.pace input { flex: 1; min-width: 0; }
+.pace span { min-width: 5.8rem; color: var(--muted-foreground); font-variant-numeric: tabular-nums; }
+
+/* The list takes whatever height the stage leaves, and scrolls. */
+.findings {
+  flex: 1 1 9rem;
+  contain: size;
+  margin: 0;
+  padding: 0.3rem 0 0;
+  overflow-y: auto;
+  border-top: 1px solid var(--border);
+  list-style: none;
+  font-size: 0.93rem;
+  scrollbar-width: thin;
+  outline: none;
+}
+
+.findings li { display: flex; align-items: center; gap: 0.6rem; min-height: 1.95rem; margin: 0; }
+.findings p { flex: 1; margin: 0; overflow-wrap: anywhere; white-space: pre-wrap; }
+.findings :global(svg) { flex: none; color: var(--muted-foreground); }
+.findings .guarded :global(svg) { color: var(--caution); }
+.findings .link { color: var(--muted-foreground); font-size: 0.85rem; white-space: nowrap; }

@@ -1,0 +1,105 @@
+// The settings for tidying, and what came of them.
+import icons { Icon }
+import ../rules/report { hovers_removed, removals, waits }
+import ../rules/words { seconds }
+import ../state/player
+import ../state/project
+
+pub view Summary() {
+  <section class="summary panel" aria-label="Tidying">
+    <header>
+      <dl>
+        <Figure
+          name="Length"
+          before={seconds(project.edited.length)}
+          after={seconds(project.tidied.length)}
+        />
+        <Figure
+          name="Events"
+          before="{project.edited.events.size}"
+          after="{project.tidied.events.size}"
+        />
+      </dl>
+      <button disabled={project.tidied.events.is_empty()} on.click={player.play_tidied()}>
+        <Icon name={icons.fast_forward}/>"Play tidied"
+      </button>
+    </header>
+    <Settings/>
+    <Findings/>
+  </section>
+}
+
+view Figure(name: Str, before: Str, after: Str) {
+  <div><dt>{name}</dt><dd><span>"{before} → "</span><b>{after}</b></dd></div>
+}
+
+view Settings() {
+  <div class="settings">
+    <label>
+      <input
+        type="checkbox"
+        role="switch"
+        checked={project.removes_idle}
+        on.change={project.set_removes_idle(checked)}
+      />
+      "Remove idle time"
+    </label>
+    <div class="pace">
+      <input
+        type="range"
+        aria-label="Longest pause"
+        min="10"
+        max="300"
+        step="10"
+        disabled={not project.removes_idle}
+        value={Int(project.pace)}
+        on.input={project.set_pace(value)}
+      />
+      <span>"over {project.pace} ms"</span>
+    </div>
+    <label>
+      <input
+        type="checkbox"
+        role="switch"
+        checked={project.removes_traceless}
+        on.change={project.set_removes_traceless(checked)}
+      />
+      "Remove actions that left no trace"
+    </label>
+  </div>
+}
+
+view Findings() {
+  live removed = removals(project.cleaned)
+  live hovers = hovers_removed(project.cleaned)
+  live pauses = if project.removes_idle { waits(project.tidied, project.pace) } else { [] }
+
+  <ul class="findings" aria-label="What the tidying did" tabindex="-1">
+    for removal in @removed {
+      <li>
+        <Icon name={icons.eraser}/>
+        <p>{removal.text}</p>
+        <button class="link" on.click={player.seek(:edited, removal.from)}>
+          "at {seconds(removal.from)}"
+        </button>
+      </li>
+    }
+    if @hovers > 0 {
+      <li>
+        <Icon name={icons.eraser}/>
+        <p>"{@hovers.with_noun("pointer move", "pointer moves")} with the button up"</p>
+      </li>
+    }
+    for pause in @pauses {
+      <li class="guarded">
+        <Icon name={icons.shield_check}/>
+        <p>
+          "Waits {seconds(pause.span.length())} so that two clicks on {pause.target} aren’t a double click"
+        </p>
+      </li>
+    }
+    if @removed.is_empty() and @hovers == 0 and @pauses.is_empty() {
+      <li class="muted">"No actions were removed."</li>
+    }
+  </ul>
+}

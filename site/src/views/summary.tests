@@ -1,0 +1,69 @@
+import test_tabs { css, open_tab, wait }
+import ../pages { name_in, scrub, selection_in, text_in }
+
+with test_tabs
+
+// The sample has 41 clips, 6 moves in its drag and 36 other moves. Seven clips leave no trace.
+test "the figures and the findings say what was tidied" {
+  tab = open_tab("/")
+
+  // There are 45 pauses of 60 ms, 22 of 50 ms, six moves of 15 ms, and a wait of 490 ms.
+  expect text_in(tab, ".summary dd") == "14.80 s → 4.38 s|124 → 74"
+  expect tab.texts(css(".findings p")) == [
+    "“gn”, Backspace ×2",
+    "Click on Admin ×2",
+    "Ctrl with no other key",
+    "36 pointer moves with the button up",
+    "Waits 0.49 s so that two clicks on More seats aren’t a double click",
+  ]
+  expect text_in(tab, ".edit-strip .removed") == "Ctrl|g|n|⌫|⌫|Admin|Admin"
+  expect tab.texts(css(".tidied-strip .lane-keys .clip")).join("") == "Ada␣King⇥qa@ex.devzBea↵"
+  expect tab.count(css(".ribbons path")) == 23 + 7 and tab.count(css(".wait")) == 1
+}
+
+test "each kind of tidying can be turned off" {
+  tab = open_tab("/")
+  expect tab.count(css(".idle")) == 15
+  tab.click("Remove idle time")
+  expect text_in(tab, ".summary dd") == "14.80 s → 14.80 s|124 → 74"
+  expect tab.count(css(".idle, .wait, .guarded")) == 0 and tab.is_disabled("Longest pause")
+  tab.click("Remove actions that left no trace")
+  expect text_in(tab, ".summary dd") == "14.80 s → 14.80 s|124 → 124"
+  expect tab.count(css(".removed")) == 0 and tab.is_visible("No actions were removed.")
+}
+
+test "at the fastest pace, the two clicks still add two seats and the double click still selects" {
+  tab = open_tab("/")
+  tab.type("Longest pause", "10")
+
+  // There are 67 pauses of 10 ms, six moves of 2 ms, and a wait of 540 ms.
+  expect text_in(tab, ".summary dd") == "14.80 s → 1.22 s|124 → 74"
+  tab.click("Play tidied")
+  wait(2s)
+  expect text_in(tab, ".clock") == "1.22 s of 1.22 s"
+  expect text_in(tab, ".accounts li > *")
+    == "Ada King|qa@ex.devz · 3 seats · 50 GB|Bea King|qa@ex.devz · 3 seats · 50 GB"
+}
+
+test "switching versions keeps the moment" {
+  tab = open_tab("/")
+  scrub(tab, 12_750)
+  tab.click(css(".transport button", text: "Tidied"))
+  expect selection_in(tab) == "Ada" and tab.count(css(".tidied-strip .playhead")) == 1
+  tab.click(css(".transport button", text: "Your edit"))
+  expect text_in(tab, ".clock") == "12.70 s of 14.80 s"
+}
+
+test "a finding leads to its place in the edit" {
+  tab = open_tab("/")
+  tab.click("at 2.30 s")
+  expect name_in(tab) == "Ada Kig"
+}
+
+test "a ribbon joins a clip to the same clip below" {
+  tab = open_tab("/")
+  ribbon = tab.bounding_box(css(".ribbons .tone-drag"))
+  [above, below] = tab.bounding_boxes(css(".tone-drag .clip")) else panic("two drags were expected")
+  expect (ribbon.x - min(above.x, below.x)).abs() < 1.5
+  expect (ribbon.x + ribbon.width - max(above.x + above.width, below.x + below.width)).abs() < 1.5
+}
