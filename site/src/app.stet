@@ -1,4 +1,5 @@
 import icons { Icon }
+import widgets/toasts
 import widgets/tooltips
 import ./views/stage { Stage }
 import ./views/summary { Summary }
@@ -18,5 +19,6 @@ view Page() {
       <Timeline/>
     </main>
     <tooltips.Tooltips/>
+    <toasts.ToastList/>
   </div>
 }

@@ -19,3 +19,17 @@ pub fn has_focus(tab: BrowserTab, part: Str) -> Bool {
 }
 
 pub fn scrub(tab: BrowserTab, time: Int) { tab.type("Playhead", "{time}") }
+
+pub fn select_range(tab: BrowserTab, from: Int, to: Int) {
+  scrub(tab, from)
+  tab.click("Start the range at the playhead")
+  scrub(tab, to)
+  tab.click("End the range at the playhead")
+}
+
+// The labels in a strip's lane of keys.
+pub fn keys_in(tab: BrowserTab, strip: Str) -> Text {
+  tab.texts(css(".{strip}-strip .lane-keys .clip")).join("")
+}
+
+pub fn status_of(tab: BrowserTab) -> Text { text_in(tab, ".selection-status") }

@@ -1,6 +1,7 @@
 // The playhead, and what the form looks like there.
 import ../rules/events { Millis }
 import ../rules/scene { scene_after }
+import ../rules/splice { Span }
 import ./project
 
 pub table Version | label: Str {
@@ -12,6 +13,9 @@ pub var version = Version.edited
 var position: Millis = 0
 pub var is_playing = false
 
+// The range of the edit that's being played over and over.
+var looped: Span? = none
+
 pub live macro = if @version == :edited { project.edited } else { project.tidied }
 pub live time: Millis = min(@position, @macro.length)
 
@@ -21,6 +25,7 @@ pub live scene = scene_after(@macro.events[..@played])
 
 pub fn seek(shown: Version, to: Int) {
   @is_playing = false
+  @looped = none
   @version = shown
   @position = to.clamp(0, @macro.length)
 }
@@ -36,6 +41,7 @@ pub fn switch_to(shown: Version) {
   }
 
   was_at_end = @time == @macro.length
+  stop_looping()
   @version = shown
   @position = if was_at_end { @macro.length } else { @macro.events[..count].last()?.at else 0 }
 }
@@ -43,6 +49,16 @@ pub fn switch_to(shown: Version) {
 pub fn play_tidied() {
   seek(:tidied, 0)
   @is_playing = true
+}
+
+pub fn play_over_and_over(span: Span) {
+  seek(:edited, span.from)
+  @looped = span
+  @is_playing = true
+}
+
+pub fn stop_looping() {
+  if @looped.take() is not none { @is_playing = false }
 }
 
 pub fn toggle_play() {
@@ -54,11 +70,12 @@ task play {
   run while @is_playing
 
   var last_frame = await Window.next_frame()
-  while @time < @macro.length {
+  while @time < @macro.length or @looped is not none {
     frame = await Window.next_frame()
 
     // A hidden tab gets no frames, so a long gap counts as a short one.
     @position = @time + (frame.round() - last_frame.round()).to_int_clamped(0, 250)
+    if @looped is some(span) and @position >= span.to { @position = span.from }
     last_frame = frame
   }
 

@@ -28,7 +28,11 @@
   background: linear-gradient(to top, var(--tone) 38%, color-mix(in srgb, var(--tone) 20%, transparent) 0);
   font: 600 11px/1 var(--mono);
   pointer-events: auto;
+  cursor: pointer;
 }
+
+/* A clip can be very narrow, so it takes a press that's just beside it. */
+.clip::before { content: ""; position: absolute; inset: 0 -2px; }
 
 .tone-key .clip { min-width: 9px; background: var(--tone); box-shadow: 0 0 0 1px var(--card); }
 .tone-key .clip.repeating { background-image: repeating-linear-gradient(90deg, transparent 0 4px, #0002 4px 5px); }
@@ -43,6 +47,20 @@
 .removed .clip { color: var(--tone); background: none; outline: 1px dashed var(--tone); outline-offset: -1px; }
 .removed .clip, .removed .caption { opacity: 0.65; }
 .removed .caption span { text-decoration: line-through; }
+
+.selected .clip { outline: 2px solid white; outline-offset: 0; opacity: 1; }
+
+.pinned .clip::after {
+  content: "";
+  position: absolute;
+  top: -4px;
+  left: -3px;
+  width: 8px;
+  height: 8px;
+  border-radius: 50%;
+  background: var(--good);
+  box-shadow: 0 0 0 2px var(--card);
+}
 
 .hover { bottom: 4px; border-top: 2px dotted #ffffff50; }
 

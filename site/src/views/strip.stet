@@ -34,11 +34,14 @@ pub view Ruler(scale: Scale) {
   </div>
 }
 
+// `removed` and `selected` have the positions of clips' presses.
 pub view Lanes(
   clips: [Clip],
   hovers: [(Millis, Millis)],
   scale: Scale,
   removed: Set<Size> = Set(),
+  selected: Set<Size> = Set(),
+  on.press: Clip,
 ) {
   for lane in Lane.all {
     <div class="lane lane-{lane.name}">
@@ -48,20 +51,28 @@ pub view Lanes(
         }
       }
       for placed in place(clips, lane) key placed.clip.first {
-        <ClipBox placed={placed} scale={scale} is_removed={removed.has(placed.clip.first)}/>
+        <ClipBox
+          placed={placed}
+          scale={scale}
+          is_removed={removed.has(placed.clip.first)}
+          is_selected={selected.has(placed.clip.first)}
+          on.press={on.press(placed.clip)}
+        />
       }
     </div>
   }
 }
 
 // A key's label fits on its clip. Other clips are bars, with a caption over them.
-view ClipBox(placed: Placed, scale: Scale, is_removed: Bool) {
+view ClipBox(placed: Placed, scale: Scale, is_removed: Bool, is_selected: Bool, on.press) {
   live clip = placed.clip
   live left = scale.percent(@clip.from)
 
   <div
     class="slot tone-{@clip.kind.name}"
     class.removed={is_removed}
+    class.selected={is_selected}
+    class.pinned={@clip.is_pinned}
     style.top="{100 * placed.row / placed.rows}%"
     style.height="{100 / placed.rows}%"
   >
@@ -80,6 +91,7 @@ view ClipBox(placed: Placed, scale: Scale, is_removed: Bool) {
       data-tip={if is_removed { "{@clip.name()}: left no trace" } else { @clip.name() }}
       style.left="{@left}%"
       style.width="{scale.percent(@clip.to - @clip.from)}%"
+      on.pointerdown={on.press()}
     >
       if @clip.kind == :key { {@clip.label()} }
     </div>

@@ -2,6 +2,7 @@
 import icons { Icon }
 import ../rules/report { hovers_removed, removals, waits }
 import ../rules/words { seconds }
+import ../state/editor
 import ../state/player
 import ../state/project
 
@@ -81,6 +82,13 @@ view Findings() {
         <p>{removal.text}</p>
         <button class="link" on.click={player.seek(:edited, removal.from)}>
           "at {seconds(removal.from)}"
+        </button>
+        <button
+          class="small ghost"
+          aria-label="Keep {removal.text} at {seconds(removal.from)}"
+          on.click={editor.pin(removal.presses, true)}
+        >
+          "Keep"
         </button>
       </li>
     }

@@ -1,9 +1,5 @@
 .timeline { grid-column: 1 / -1; --ruler-height: 24px; --lane-height: 30px; --ribbons-height: 48px; }
 
-.toolbar { display: flex; flex-wrap: wrap; align-items: center; gap: 0.4rem 1rem; padding: 0.5rem 0.75rem; }
-.tools { display: flex; flex-wrap: wrap; align-items: center; gap: 0.35rem; }
-.tools.end { margin-inline-start: auto; }
-
 .tracks { display: grid; grid-template-columns: auto minmax(0, 1fr); border-top: 1px solid var(--border); }
 
 .gutter { display: flex; flex-direction: column; gap: var(--ribbons-height); padding: 0 0.75rem; font-size: 0.8rem; }
@@ -18,6 +14,8 @@
 #frame { overflow-x: auto; padding: 0 10px 8px 6px; scrollbar-width: thin; }
 
 .strip { position: relative; user-select: none; touch-action: none; cursor: col-resize; }
+
+.tidied-strip :global(.clip) { cursor: inherit; }
 
 .idle {
   inset-block: calc(var(--ruler-height) + 2px) 2px;

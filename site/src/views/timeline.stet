@@ -2,13 +2,15 @@
 import icons { Icon }
 import ../rules/clips { clips_of, hovers_of }
 import ../rules/lanes { Lane }
-import ../rules/report { idle_spans, removals, waits }
+import ../rules/report { idle_spans, waits }
 import ../state/player { Version }
 import ../state/project
 import ../state/zoom
 import ./ribbons { Ribbons }
 import ./scale { Scale }
+import ./selecting { SelectableLanes }
 import ./strip { Lanes, Playhead, Ruler, Scrubber, Stretch }
+import ./toolbar { Toolbar }
 
 pub view Timeline() {
   task follow_playhead {
@@ -19,9 +21,7 @@ pub view Timeline() {
   }
 
   <section class="timeline panel" aria-label="Timeline">
-    <div class="toolbar">
-      <ZoomButtons/>
-    </div>
+    <Toolbar/>
     <div class="tracks">
       <div class="gutter">
         for version in Version.all {
@@ -42,48 +42,21 @@ pub view Timeline() {
   </section>
 }
 
-view ZoomButtons() {
-  <div class="tools end">
-    <button
-      class="icon ghost"
-      aria-label="Zoom out"
-      data-tip="Zoom out"
-      disabled={not zoom.can_zoom_out}
-      on.click={zoom.zoom_out()}
-    >
-      <Icon name={icons.zoom_out}/>
-    </button>
-    <button
-      class="icon ghost"
-      aria-label="Zoom in"
-      data-tip="Zoom in"
-      disabled={not zoom.can_zoom_in}
-      on.click={zoom.zoom_in()}
-    >
-      <Icon name={icons.zoom_in}/>
-    </button>
-  </div>
-}
-
 view EditStrip() {
   live scale = Scale { length: project.edited.length }
-  live removed = Set.of(removals(project.cleaned).flat_map(removal => removal.presses))
 
-  <Scrubber class="strip edit-strip" scale={@scale} on.scrub={player.seek(:edited, value)}>
-    <Ruler scale={@scale}/>
+  <div class="strip edit-strip">
+    <Scrubber scale={@scale} on.scrub={player.seek(:edited, value)}>
+      <Ruler scale={@scale}/>
+    </Scrubber>
     if project.removes_idle {
       for span in idle_spans(project.edited) key span.from {
         <Stretch class="idle" from={span.from} to={span.to} scale={@scale}/>
       }
     }
-    <Lanes
-      clips={clips_of(project.edited)}
-      hovers={hovers_of(project.edited)}
-      scale={@scale}
-      removed={@removed}
-    />
+    <SelectableLanes scale={@scale}/>
     if player.version == :edited { <Playhead time={player.time} scale={@scale}/> }
-  </Scrubber>
+  </div>
 }
 
 view TidiedStrip() {

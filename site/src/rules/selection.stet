@@ -1,0 +1,58 @@
+// What's selected on the timeline, and what a cut there would do.
+import ./clips { Clip, clips_of }
+import ./macro { Macro }
+import ./splice { Span, cut, remove_clip }
+import ./words { seconds }
+
+pub type Selection = range(Span) | clip(Clip)
+
+// A clip's span includes its release.
+pub fn Selection.span(self) -> Span {
+  match self {
+    :range(span) => span
+    :clip(clip) => Span { from: clip.from, to: clip.to + 1 }
+  }
+}
+
+// The clips whose presses are selected.
+pub fn Selection.clips(self, macro: Macro) -> List<Clip> {
+  match self {
+    :range(span) => clips_of(macro).filter(clip => span.has(clip.from))
+    :clip(clip) => [clip]
+  }
+}
+
+pub fn Selection.cut_from(self, macro: Macro) -> Macro {
+  match self {
+    :range(span) => cut(macro, span)
+    :clip(clip) => remove_clip(macro, clip)
+  }
+}
+
+pub fn Selection.title(self, macro: Macro) -> Text {
+  match self {
+    :range(span) => "{seconds(span.from)} to {seconds(span.to)}, with {@clips(macro).size.with_noun("press", "presses")}"
+    :clip(clip) => "{clip.name()} at {seconds(clip.from)}"
+  }
+}
+
+// What a cut would do to each hold that has just one of its ends selected.
+pub fn Selection.seam_notes(self, macro: Macro) -> List<Text> {
+  :range(span) = self else return []
+  crossing = clips_of(macro).filter(clip => span.has(clip.from) != span.has(clip.to))
+  crossing.filter_map(clip => {
+    is_held_twice =
+      clip.kind == :modifier and crossing.count(other => other.control == clip.control) == 2
+    seam_note(span.has(clip.from), clip.kind == :modifier, is_held_twice)
+      .map(note => "{clip.name()} {note}")
+  })
+}
+
+// A modifier that's held on both sides of the cut gets one note for its two clips.
+table seam_note(loses_press: Bool, is_modifier: Bool, is_held_twice: Bool) -> Str? {
+  false | _     | true  => "stays down across the cut"
+  true  | _     | true  => none
+  false | _     | false => "is released at the cut"
+  true  | true  | false => "is pressed at the cut"
+  true  | false | false => "goes, with its release"
+}

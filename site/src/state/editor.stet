@@ -1,0 +1,104 @@
+// The selection, and the edits that act on it.
+import widgets/toasts
+import ../rules/clips { Clip, clips_of }
+import ../rules/limits { is_within_limits, most_events }
+import ../rules/macro { Macro }
+import ../rules/selection { Selection }
+import ../rules/splice { Span, keep_only, loop_span, set_pinned }
+import ./player
+import ./project
+
+pub type Turns = Int where 2 <= it <= 50, "Loop from 2 to 50 times."
+
+// This refers to the edit as it is now, so every change to the edit clears it.
+pub var selection: Selection? = none
+
+pub live selected_clips = @selection?.clips(project.edited) else []
+pub live is_pinned = not @selected_clips.is_empty() and @selected_clips.all(clip => clip.is_pinned)
+
+pub fn deselect() {
+  @selection = none
+  player.stop_looping()
+}
+
+pub fn select_between(a: Int, b: Int) {
+  length = project.edited.length
+  span = Span { from: min(a, b).clamp(0, length), to: max(a, b).clamp(0, length) }
+  deselect()
+  if span.length() > 0 { @selection = :range(span) }
+}
+
+pub fn select_clip(clip: Clip) {
+  @selection = :clip(clip)
+  player.seek(:edited, clip.from)
+}
+
+// The range ends where it did, or else at the end of the edit.
+pub fn mark_start() {
+  player.switch_to(:edited)
+  select_between(
+    player.time,
+    if @selection is some(:range(span)) and span.to > player.time {
+      span.to
+    } else {
+      project.edited.length
+    },
+  )
+}
+
+pub fn mark_end() {
+  player.switch_to(:edited)
+  select_between(
+    if @selection is some(:range(span)) and span.from < player.time { span.from } else { 0 },
+    player.time,
+  )
+}
+
+pub fn cut() {
+  selected = copy @selection else return
+  change(selected.cut_from(project.edited), playhead: selected.span().from)
+}
+
+pub fn trim() {
+  span = @selection?.span() else return
+  change(keep_only(project.edited, span), playhead: 0)
+}
+
+pub fn loop_selection(turns: Turns) {
+  span = @selection?.span() else return
+  looped = loop_span(project.edited, span, turns)
+  if not is_within_limits(looped) {
+    toasts.show(
+      "That’s too long. A macro can have {most_events.with_commas()} events, and last ten minutes.",
+      kind: :warning,
+    )
+    return
+  }
+
+  change(looped, playhead: Int(span.to) + looped.length - project.edited.length)
+}
+
+pub fn toggle_pin() { pin(@selected_clips.map(clip => clip.first), not @is_pinned) }
+
+pub fn pin(presses: [Size], is_on: Bool) {
+  project.change(set_pinned(project.edited, presses, is_on))
+  deselect()
+}
+
+pub fn undo() {
+  project.undo()
+  deselect()
+}
+
+pub fn redo() {
+  project.redo()
+  deselect()
+}
+
+pub fn revert() { change(project.original, playhead: project.original.length) }
+
+fn change(take edited: Macro, playhead: Int = 0) {
+  project.change(edited)
+  deselect()
+  player.seek(:edited, playhead)
+}

@@ -1,0 +1,146 @@
+import test_tabs { BrowserTab, css, open_tab, wait }
+import ../pages { keys_in, name_in, scrub, select_range, status_of, text_in }
+
+with test_tabs
+
+const recorded_keys = "Ada␣Kign⌫⌫ng⇥qa@ex.devzBea↵"
+
+// Points at a time in the sample, between two lanes, where there's no clip.
+fn point_at_time(tab: BrowserTab, seconds: F64) {
+  lanes = css(".edit-strip .lanes")
+  tab.point_at(lanes, tab.bounding_box(lanes).width * seconds / 14.8, 30.0)
+}
+
+test "a clip is cut, and the cut can be undone and redone" {
+  tab = open_tab("/")
+  expect tab.is_disabled("Cut") and tab.is_disabled("Undo") and status_of(tab).contains("stray")
+  tab.click(css(".edit-strip .clip", text: "z"))
+  expect status_of(tab) == "“z” at 6.10 s."
+  tab.click("Cut")
+  expect keys_in(tab, "tidied") == "Ada␣King⇥qa@ex.devBea↵"
+  expect tab.is_disabled("Cut") and not status_of(tab).contains("stray")
+  tab.click("Undo")
+  expect keys_in(tab, "edit") == recorded_keys
+  tab.click("Redo")
+  expect keys_in(tab, "edit") == recorded_keys.replace("z", "")
+  tab.click("Discard all edits")
+  expect keys_in(tab, "edit") == recorded_keys and tab.is_disabled("Discard all edits")
+}
+
+test "a drag selects a range in either direction, and its edges can be moved" {
+  tab = open_tab("/")
+  point_at_time(tab, 5.8)
+  tab.pointer_down()
+  point_at_time(tab, 3.8)
+  tab.pointer_up()
+  point_at_time(tab, 1.0)
+  expect text_in(tab, ".edit-strip .tone-key.selected") == "⇥|q|a|@|e|x|.|d|e|v"
+  tab.hover(css(".edge.first"))
+  tab.pointer_down()
+  point_at_time(tab, 4.98)
+  tab.pointer_up()
+  tab.click("Cut")
+  expect keys_in(tab, "edit") == "Ada␣Kign⌫⌫ng⇥qa@exzBea↵"
+}
+
+test "a click on an empty part of a lane clears the selection" {
+  tab = open_tab("/")
+  select_range(tab, 1000, 2000)
+  point_at_time(tab, 2.8)
+  tab.pointer_down()
+  tab.pointer_up()
+  expect tab.count(css(".range")) == 0 and name_in(tab) == "Ada Kign"
+}
+
+test "the page says what a cut through a hold will do, and does it" {
+  tab = open_tab("/")
+  select_range(tab, 1250, 1420)
+  expect status_of(tab)
+    == "1.25 s to 1.42 s, with 1 press. If you cut it: Shift is released at the cut; "
+      + "“A” is released at the cut; “d” goes, with its release."
+  tab.click("Cut")
+  expect tab.is_visible("Nothing held")
+  scrub(tab, 2000)
+  expect name_in(tab) == "Aa Ki"
+}
+
+test "a modifier whose press is cut still applies" {
+  tab = open_tab("/")
+  select_range(tab, 1000, 1150)
+  expect status_of(tab).ends_with("If you cut it: Shift is pressed at the cut.")
+  tab.click("Cut")
+  scrub(tab, 1500)
+  expect name_in(tab) == "Ada"
+}
+
+test "a modifier that's held on both sides of a cut becomes one hold" {
+  tab = open_tab("/")
+  select_range(tab, 1320, 1900)
+  expect status_of(tab).ends_with("If you cut it: Shift stays down across the cut.")
+  tab.click("Cut")
+  expect text_in(tab, ".edit-strip .tone-modifier") == "Shift|Shift|Ctrl|Shift"
+}
+
+test "looping a click and the Add button adds accounts with more seats" {
+  tab = open_tab("/")
+  select_range(tab, 9400, 11_200)
+  tab.type("Times to play the loop", "4")
+  tab.click("Loop")
+  expect tab.texts(css(".accounts small"))
+    == [3, 4, 5, 6].map(n => "qa@ex.devz · {n} seats · 50 GB")
+  expect text_in(tab, ".clock") == "16.60 s of 20.20 s"
+}
+
+test "a loop needs a press to repeat, and a count that makes sense" {
+  tab = open_tab("/")
+  select_range(tab, 6300, 6600)
+  expect tab.is_disabled("Loop")
+  select_range(tab, 0, 14_800)
+  for count in ["", "1", "51", "x"] {
+    tab.type("Times to play the loop", count)
+    expect tab.is_disabled("Loop")
+  }
+
+  tab.type("Times to play the loop", "25")
+  tab.click("Loop")
+  expect tab.has_text(css(".toast"), "That’s too long.") and tab.is_disabled("Undo")
+}
+
+test "a range can be all that's kept" {
+  tab = open_tab("/")
+  select_range(tab, 500, 1680)
+  tab.click("Keep only this")
+  expect keys_in(tab, "edit") == "Ada" and text_in(tab, ".clock") == "0.00 s of 1.18 s"
+}
+
+test "cutting everything leaves a page that still works" {
+  tab = open_tab("/")
+  select_range(tab, 0, 14_800)
+  tab.click("Cut")
+  expect status_of(tab) == "There’s nothing here. Record a chore, or undo."
+  expect text_in(tab, ".summary dd") == "0.00 s → 0.00 s|0 → 0" and tab.is_disabled("Play tidied")
+  tab.click("Play")
+  wait(1s)
+  expect tab.is_visible("Play")
+}
+
+test "a removal can be kept, and let go again" {
+  tab = open_tab("/")
+  tab.click("Keep “gn”, Backspace ×2 at 2.30 s")
+  expect keys_in(tab, "tidied") == recorded_keys and tab.count(css(".edit-strip .pinned")) == 4
+  select_range(tab, 2280, 3380)
+  tab.click("Unpin")
+  expect keys_in(tab, "tidied") == "Ada␣King⇥qa@ex.devzBea↵"
+}
+
+test "a range plays over and over, until it's cut" {
+  tab = open_tab("/")
+  tab.set_frame_rate(10)
+  select_range(tab, 2600, 3000)
+  tab.click("Play range")
+  wait(5s)
+  expect tab.is_visible("Pause") and name_in(tab) == "Ada Kign"
+  tab.click("Cut")
+  wait(1s)
+  expect tab.is_visible("Play") and text_in(tab, ".clock") == "2.60 s of 14.40 s"
+}
