@@ -1,6 +1,7 @@
 // A Macro is a list of events in which every press has exactly one release. Only this file can make
 // one, so no recording, cut or loop can leave a key held.
-import ./events { Action, Control, Event, Millis, Point }
+import ./events { Action, Control, Event, Key, Millis, Modifier, Point }
+import ./meaning { Modifiers }
 
 // How many more times the control has been pressed than released.
 pub spec fn depth(events: [Event], control: Control) -> Int {
@@ -131,6 +132,14 @@ pub fn Builder.release(edit self, control: Control) {
     :key(key) => :key_up(key)
     :button => :button_up(@pointer)
   })
+}
+
+// Presses these modifiers, and releases the others.
+pub fn Builder.hold_just(edit self, modifiers: Modifiers) {
+  for modifier in Modifier.all {
+    key = Key.modifier(modifier)
+    @add(if modifiers.has(modifier) { :key_down(key) } else { :key_up(key) })
+  }
 }
 
 // The latest press is released first, so a modifier outlasts what it modifies.

@@ -1,5 +1,3 @@
-import ./events { Key }
-
 const shift = Key.modifier(:shift)
 const letter = Key.character('a')
 

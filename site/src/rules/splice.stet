@@ -1,7 +1,7 @@
 // The edits that are made by hand. Each one plays stretches of a macro into a new one, and mends
 // the seams between them.
 import ./clips { Clip }
-import ./events { Control, Event, Millis, Modifier }
+import ./events { Control, Event, Millis }
 import ./macro { Builder, Macro }
 import ./meaning { Context, Input, Modifiers, inputs }
 import ./tighten { apart_time }
@@ -85,16 +85,7 @@ fn Splicer.jump_to(edit self, target: Size) {
     }
   }
 
-  wanted = modifiers_after(@events[..target])
-  for modifier in Modifier.all {
-    @builder.add(
-      if wanted.has(modifier) {
-        :key_down(:modifier(modifier))
-      } else {
-        :key_up(:modifier(modifier))
-      }
-    )
-  }
+  @builder.hold_just(modifiers_after(@events[..target]))
 }
 
 fn begins_or_ends(event: Event, control: Control) -> Bool {

@@ -1,0 +1,90 @@
+import ./clips { clips_of }
+import ./form { final_form }
+import ./layout { Part }
+
+const shift = Modifiers { shift: true }
+const meta = Modifiers { meta: true }
+
+fn down(
+  edit recorder: Recorder,
+  at: Millis,
+  name: Str,
+  code: Str,
+  modifiers: Modifiers = Modifiers {},
+) {
+  _ = recorder.key_down(KeyReport { at, name, code, modifiers })
+}
+
+fn outline(recorder: Recorder) -> List<Text> {
+  clips_of(recorder.macro(1000)).map(clip => "{clip.name()} {clip.from}-{clip.to}")
+}
+
+test "a key is matched to its release though Shift went up first" {
+  var recorder = Recorder()
+  down(edit recorder, 10, "Shift", "ShiftLeft", modifiers: shift)
+  down(edit recorder, 20, "/", "Digit7", modifiers: shift)
+  recorder.key_up(KeyReport { at: 30, name: "Shift", code: "ShiftLeft" })
+  recorder.key_up(KeyReport { at: 40, name: "7", code: "Digit7" })
+  expect outline(recorder) == ["Shift 10-30", "“/” 20-40"]
+}
+
+test "letters are typed as they were reported, with or without Caps Lock" {
+  var recorder = Recorder()
+  down(edit recorder, 0, "Tab", "Tab")
+  down(edit recorder, 1, "A", "KeyA", modifiers: shift)
+  down(edit recorder, 2, "B", "KeyB")
+  down(edit recorder, 3, "c", "KeyC", modifiers: shift)
+  down(edit recorder, 4, "É", "Digit2", modifiers: shift)
+  expect final_form(recorder.macro(5)).name.text() == "ABcÉ"
+}
+
+test "keys that were pressed under Meta are released with it" {
+  var recorder = Recorder()
+  down(edit recorder, 10, "Meta", "MetaLeft", modifiers: meta)
+  down(edit recorder, 20, "v", "KeyV", modifiers: meta)
+  down(edit recorder, 30, "v", "KeyV", modifiers: meta)
+  recorder.key_up(KeyReport { at: 50, name: "Meta", code: "MetaLeft" })
+  expect outline(recorder) == ["Meta 10-50", "Meta+v 20-30", "Meta+v 30-50"]
+}
+
+test "a key that was down before the recording began is ignored" {
+  var recorder = Recorder()
+  _ = recorder.key_down(KeyReport { at: 10, name: "r", code: "KeyR" }, is_repeat: true)
+  recorder.key_up(KeyReport { at: 20, name: "r", code: "KeyR" })
+  expect recorder.events().is_empty()
+}
+
+test "a key that the form doesn't know is left to the browser" {
+  var recorder = Recorder()
+  expect not recorder.key_down(KeyReport { at: 10, name: "F5", code: "F5" })
+  expect recorder.events().is_empty()
+}
+
+test "hovering is thinned, and a drag is kept to its last point" {
+  var recorder = Recorder()
+  for step in 0..10 {
+    recorder.pointer_move(PointerReport { at: 10 * step, point: Part.name.point_at(step) })
+  }
+
+  expect recorder.events().size == 2
+  recorder.button_down(PointerReport { at: 100, point: Part.storage.point_at(20) })
+  recorder.pointer_move(PointerReport { at: 101, point: Part.storage.point_at(30) })
+  recorder.button_up(PointerReport { at: 102, point: Part.storage.point_at(90) })
+  expect recorder.events().size == 6 and final_form(recorder.macro(200)).storage == 40
+}
+
+test "a full recording is still within the limit" {
+  var recorder = Recorder()
+  all_four = Modifiers { control: true, alt: true, shift: true, meta: true }
+  while not recorder.is_full(0) {
+    down(
+      edit recorder,
+      0,
+      "a",
+      "KeyA",
+      modifiers: if recorder.events().size % 3 == 0 { all_four } else { shift },
+    )
+  }
+
+  expect most_events - 30 < recorder.macro(0).events.size <= most_events
+}
