@@ -15,6 +15,7 @@
   --on-tone: #10131a;
   --good: #5fe0b0;
   --caution: #ffc46b;
+  --live: #ff5d6c;
 }
 
 /* Each kind of clip has one color, wherever it's shown. */
@@ -24,12 +25,6 @@
 .tone-drag { --tone: #ff9ab8; }
 
 .app { max-width: 1500px; margin: 0 auto; padding: 0.75rem 1rem 2rem; outline: none; }
-
-.app > header { display: flex; flex-wrap: wrap; align-items: center; gap: 0.5rem 1rem; margin-bottom: 0.75rem; }
-.app > header hgroup { display: flex; flex: 1 1 14rem; flex-wrap: wrap; align-items: center; gap: 0 1rem; }
-.app > header h1 { display: flex; align-items: center; gap: 0.5rem; margin: 0; font-size: 1.25rem; }
-.app > header h1 svg { color: var(--good); }
-.app > header p { margin: 0; color: var(--muted-foreground); }
 
 main { display: grid; grid-template-columns: minmax(0, 3fr) minmax(0, 2fr); gap: 0.75rem; }
 

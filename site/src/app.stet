@@ -1,22 +1,27 @@
-import icons { Icon }
 import widgets/toasts
 import widgets/tooltips
+import ./state/recording
+import ./views/header { Header }
 import ./views/stage { Stage }
-import ./views/summary { Summary }
-import ./views/timeline { Timeline }
+import ./views/summary { RecordingTips, Summary }
+import ./views/timeline { LiveTimeline, Timeline }
 
 view Page() {
-  <div class="app dark">
-    <header>
-      <hgroup>
-        <h1><Icon name={icons.scissors}/>"Macro Trimmer"</h1>
-        <p>"Record a chore, cut the fumbles, and get a brisk replay with no key left held."</p>
-      </hgroup>
-    </header>
+  <div
+    class="app dark"
+    on.keydown={if recording.is_on { recording.key_down(event) }}
+    on.keyup={recording.key_up(event)}
+  >
+    <Header/>
     <main>
       <Stage/>
-      <Summary/>
-      <Timeline/>
+      if recording.is_on {
+        <RecordingTips/>
+        <LiveTimeline/>
+      } else {
+        <Summary/>
+        <Timeline/>
+      }
     </main>
     <tooltips.Tooltips/>
     <toasts.ToastList/>

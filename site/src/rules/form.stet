@@ -110,16 +110,19 @@ fn step_size(modifiers: Modifiers) -> Int {
   if modifiers.shift { 10 } else { 1 }
 }
 
-// The fields stay filled in, ready for a similar account.
-fn Form.add_account(edit self) {
-  @accounts.push(Account {
+// The account that's filled in.
+pub fn Form.account(self) -> Account {
+  Account {
     name: @name.text(),
     email: @email.text(),
     seats: @seats,
     storage: @storage,
     is_admin: @is_admin,
-  })
+  }
 }
+
+// The fields stay filled in, ready for a similar account.
+fn Form.add_account(edit self) { @accounts.push(@account()) }
 
 fn Form.stroke(edit self, key: Key, modifiers: Modifiers) {
   match key {

@@ -1,6 +1,6 @@
 // How the page writes times, keys and accounts.
 import ./events { Key }
-import ./form { Account }
+import ./form { Account, Form }
 
 // Rounds to hundredths, as in "1.25 s".
 pub fn seconds(time: Int) -> Text {
@@ -27,4 +27,10 @@ pub fn account_details(account: Account) -> Text {
 
 pub fn account_name(account: Account) -> Text {
   if account.name.is_empty() { "No name" } else { account.name }
+}
+
+// What a screen reader says in place of the form's picture.
+pub fn form_description(form: Form) -> Text {
+  account = form.account()
+  "{account_name(account)} · {account_details(account)} · focus on {form.focus?.label else "nothing"}"
 }

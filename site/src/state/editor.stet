@@ -16,6 +16,13 @@ pub var selection: Selection? = none
 pub live selected_clips = @selection?.clips(project.edited) else []
 pub live is_pinned = not @selected_clips.is_empty() and @selected_clips.all(clip => clip.is_pinned)
 
+// Replaces the recording, in a step that can be undone.
+pub fn open(macro: Macro) {
+  project.open(macro)
+  deselect()
+  player.seek(:edited, macro.length)
+}
+
 pub fn deselect() {
   @selection = none
   player.stop_looping()

@@ -61,6 +61,8 @@ pub fn stop_looping() {
   if @looped.take() is not none { @is_playing = false }
 }
 
+pub fn pause() { @is_playing = false }
+
 pub fn toggle_play() {
   if not @is_playing and @time == @macro.length { @position = 0 }
   @is_playing = not @is_playing

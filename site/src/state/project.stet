@@ -24,6 +24,10 @@ pub var pace: Pace = 60
 pub live cleaned = if @removes_traceless { clean(@edited) } else { Cleaned(@edited) }
 pub live tidied = @cleaned.tidied(if @removes_idle { @pace } else { none })
 
+pub fn open(macro: Macro) {
+  @history.change(edit @document, it => it = Document { original: macro, edited: macro })
+}
+
 pub fn change(macro: Macro) { @history.change(edit @document, it => it.edited = macro) }
 
 pub fn undo() { @history.undo(edit @document) }

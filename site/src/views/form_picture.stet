@@ -6,7 +6,7 @@ import ../rules/meaning { Clicks }
 import ../rules/scene { Scene }
 import ../rules/text_box { TextBox }
 
-pub view FormPicture(scene: Scene) {
+pub view FormPicture(scene: Scene, shows_pointer: Bool) {
   live form = scene.form
 
   <svg viewBox="0 0 {layout.width} {layout.height}" aria-hidden="true">
@@ -31,7 +31,7 @@ pub view FormPicture(scene: Scene) {
     <text class="value gigabytes" x="400" y={Part.storage.top + 21} text-anchor="end">
       "{@form.storage} GB"
     </text>
-    if scene.pointer is some(point) {
+    if shows_pointer and scene.pointer is some(point) {
       <Pointer point={point} is_down={scene.held.has(:button)} clicks={scene.clicks}/>
     }
   </svg>

@@ -9,7 +9,11 @@
   color-scheme: light;
 }
 
-.form { align-self: center; }
+#form { align-self: center; outline: none; }
+
+.recording { border-color: var(--live); box-shadow: 0 0 0 2px var(--live), 0 0 28px #ff5d6c40; }
+.recording #form { touch-action: none; }
+.on-air { flex: 1; margin: 0; color: var(--live); font-weight: 600; line-height: 2rem; font-variant-numeric: tabular-nums; }
 
 /* The list takes its height from the form, and scrolls. */
 .accounts {

@@ -3,19 +3,40 @@
 import icons { Icon }
 import ../rules/events { Control }
 import ../rules/form { Account }
-import ../rules/words { account_details, account_name, key_name, seconds }
+import ../rules/words { account_details, account_name, form_description, key_name, seconds }
 import ../state/player { Version }
+import ../state/recording
 import ./form_picture { FormPicture }
 
 pub view Stage() {
-  <section class="stage panel" aria-label="Practice form">
+  live scene = if recording.is_on { recording.scene } else { player.scene }
+
+  <section class="stage panel" class.recording={recording.is_on} aria-label="Practice form">
     <div class="paper">
-      <div class="form"><FormPicture scene={player.scene}/></div>
-      <Accounts accounts={player.scene.form.accounts}/>
+      <div
+        id="form"
+        role={if recording.is_on { "application" } else { "img" }}
+        aria-label={form_description(@scene.form)}
+        tabindex="-1"
+        data-tip={
+          if recording.is_on { none } else { "This is a replay. Record your own to use the form." }
+        }
+        on.pointerdown={recording.pointer_down(event)}
+        on.pointermove={recording.pointer_move(event)}
+        on.pointerup={recording.pointer_up(event)}
+        on.pointercancel={recording.pointer_cancel(event)}
+      >
+        <FormPicture scene={@scene} shows_pointer={not recording.is_on}/>
+      </div>
+      <Accounts accounts={@scene.form.accounts}/>
     </div>
     <div class="transport">
-      <Transport/>
-      <Held controls={player.scene.held}/>
+      if recording.is_on {
+        <p class="on-air">"Recording · {seconds(recording.elapsed)}"</p>
+      } else {
+        <Transport/>
+      }
+      <Held controls={@scene.held}/>
     </div>
   </section>
 }

@@ -24,8 +24,8 @@ pub view Scrubber(scale: Scale, on.scrub: Int, children: view(), ...div) {
   </div>
 }
 
-pub view Ruler(scale: Scale) {
-  live most = (if zoom.is_narrow { 4 } else { 16 }) * zoom.zoom
+pub view Ruler(scale: Scale, magnified: Int) {
+  live most = (if zoom.is_narrow { 4 } else { 16 }) * magnified
 
   <div class="ruler" aria-hidden="true">
     for time in ticks(scale.length, @most) {

@@ -32,3 +32,6 @@ dd b { color: var(--good); font-size: 1.5rem; line-height: 1.1; }
 .findings :global(svg) { flex: none; color: var(--muted-foreground); }
 .findings .guarded :global(svg) { color: var(--caution); }
 .findings .link { color: var(--muted-foreground); font-size: 0.85rem; white-space: nowrap; }
+
+.tips { justify-content: center; padding: 1rem 1.5rem; }
+.tips ul { margin: 0; color: var(--muted-foreground); line-height: 1.7; }

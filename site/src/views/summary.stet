@@ -30,6 +30,18 @@ pub view Summary() {
   </section>
 }
 
+pub view RecordingTips() {
+  <section class="summary tips panel">
+    <h2>"Add a test account, and don’t be careful"</h2>
+    <ul>
+      <li>"Click in the form or press Tab, and then type."</li>
+      <li>"Make typos, hesitate and change your mind. That’s what gets tidied."</li>
+      <li>"Double clicks, drags, Shift with the arrows, copy and paste all work."</li>
+      <li>"Press " <kbd>"Esc"</kbd> " to stop."</li>
+    </ul>
+  </section>
+}
+
 view Figure(name: Str, before: Str, after: Str) {
   <div><dt>{name}</dt><dd><span>"{before} → "</span><b>{after}</b></dd></div>
 }

@@ -1,4 +1,4 @@
-.timeline { grid-column: 1 / -1; --ruler-height: 24px; --lane-height: 30px; --ribbons-height: 48px; }
+.timeline { grid-column: 1 / -1; outline: none; --ruler-height: 24px; --lane-height: 30px; --ribbons-height: 48px; }
 
 .tracks { display: grid; grid-template-columns: auto minmax(0, 1fr); border-top: 1px solid var(--border); }
 
@@ -15,6 +15,7 @@
 
 .strip { position: relative; user-select: none; touch-action: none; cursor: col-resize; }
 
+.live .tracks { border: 0; padding-top: 0.4rem; pointer-events: none; }
 .tidied-strip :global(.clip) { cursor: inherit; }
 
 .idle {

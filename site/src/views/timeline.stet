@@ -5,6 +5,7 @@ import ../rules/lanes { Lane }
 import ../rules/report { idle_spans, waits }
 import ../state/player { Version }
 import ../state/project
+import ../state/recording
 import ../state/zoom
 import ./ribbons { Ribbons }
 import ./scale { Scale }
@@ -20,15 +21,12 @@ pub view Timeline() {
     zoom.reveal_playhead()
   }
 
-  <section class="timeline panel" aria-label="Timeline">
+  <section id="timeline" class="timeline panel" aria-label="Timeline" tabindex="-1">
     <Toolbar/>
     <div class="tracks">
       <div class="gutter">
         for version in Version.all {
-          <div>
-            <b class.shown={version == player.version}>{version.label}</b>
-            for lane in Lane.all { <span>{lane.label}</span> }
-          </div>
+          <LaneNames title={version.label} is_shown={version == player.version}/>
         }
       </div>
       <div id="frame">
@@ -42,12 +40,43 @@ pub view Timeline() {
   </section>
 }
 
+// The strip grows ten seconds at a time, so that its clips don't creep.
+pub view LiveTimeline() {
+  live scale = Scale {
+    length: (max(recording.elapsed, recording.draft.length) / 10_000 + 1) * 10_000,
+  }
+
+  <section class="timeline live panel" aria-label="Timeline">
+    <div class="tracks">
+      <div class="gutter"><LaneNames title="Recording" is_shown={false}/></div>
+      <div id="frame">
+        <div class="strip live-strip">
+          <Ruler scale={@scale} magnified={1}/>
+          <Lanes
+            clips={clips_of(recording.draft)}
+            hovers={hovers_of(recording.draft)}
+            scale={@scale}
+          />
+          <Playhead time={recording.elapsed} scale={@scale}/>
+        </div>
+      </div>
+    </div>
+  </section>
+}
+
+view LaneNames(title: Str, is_shown: Bool) {
+  <div>
+    <b class.shown={is_shown}>{title}</b>
+    for lane in Lane.all { <span>{lane.label}</span> }
+  </div>
+}
+
 view EditStrip() {
   live scale = Scale { length: project.edited.length }
 
   <div class="strip edit-strip">
     <Scrubber scale={@scale} on.scrub={player.seek(:edited, value)}>
-      <Ruler scale={@scale}/>
+      <Ruler scale={@scale} magnified={zoom.zoom}/>
     </Scrubber>
     if project.removes_idle {
       for span in idle_spans(project.edited) key span.from {
@@ -77,7 +106,7 @@ view TidiedStrip() {
         </Stretch>
       }
     }
-    <Ruler scale={@scale}/>
+    <Ruler scale={@scale} magnified={zoom.zoom}/>
     if player.version == :tidied { <Playhead time={player.time} scale={@scale}/> }
   </Scrubber>
 }

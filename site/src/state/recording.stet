@@ -1,0 +1,143 @@
+// A recording that's under way.
+import widgets/toasts
+import ../rules/events { Millis, Point }
+import ../rules/layout
+import ../rules/limits
+import ../rules/meaning { Modifiers }
+import ../rules/recorder { KeyReport, PointerReport, Recorder }
+import ../rules/scene { scene_after }
+import ./editor
+import ./player
+
+pub var is_on = false
+var recorder = Recorder()
+
+// When it began, on the clock of the browser's events and frames.
+var start_stamp = 0.0
+pub var elapsed: Millis = 0
+
+// The pointer that's down. A second finger is ignored.
+var pointer_id: Int? = none
+
+pub live scene = scene_after(@recorder.events())
+pub live draft = @recorder.macro(0)
+
+pub fn start(stamp: F64) {
+  editor.deselect()
+  player.pause()
+  (@is_on, @recorder, @start_stamp, @elapsed, @pointer_id) = (true, Recorder(), stamp, 0, none)
+  Window.focus("form")
+}
+
+pub fn stop(stamp: F64) {
+  if not @is_on { return }
+  @is_on = false
+  macro = @recorder.macro(time_of(stamp))
+  if macro.events.any(event => event.action.pressed() is not none) {
+    editor.open(macro)
+  } else {
+    toasts.show("Nothing was pressed, so the last recording is still here.")
+  }
+
+  Window.focus("timeline")
+}
+
+fn time_of(stamp: F64) -> Millis {
+  (stamp - @start_stamp).round().to_int_clamped(0, limits.longest_time - 1)
+}
+
+task keep_time {
+  run while @is_on
+
+  loop {
+    stamp = await Window.next_frame()
+    @elapsed = time_of(stamp)
+    stop_if_full(stamp)
+  }
+}
+
+// A key that's let go in another window is never reported.
+task release_on_leaving {
+  run while @is_on
+
+  loop {
+    await Window.wait_for(["blur"])
+    @recorder.release_all(@elapsed)
+    @pointer_id = none
+  }
+}
+
+fn stop_if_full(stamp: F64) {
+  if not @recorder.is_full(time_of(stamp)) { return }
+  toasts.show("The recording stopped, as it’s as long as one can be.", kind: :warning)
+  stop(stamp)
+}
+
+pub fn key_down(event: KeyEvent) {
+  if event.key == "Escape" { return stop(event.time_stamp) }
+  if @recorder.key_down(key_report(event), is_repeat: event.repeat) { event.prevent_default() }
+  stop_if_full(event.time_stamp)
+}
+
+pub fn key_up(event: KeyEvent) {
+  if not @is_on { return }
+  event.prevent_default()
+  @recorder.key_up(key_report(event))
+  stop_if_full(event.time_stamp)
+}
+
+pub fn pointer_down(event: PointerEvent) {
+  if not @is_on or event.button != 0 or is_another_pointer(event) { return }
+  @pointer_id = event.id
+  @recorder.button_down(pointer_report(event))
+  stop_if_full(event.time_stamp)
+}
+
+pub fn pointer_move(event: PointerEvent) {
+  if not @is_on or is_another_pointer(event) { return }
+  @recorder.pointer_move(pointer_report(event))
+  stop_if_full(event.time_stamp)
+}
+
+pub fn pointer_up(event: PointerEvent) {
+  if not @is_on or @pointer_id != event.id { return }
+  @pointer_id = none
+  @recorder.button_up(pointer_report(event))
+}
+
+// The browser gives no position when it takes a pointer over.
+pub fn pointer_cancel(event: PointerEvent) {
+  if not @is_on or @pointer_id != event.id { return }
+  @pointer_id = none
+  @recorder.release_all(time_of(event.time_stamp))
+}
+
+fn is_another_pointer(event: PointerEvent) -> Bool { @pointer_id is some(id) and id != event.id }
+
+fn key_report(event: KeyEvent) -> KeyReport {
+  modifiers = Modifiers {
+    control: event.ctrl,
+    alt: event.alt,
+    shift: event.shift,
+    meta: event.meta,
+  }
+
+  KeyReport { at: time_of(event.time_stamp), name: event.key, code: event.code, modifiers }
+}
+
+fn pointer_report(event: PointerEvent) -> PointerReport {
+  modifiers = Modifiers {
+    control: event.ctrl,
+    alt: event.alt,
+    shift: event.shift,
+    meta: event.meta,
+  }
+
+  scale = F64(layout.width) / max(event.width, 1.0)
+  point = Point {
+    x: (event.x * scale).round().to_int_clamped(0, layout.width),
+    y: (event.y * scale).round().to_int_clamped(0, layout.height),
+  }
+
+  PointerReport { at: time_of(event.time_stamp), point, modifiers }
+}

@@ -1,0 +1,121 @@
+import test_tabs { BrowserTab, css, open_blank_tab, open_tab, wait }
+import ../pages { keys_in, name_in, selection_in, text_in }
+import ../rules/layout { Part }
+
+with test_tabs
+
+fn start_recording() -> BrowserTab {
+  tab = open_tab("/")
+  tab.set_frame_rate(10)
+  tab.click("Record your own")
+  tab
+}
+
+fn aim(tab: BrowserTab, point: Point) {
+  scale = tab.bounding_box(css("#form")).width / 420.0
+  tab.point_at(css("#form"), F64(point.x) * scale, F64(point.y) * scale)
+}
+
+fn click_at(tab: BrowserTab, point: Point) {
+  aim(tab, point)
+  tab.pointer_down()
+  wait(50ms)
+  tab.pointer_up()
+  wait(50ms)
+}
+
+fn press_all(tab: BrowserTab, keys: Str) {
+  for key in keys.words() {
+    tab.press(key)
+    wait(100ms)
+  }
+}
+
+test "a chore is recorded, shown as it's done, and tidied" {
+  tab = start_recording()
+  click_at(tab, Part.name.middle())
+  press_all(tab, "shift+j x backspace o tab j")
+  expect name_in(tab) == "Jo" and keys_in(tab, "live") == "Jx⌫o⇥j"
+  aim(tab, Part.storage.point_at(30))
+  tab.pointer_down()
+  aim(tab, Part.storage.point_at(171))
+  tab.pointer_up()
+  click_at(tab, Part.add.middle())
+  tab.press("escape")
+  expect keys_in(tab, "edit") == "Jx⌫o⇥j" and keys_in(tab, "tidied") == "Jo⇥j"
+  expect text_in(tab, ".tidied-strip .lane-pointer .caption") == "Name|Storage|Add account"
+  expect text_in(tab, ".accounts li > *") == "Jo|j · 1 seat · 80 GB"
+}
+
+test "two quick clicks select a word, and two slow ones don't" {
+  tab = start_recording()
+  press_all(tab, "tab a b")
+  click_at(tab, Part.name.point_at(20))
+  wait(600ms)
+  click_at(tab, Part.name.point_at(20))
+  expect selection_in(tab) == ""
+  click_at(tab, Part.name.point_at(20))
+  expect selection_in(tab) == "ab"
+}
+
+test "keys that are down when the recording stops are released" {
+  tab = start_recording()
+  tab.press("tab")
+  tab.key_down("shift")
+  tab.key_down("a")
+  tab.key_repeat("a")
+  expect text_in(tab, ".held kbd") == "Shift|a" and name_in(tab) == "AA"
+  tab.click("Stop recording")
+  expect tab.is_visible("Nothing held") and name_in(tab) == "AA"
+}
+
+test "keys are released when the window loses the focus" {
+  tab = start_recording()
+  tab.key_down("shift")
+  expect text_in(tab, ".held kbd") == "Shift"
+  tab.hide()
+  tab.show()
+  expect tab.is_visible("Nothing held")
+}
+
+test "a second finger is ignored, and a touch that's interrupted is released" {
+  tab = open_blank_tab()
+  tab.add_touch_screen()
+  tab.visit("/")
+  tab.click("Record your own")
+  tab.finger_down(css("#form"), 130.0, 180.0)
+  tab.finger_down(css("#form"), 330.0, 230.0, finger: 2)
+  tab.finger_up(finger: 2)
+  expect text_in(tab, ".held kbd") == "Button"
+  tab.cancel_touch()
+  expect tab.is_visible("Nothing held") and text_in(tab, ".live-strip .caption") == "Storage"
+}
+
+test "an empty recording replaces nothing, and a real one can be undone" {
+  tab = start_recording()
+  aim(tab, Part.name.middle())
+  tab.press("escape")
+  expect tab.has_text(css(".toast"), "Nothing was pressed") and tab.is_disabled("Undo")
+  tab.click("Record your own")
+  press_all(tab, "tab k escape")
+  tab.click("Open the sample")
+  expect name_in(tab) == "Bea King"
+  tab.click("Undo")
+  expect keys_in(tab, "edit") == "⇥k"
+}
+
+test "the form can't be changed unless it's recording" {
+  tab = open_tab("/")
+  before = tab.name_of(css("#form"))
+  click_at(tab, Part.admin.middle())
+  tab.press("x")
+  expect tab.name_of(css("#form")) == before and tab.is_disabled("Undo")
+}
+
+test "a recording that's left running stops by itself" {
+  tab = start_recording()
+  tab.set_frame_rate(1)
+  press_all(tab, "tab k")
+  wait(10m)
+  expect tab.is_visible("Record your own") and keys_in(tab, "tidied") == "⇥k"
+}

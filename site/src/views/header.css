@@ -1,0 +1,11 @@
+.masthead { display: flex; flex-wrap: wrap; align-items: center; gap: 0.5rem; margin-bottom: 0.75rem; }
+
+hgroup { display: flex; flex: 1 1 16rem; flex-wrap: wrap; align-items: center; gap: 0 1rem; }
+h1 { display: flex; align-items: center; gap: 0.5rem; margin: 0; font-size: 1.4rem; }
+h1 :global(svg) { color: var(--good); }
+hgroup p { margin: 0; color: var(--muted-foreground); }
+
+.record { color: white; background: #cf2f3e; font-weight: 600; }
+.record:hover { background: #b92836; }
+.lamp { width: 0.7rem; height: 0.7rem; border-radius: 50%; background: white; }
+.lamp.square { border-radius: 2px; }

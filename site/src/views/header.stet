@@ -1,0 +1,26 @@
+import icons { Icon }
+import ../rules/sample { sample }
+import ../state/editor
+import ../state/project
+import ../state/recording
+
+pub view Header() {
+  <header class="masthead">
+    <hgroup>
+      <h1><Icon name={icons.scissors}/>"Macro Trimmer"</h1>
+      <p>"Record a chore, cut the fumbles, and get a brisk replay with no key left held."</p>
+    </hgroup>
+    if recording.is_on {
+      <button class="record" on.click={recording.stop(event.time_stamp)}>
+        <span class="lamp square"></span>"Stop recording"
+      </button>
+    } else {
+      if project.original != sample() {
+        <button class="ghost" on.click={editor.open(sample())}>"Open the sample"</button>
+      }
+      <button class="record" on.click={recording.start(event.time_stamp)}>
+        <span class="lamp"></span>"Record your own"
+      </button>
+    }
+  </header>
+}
