@@ -31,6 +31,11 @@ main { display: grid; grid-template-columns: minmax(0, 3fr) minmax(0, 2fr); gap:
 .panel { min-width: 0; border: 1px solid var(--border); border-radius: 12px; background: var(--card); }
 .panel h2 { margin: 0; font-size: 1rem; }
 
+.results { display: grid; grid-column: 1 / -1; grid-template-columns: repeat(2, minmax(0, 1fr)); gap: inherit; }
+
+.sheet { display: flex; flex-direction: column; gap: 0.6rem; padding: 0.85rem 1rem 1rem; }
+.sheet > header p { margin: 0.1rem 0 0; color: var(--muted-foreground); }
+
 @media (max-width: 1000px) {
-  main { grid-template-columns: minmax(0, 1fr); }
+  main, .results { grid-template-columns: minmax(0, 1fr); }
 }

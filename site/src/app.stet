@@ -1,6 +1,7 @@
 import widgets/toasts
 import widgets/tooltips
 import ./state/recording
+import ./views/comparison { Comparison }
 import ./views/header { Header }
 import ./views/stage { Stage }
 import ./views/summary { RecordingTips, Summary }
@@ -21,6 +22,7 @@ view Page() {
       } else {
         <Summary/>
         <Timeline/>
+        <div class="results"><Comparison/></div>
       }
     </main>
     <tooltips.Tooltips/>

@@ -1,6 +1,8 @@
 // The recording that's being worked on, and the tidied macro that follows from it.
 import extra/undo { History }
 import ../rules/cleaned { Cleaned }
+import ../rules/compare { compare }
+import ../rules/form { final_form }
 import ../rules/macro { Macro }
 import ../rules/sample { sample }
 import ../rules/tighten { Pace }
@@ -23,6 +25,9 @@ pub var pace: Pace = 60
 
 pub live cleaned = if @removes_traceless { clean(@edited) } else { Cleaned(@edited) }
 pub live tidied = @cleaned.tidied(if @removes_idle { @pace } else { none })
+
+pub live comparison = compare(final_form(@original), final_form(@tidied))
+pub live differences = @comparison.count(row => row.differs)
 
 pub fn open(macro: Macro) {
   @history.change(edit @document, it => it = Document { original: macro, edited: macro })

@@ -1,15 +1,16 @@
 .summary { display: flex; flex-direction: column; gap: 0.55rem; padding: 0.7rem 1rem 0.4rem; }
 
-header { display: flex; flex-wrap: wrap; align-items: center; justify-content: space-between; gap: 0.5rem; }
-
-dl { display: flex; gap: 1.5rem; margin: 0; }
+dl { display: flex; flex-wrap: wrap; justify-content: space-between; gap: 0.3rem 1rem; margin: 0; }
 dt { color: var(--muted-foreground); font-size: 0.8rem; }
 dd { margin: 0; white-space: nowrap; font-variant-numeric: tabular-nums; }
 dd span { color: var(--muted-foreground); }
-dd b { color: var(--good); font-size: 1.5rem; line-height: 1.1; }
+.verdict a { font-weight: 700; text-decoration: none; }
+.verdict.changed a { color: var(--caution); }
+.verdict a, dd b { color: var(--good); font-size: 1.5rem; line-height: 1.1; }
 
 .settings { display: flex; flex-wrap: wrap; align-items: center; gap: 0.2rem 0.75rem; }
-.pace { display: flex; flex: 1 1 12rem; align-items: center; gap: 0.5rem; }
+.settings button { margin-inline-start: auto; }
+.pace { display: flex; flex: 1 1 55%; align-items: center; gap: 0.5rem; }
 .pace input { flex: 1; min-width: 0; }
 .pace span { min-width: 5.8rem; color: var(--muted-foreground); font-variant-numeric: tabular-nums; }
 

@@ -8,23 +8,30 @@ import ../state/project
 
 pub view Summary() {
   <section class="summary panel" aria-label="Tidying">
-    <header>
-      <dl>
-        <Figure
-          name="Length"
-          before={seconds(project.edited.length)}
-          after={seconds(project.tidied.length)}
-        />
-        <Figure
-          name="Events"
-          before="{project.edited.events.size}"
-          after="{project.tidied.events.size}"
-        />
-      </dl>
-      <button disabled={project.tidied.events.is_empty()} on.click={player.play_tidied()}>
-        <Icon name={icons.fast_forward}/>"Play tidied"
-      </button>
-    </header>
+    <dl>
+      <Figure
+        name="Length"
+        before={seconds(project.edited.length)}
+        after={seconds(project.tidied.length)}
+      />
+      <Figure
+        name="Events"
+        before="{project.edited.events.size}"
+        after="{project.tidied.events.size}"
+      />
+      <div>
+        <dt>"Final form"</dt>
+        <dd class="verdict" class.changed={project.differences > 0}>
+          <a href="#comparison">
+            if project.differences == 0 {
+              "Identical"
+            } else {
+              {project.differences.with_noun("change", "changes")}
+            }
+          </a>
+        </dd>
+      </div>
+    </dl>
     <Settings/>
     <Findings/>
   </section>
@@ -43,7 +50,7 @@ pub view RecordingTips() {
 }
 
 view Figure(name: Str, before: Str, after: Str) {
-  <div><dt>{name}</dt><dd><span>"{before} → "</span><b>{after}</b></dd></div>
+  <div><dt>{name}</dt><dd class="figure"><span>"{before} → "</span><b>{after}</b></dd></div>
 }
 
 view Settings() {
@@ -79,6 +86,13 @@ view Settings() {
       />
       "Remove actions that left no trace"
     </label>
+    <button
+      class="small end"
+      disabled={project.tidied.events.is_empty()}
+      on.click={player.play_tidied()}
+    >
+      <Icon name={icons.fast_forward}/>"Play tidied"
+    </button>
   </div>
 }
 

@@ -8,7 +8,7 @@ test "the figures and the findings say what was tidied" {
   tab = open_tab("/")
 
   // There are 45 pauses of 60 ms, 22 of 50 ms, six moves of 15 ms, and a wait of 490 ms.
-  expect text_in(tab, ".summary dd") == "14.80 s → 4.38 s|124 → 74"
+  expect text_in(tab, ".figure") == "14.80 s → 4.38 s|124 → 74"
   expect tab.texts(css(".findings p")) == [
     "“gn”, Backspace ×2",
     "Click on Admin ×2",
@@ -25,10 +25,10 @@ test "each kind of tidying can be turned off" {
   tab = open_tab("/")
   expect tab.count(css(".idle")) == 15
   tab.click("Remove idle time")
-  expect text_in(tab, ".summary dd") == "14.80 s → 14.80 s|124 → 74"
+  expect text_in(tab, ".figure") == "14.80 s → 14.80 s|124 → 74"
   expect tab.count(css(".idle, .wait, .guarded")) == 0 and tab.is_disabled("Longest pause")
   tab.click("Remove actions that left no trace")
-  expect text_in(tab, ".summary dd") == "14.80 s → 14.80 s|124 → 124"
+  expect text_in(tab, ".figure") == "14.80 s → 14.80 s|124 → 124"
   expect tab.count(css(".removed")) == 0 and tab.is_visible("No actions were removed.")
 }
 
@@ -37,7 +37,7 @@ test "at the fastest pace, the two clicks still add two seats and the double cli
   tab.type("Longest pause", "10")
 
   // There are 67 pauses of 10 ms, six moves of 2 ms, and a wait of 540 ms.
-  expect text_in(tab, ".summary dd") == "14.80 s → 1.22 s|124 → 74"
+  expect text_in(tab, ".figure") == "14.80 s → 1.22 s|124 → 74"
   tab.click("Play tidied")
   wait(2s)
   expect text_in(tab, ".clock") == "1.22 s of 1.22 s"

@@ -118,7 +118,7 @@ test "cutting everything leaves a page that still works" {
   select_range(tab, 0, 14_800)
   tab.click("Cut")
   expect status_of(tab) == "There’s nothing here. Record a chore, or undo."
-  expect text_in(tab, ".summary dd") == "0.00 s → 0.00 s|0 → 0" and tab.is_disabled("Play tidied")
+  expect text_in(tab, ".figure") == "0.00 s → 0.00 s|0 → 0" and tab.is_disabled("Play tidied")
   tab.click("Play")
   wait(1s)
   expect tab.is_visible("Play")
