@@ -36,6 +36,9 @@ main { display: grid; grid-template-columns: minmax(0, 3fr) minmax(0, 2fr); gap:
 .sheet { display: flex; flex-direction: column; gap: 0.6rem; padding: 0.85rem 1rem 1rem; }
 .sheet > header p { margin: 0.1rem 0 0; color: var(--muted-foreground); }
 
+.sheet table { --row-background: var(--card); font-size: 0.93rem; }
+.sheet :is(th, td) { height: auto; padding-block: 0.4rem; background: var(--card); }
+
 @media (max-width: 1000px) {
   main, .results { grid-template-columns: minmax(0, 1fr); }
 }

@@ -3,6 +3,7 @@ import widgets/tooltips
 import ./state/recording
 import ./views/comparison { Comparison }
 import ./views/header { Header }
+import ./views/output { Output }
 import ./views/stage { Stage }
 import ./views/summary { RecordingTips, Summary }
 import ./views/timeline { LiveTimeline, Timeline }
@@ -22,7 +23,7 @@ view Page() {
       } else {
         <Summary/>
         <Timeline/>
-        <div class="results"><Comparison/></div>
+        <div class="results"><Output/><Comparison/></div>
       }
     </main>
     <tooltips.Tooltips/>

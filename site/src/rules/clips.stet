@@ -1,6 +1,5 @@
 // A clip is one press with its release, and any repeats or dragging between them.
-import ./events { Control, Event, Millis, Modifier, Point, other_case }
-import ./form { is_shortcut }
+import ./events { Control, Event, Millis, Modifier, Point }
 import ./layout { part_at }
 import ./macro { Macro }
 import ./meaning { Input, Modifiers, inputs, is_same_spot }
@@ -81,13 +80,6 @@ pub fn Clip.point(self) -> Point? {
   if @input is :press(point, _, _) { point } else { none }
 }
 
-// The character that the clip types, if it isn't a shortcut.
-pub fn Clip.typed(self) -> Char? {
-  :stroke(:character(character), modifiers) = @input else return none
-  if is_shortcut(modifiers) { return none }
-  if modifiers.shift { other_case(character) } else { character }
-}
-
 // What's written on the clip, where there's little room.
 pub fn Clip.label(self) -> Text {
   match @control {
@@ -97,7 +89,7 @@ pub fn Clip.label(self) -> Text {
     :key(:modifier(modifier)) => modifier.label
     :key(:named(named)) => named.symbol
     :key(:character(' ')) => "␣"
-    :key(:character(character)) => "{@typed() else character}"
+    :key(:character(character)) => "{@input.typed() else character}"
   }
 }
 
@@ -110,7 +102,7 @@ pub fn Clip.name(self) -> Text {
   name = match @input {
     :press(_, held, _) if @kind == :drag => "{prefix(held)}Drag on {@target()}"
     :press(_, held, clicks) => "{prefix(held)}{clicks.label} on {@target()}"
-    :stroke(_, _) if @typed() is some(character) and character != ' ' => "“{character}”"
+    :stroke(_, _) if @input.typed() is some(character) and character != ' ' => "“{character}”"
     :stroke(key, held) => "{prefix(held)}{key_name(key)}"
     else => @label()
   }

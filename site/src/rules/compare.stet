@@ -40,7 +40,7 @@ fn readings(form: Form) -> List<(Text, Text)> {
     ("Storage", "{form.storage} GB"),
     ("Admin", if form.is_admin { "yes" } else { "no" }),
     ("Focus", form.focus?.label else "nowhere"),
-    ("Selection", form.focused_box().map(box => selection_text(box)) else "none"),
+    ("Selection", if form.focused_box() is some(box) { selection_text(box) } else { "none" }),
     ("Clipboard", quoted(text_of(form.clipboard))),
   ]
 }

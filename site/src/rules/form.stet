@@ -1,6 +1,6 @@
 // The practice form. Recording, scrubbing and the cleanup's check all run this one model, so they
 // can't disagree about what an event does.
-import ./events { Key, NamedKey, Point, other_case }
+import ./events { Key, NamedKey, Point }
 import ./layout { Part, character_width, part_at }
 import ./macro { Macro }
 import ./meaning { Clicks, Input, Modifiers, inputs }
@@ -128,15 +128,10 @@ fn Form.stroke(edit self, key: Key, modifiers: Modifiers) {
   match key {
     :named(:tab) => @tab(is_backward: modifiers.shift)
     :named(named) => @press_named(named, modifiers)
-    :character(character) if is_shortcut(modifiers) => @run_shortcut(character)
+    :character(character) if modifiers.make_shortcut() => @run_shortcut(character)
     :character(character) => @type_character(character, modifiers)
     :modifier(_) => {}
   }
-}
-
-// Ctrl with Alt is how some keyboards report AltGr, which types characters.
-pub fn is_shortcut(modifiers: Modifiers) -> Bool {
-  modifiers.meta or (modifiers.control and not modifiers.alt)
 }
 
 fn Form.tab(edit self, is_backward: Bool) {
@@ -159,7 +154,7 @@ fn Form.press_named(edit self, key: NamedKey, modifiers: Modifiers) {
 
 fn Form.type_character(edit self, character: Char, modifiers: Modifiers) {
   if edit @focused_box() is some(box) {
-    box.insert([if modifiers.shift { other_case(character) } else { character }])
+    box.insert([modifiers.cased(character)])
   } else if character == ' ' and @focus is some(part) {
     @activate(part, modifiers)
   }

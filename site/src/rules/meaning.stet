@@ -1,6 +1,6 @@
 // An event doesn't say all that it means. Which modifiers apply to it, and whether a click is a
 // double click, depend on the events before it. This file works that out, as a desktop would.
-import ./events { Action, Event, Key, Millis, Modifier, Point }
+import ./events { Action, Event, Key, Millis, Modifier, Point, other_case }
 
 // A press adds to the last click if it comes within this time and this distance of it.
 pub const double_click_time = 500
@@ -20,6 +20,13 @@ pub fn Modifiers.has(self, modifier: Modifier) -> Bool {
     :shift => @shift
     :meta => @meta
   }
+}
+
+// Ctrl with Alt is how some keyboards report AltGr, which types characters.
+pub fn Modifiers.make_shortcut(self) -> Bool { @meta or (@control and not @alt) }
+
+pub fn Modifiers.cased(self, character: Char) -> Char {
+  if @shift { other_case(character) } else { character }
 }
 
 fn Modifiers.setting(self, modifier: Modifier, is_down: Bool) -> Modifiers {
@@ -47,6 +54,19 @@ pub type Input =
   | move(Point, Modifiers)
   | lift(Point, Modifiers)
   | nothing
+
+pub fn Input.modifiers(self) -> Modifiers {
+  match self {
+    :stroke(_, held) | :press(_, held, _) | :move(_, held) | :lift(_, held) => held
+    :nothing => Modifiers {}
+  }
+}
+
+// The character that it types, if it isn't a shortcut.
+pub fn Input.typed(self) -> Char? {
+  :stroke(:character(character), held) = self else return none
+  if held.make_shortcut() { none } else { held.cased(character) }
+}
 
 pub fn is_same_spot(a: Point, b: Point) -> Bool {
   (Int(a.x) - b.x).abs() <= double_click_pixels and (Int(a.y) - b.y).abs() <= double_click_pixels

@@ -58,14 +58,17 @@ fn describe(run: [Clip]) -> Text {
   phrases.join(", ")
 }
 
-fn is_one_character(clip: Clip) -> Bool { clip.typed() is not none and clip.repeats == 0 }
+fn is_one_character(clip: Clip) -> Bool { clip.input.typed() is not none and clip.repeats == 0 }
 
 fn is_alike(a: Clip, b: Clip) -> Bool {
   (is_one_character(a) and is_one_character(b)) or a.name() == b.name()
 }
 
 fn phrase(alike: [Clip]) -> Text {
-  if is_one_character(alike[0]) { return "“{text_of(alike.filter_map(clip => clip.typed()))}”" }
+  if is_one_character(alike[0]) {
+    return "“{text_of(alike.filter_map(clip => clip.input.typed()))}”"
+  }
+
   if alike.size == 1 { alike[0].name() } else { "{alike[0].name()} ×{alike.size}" }
 }
 

@@ -49,7 +49,7 @@ test "keeping a span keeps its modifiers" {
 
 test "each turn of a loop has the modifiers that were recorded" {
   looped = loop_span(shouting(), Span { from: 390, to: 650 }, 3)
-  expect clips_of(looped).filter_map(clip => clip.typed())
+  expect clips_of(looped).filter_map(clip => clip.input.typed())
     == ['A', 'B', 'C', 'd', 'C', 'd', 'C', 'd']
   expect looped.length == 750 + 2 * 260
 }

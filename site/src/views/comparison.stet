@@ -4,7 +4,7 @@ import ../state/project
 
 pub view Comparison() {
   live columns = [
-    data_table.column("part", "Part", sortable: false),
+    data_table.column("part", "Part", sortable: false, width: 104),
     data_table.column("original", "Original recording", sortable: false),
     data_table.column("tidied", "Tidied macro", sortable: false),
   ]
