@@ -1,19 +1,17 @@
 import widgets/toasts
 import widgets/tooltips
+import ./state/commands
 import ./state/recording
 import ./views/comparison { Comparison }
 import ./views/header { Header }
+import ./views/help { Help }
 import ./views/output { Output }
 import ./views/stage { Stage }
 import ./views/summary { RecordingTips, Summary }
 import ./views/timeline { LiveTimeline, Timeline }
 
 view Page() {
-  <div
-    class="app dark"
-    on.keydown={if recording.is_on { recording.key_down(event) }}
-    on.keyup={recording.key_up(event)}
-  >
+  <div class="app dark" on.keydown={commands.key_down(event)} on.keyup={recording.key_up(event)}>
     <Header/>
     <main>
       <Stage/>
@@ -26,6 +24,7 @@ view Page() {
         <div class="results"><Output/><Comparison/></div>
       }
     </main>
+    if commands.shows_help { <Help/> }
     <tooltips.Tooltips/>
     <toasts.ToastList/>
   </div>

@@ -40,6 +40,24 @@ pub fn select_clip(clip: Clip) {
   player.seek(:edited, clip.from)
 }
 
+// These go on from the selected clip, or else from the playhead.
+pub fn select_next_clip() {
+  player.switch_to(:edited)
+  from = if @selection is some(:clip(clip)) {
+    clip.first + 1
+  } else {
+    project.edited.count_before(player.time)
+  }
+
+  select_clip(clips_of(project.edited).first_where(clip => clip.first >= from) else return)
+}
+
+pub fn select_previous_clip() {
+  player.switch_to(:edited)
+  end = if @selection is some(:clip(clip)) { clip.first } else { player.played }
+  select_clip(clips_of(project.edited).last_where(clip => clip.first < end) else return)
+}
+
 // The range ends where it did, or else at the end of the edit.
 pub fn mark_start() {
   player.switch_to(:edited)

@@ -61,6 +61,14 @@ pub fn stop_looping() {
   if @looped.take() is not none { @is_playing = false }
 }
 
+pub fn step_back() {
+  seek(@version, @macro.events[..@macro.count_before(@time)].last()?.at else 0)
+}
+
+pub fn step_forward() {
+  seek(@version, @macro.events.get(@played)?.at else @macro.length)
+}
+
 pub fn pause() { @is_playing = false }
 
 pub fn toggle_play() {

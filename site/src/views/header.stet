@@ -1,5 +1,6 @@
 import icons { Icon }
 import ../rules/sample { sample }
+import ../state/commands
 import ../state/editor
 import ../state/project
 import ../state/recording
@@ -15,6 +16,14 @@ pub view Header() {
         <span class="lamp square"></span>"Stop recording"
       </button>
     } else {
+      <button
+        class="icon ghost wide-only"
+        aria-label="Keyboard shortcuts"
+        data-tip="Keyboard shortcuts"
+        on.click={commands.show_help(true)}
+      >
+        <Icon name={icons.keyboard}/>
+      </button>
       if project.original != sample() {
         <button class="ghost" on.click={editor.open(sample())}>"Open the sample"</button>
       }
