@@ -1,4 +1,5 @@
 // What a macro is made of: keys, the pointer's button, and the things that happen to them.
+import json { Json }
 
 pub table Modifier | label: Str | web_name: Str {
   control          | "Ctrl"     | "Control"
@@ -43,7 +44,7 @@ pub type Action =
 pub type Millis = Size
 
 // The cleanup leaves a press alone if it's pinned.
-pub data Event { at: Millis, action: Action, is_pinned: Bool = false }
+pub data Event is Json { at: Millis, action: Action, is_pinned: Bool = false }
 
 pub fn Action.pressed(self) -> Control? {
   match self {

@@ -4,6 +4,9 @@ import ./layout { Part }
 import ./macro { Macro }
 import ./script { Script }
 
+// Just after the double click, when there's text, a selection and an account to see.
+pub const poster_time = 12_900
+
 pub fn sample() -> Macro {
   var script = Script()
   script.wait(300)

@@ -1,5 +1,6 @@
 // The playhead, and what the form looks like there.
 import ../rules/events { Millis }
+import ../rules/sample
 import ../rules/scene { scene_after }
 import ../rules/splice { Span }
 import ./project
@@ -10,7 +11,7 @@ pub table Version | label: Str {
 }
 
 pub var version = Version.edited
-var position: Millis = 0
+var position: Millis = if project.is_sample { sample.poster_time } else { project.edited.length }
 pub var is_playing = false
 
 // The range of the edit that's being played over and over.

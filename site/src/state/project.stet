@@ -1,21 +1,25 @@
 // The recording that's being worked on, and the tidied macro that follows from it.
+import storage
 import extra/undo { History }
 import ../rules/cleaned { Cleaned }
 import ../rules/compare { compare }
+import ../rules/document { Document }
 import ../rules/form { final_form }
 import ../rules/macro { Macro }
 import ../rules/sample { sample }
 import ../rules/tighten { Pace }
 import ../rules/traceless { clean }
 
-// `edited` is `original` after the cuts, loops and pins that were made by hand.
-data Document { original: Macro, edited: Macro }
+// Each tab works on its own copy, and the last one to change anything is the one that's kept.
+live slot = storage.slot("macro", Document.of(sample()).saved())
 
-var document = Document { original: sample(), edited: sample() }
+var document = @slot.value.restored() else Document.of(sample())
 var history = History<Document>.new(max_steps: 200)
 
 pub live original = @document.original
 pub live edited = @document.edited
+pub live is_sample = @original == sample()
+pub live has_edits = @edited != @original
 pub live can_undo = @history.can_undo()
 pub live can_redo = @history.can_redo()
 
@@ -29,15 +33,26 @@ pub live tidied = @cleaned.tidied(if @removes_idle { @pace } else { none })
 pub live comparison = compare(final_form(@original), final_form(@tidied))
 pub live differences = @comparison.count(row => row.differs)
 
-pub fn open(macro: Macro) {
-  @history.change(edit @document, it => it = Document { original: macro, edited: macro })
+pub fn open(recording: Macro) { replace_document(Document.of(recording)) }
+
+pub fn change(macro: Macro) {
+  replace_document(Document { original: @original, edited: macro })
 }
 
-pub fn change(macro: Macro) { @history.change(edit @document, it => it.edited = macro) }
+fn replace_document(next: Document) {
+  @history.change(edit @document, it => it = next)
+  save()
+}
 
-pub fn undo() { @history.undo(edit @document) }
+pub fn undo() {
+  if @history.undo(edit @document) { save() }
+}
 
-pub fn redo() { @history.redo(edit @document) }
+pub fn redo() {
+  if @history.redo(edit @document) { save() }
+}
+
+fn save() { @slot.set(@document.saved()) }
 
 pub fn set_removes_traceless(is_on: Bool) { @removes_traceless = is_on }
 

@@ -20,7 +20,10 @@ pub var elapsed: Millis = 0
 var pointer_id: Int? = none
 
 pub live scene = scene_after(@recorder.events())
-pub live draft = @recorder.macro(0)
+
+// A clip grows for as long as it's held. Otherwise the draft needn't follow the clock.
+live draft_end = if @scene.held.is_empty() { 0 } else { @elapsed }
+pub live draft = @recorder.macro(@draft_end)
 
 pub fn start(stamp: F64) {
   editor.deselect()

@@ -24,7 +24,7 @@ pub view Header() {
       >
         <Icon name={icons.keyboard}/>
       </button>
-      if project.original != sample() {
+      if not project.is_sample {
         <button class="ghost" on.click={editor.open(sample())}>"Open the sample"</button>
       }
       <button class="record" on.click={recording.start(event.time_stamp)}>

@@ -43,3 +43,11 @@
 @container (max-width: 80px) {
   .wait span { display: none; }
 }
+
+.legend { display: flex; flex-wrap: wrap; justify-content: end; gap: 0.2rem 1.1rem; margin: -0.2rem 0.75rem 0.5rem; padding: 0; }
+.legend li { display: flex; align-items: center; gap: 0.4rem; margin: 0; color: var(--muted-foreground); font-size: 0.8rem; }
+.legend i { width: 16px; height: 12px; border-radius: 2px; }
+.legend .idle-swatch { background: repeating-linear-gradient(135deg, #ffffff40 0 2px, transparent 2px 5px); }
+.legend .removed-swatch { border: 1px dashed; }
+.legend .hover-swatch { height: 0; border-top: 2px dotted; }
+.legend .pin-swatch { width: 8px; height: 8px; border-radius: 50%; background: var(--good); }

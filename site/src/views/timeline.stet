@@ -37,7 +37,17 @@ pub view Timeline() {
         </div>
       </div>
     </div>
+    <Legend/>
   </section>
+}
+
+view Legend() {
+  <ul class="legend" aria-label="Legend">
+    <li><i class="idle-swatch"></i>"Idle time"</li>
+    <li><i class="removed-swatch"></i>"Left no trace"</li>
+    <li><i class="hover-swatch"></i>"Pointer moving"</li>
+    <li><i class="pin-swatch"></i>"Pinned"</li>
+  </ul>
 }
 
 // The strip grows ten seconds at a time, so that its clips don't creep.

@@ -1,6 +1,5 @@
 // The timeline's buttons, and a line that says what's selected.
 import icons { Icon }
-import ../rules/sample { sample }
 import ../state/editor { Turns }
 import ../state/player
 import ../state/project
@@ -60,7 +59,7 @@ pub view Toolbar() {
       <Tool
         label="Discard all edits"
         icon={icons.rotate_ccw}
-        disabled={project.edited == project.original}
+        disabled={not project.has_edits}
         on.click={editor.revert()}
       />
       <Tool
@@ -111,7 +110,7 @@ view Status() {
       "There’s nothing here. Record a chore, or undo."
     } else {
       "Click a clip, or drag across your edit to select a range."
-      if project.edited == sample() { <b>" Try cutting the stray “z” at 6 s."</b> }
+      if project.is_sample and not project.has_edits { <b>" Try cutting the stray “z” at 6 s."</b> }
     }
   </p>
 }

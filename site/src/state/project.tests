@@ -1,0 +1,45 @@
+import test_tabs { css, open_blank_tab, open_tab }
+import ../pages { keys_in, name_in, select_range, selection_in, text_in }
+
+with test_tabs
+
+test "the sample opens at its double click" {
+  tab = open_tab("/")
+  expect name_in(tab) == "Ada King" and selection_in(tab) == "Ada"
+}
+
+test "an edit, its pins and its original outlast a reload, and so does an undo" {
+  tab = open_tab("/")
+  tab.click("Keep Ctrl with no other key at 11.70 s")
+  select_range(tab, 6000, 6300)
+  tab.click("Cut")
+  tab.reload()
+  expect keys_in(tab, "tidied") == "Ada␣King⇥qa@ex.devBea↵"
+    and text_in(tab, ".verdict") == "3 changes"
+  expect text_in(tab, ".tidied-strip .pinned") == "Ctrl"
+  tab.click("Discard all edits")
+  tab.click("Undo")
+  tab.reload()
+  expect text_in(tab, ".verdict") == "3 changes"
+}
+
+fn saved_with(events: Str) -> Text {
+  macro = `{"length":100,"events":[` + events + `]}`
+  `{"original":` + macro + `,"edited":` + macro + `}`
+}
+
+test "a saved press that has no release is given one" {
+  tab = open_blank_tab()
+  tab.store(:local, "macro", saved_with(`{"at":5,"action":{"key_down":{"named":"tab"}}}`))
+  tab.visit("/")
+  expect keys_in(tab, "edit") == "⇥" and text_in(tab, ".output header p") == "1 press and 1 release"
+}
+
+test "if what's saved can't be used, the sample opens" {
+  for text in ["nonsense", saved_with(`{"at":9000000000,"action":{"key_down":{"named":"tab"}}}`)] {
+    tab = open_blank_tab()
+    tab.store(:local, "macro", text)
+    tab.visit("/")
+    expect name_in(tab) == "Ada King"
+  }
+}
