@@ -92,14 +92,6 @@ pub fn trim() {
 pub fn loop_selection(turns: Turns) {
   span = @selection?.span() else return
   looped = loop_span(project.edited, span, turns)
-  if not is_within_limits(looped) {
-    toasts.show(
-      "That’s too long. A macro can have {most_events.with_commas()} events, and last ten minutes.",
-      kind: :warning,
-    )
-    return
-  }
-
   change(looped, playhead: Int(span.to) + looped.length - project.edited.length)
 }
 
@@ -123,6 +115,12 @@ pub fn redo() {
 pub fn revert() { change(project.original, playhead: project.original.length) }
 
 fn change(take edited: Macro, playhead: Int = 0) {
+  if not is_within_limits(edited) {
+    limit = "A macro can have {most_events.with_commas()} events, and last ten minutes."
+    toasts.show("That’s too long. {limit}", kind: :warning)
+    return
+  }
+
   project.change(edited)
   deselect()
   player.seek(:edited, playhead)

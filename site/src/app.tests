@@ -1,0 +1,61 @@
+import json
+import test_tabs { BrowserTab, css, open_blank_tab, open_tab }
+import ./pages { keys_in, select_range, text_in }
+import ./rules/document { Document }
+import ./rules/macro { Macro }
+import ./rules/script { Script }
+
+with test_tabs
+
+fn open_with(macro: Macro) -> BrowserTab {
+  tab = open_blank_tab()
+  tab.store(:local, "macro", json.encode(Document.of(macro).saved()))
+  tab.visit("/")
+  tab
+}
+
+// This is near the limit, and is hard work for the cleanup: some 1,400 keys, of which all but the
+// last few are typed over.
+fn longest_scribble() -> Macro {
+  var script = Script()
+  script.press(:tab)
+  for _ in 0..107 {
+    script.write("lorem ipsum.")
+    script.chord(:control, :character('a'))
+  }
+
+  script.macro()
+}
+
+test "the longest recording is tidied" {
+  set_time_limit(120s)
+  tab = open_with(longest_scribble())
+  expect keys_in(tab, "tidied") == "⇥lorem␣ipsum.a" and text_in(tab, ".verdict") == "Identical"
+}
+
+test "the sample can be looped up to the limit" {
+  set_time_limit(120s)
+  tab = open_tab("/")
+  select_range(tab, 0, 14_800)
+  tab.type("Times to play the loop", "24")
+  tab.click("Loop")
+  expect text_in(tab, ".accounts h2") == "Test accounts 48"
+}
+
+test "the page fits a phone" {
+  tab = open_blank_tab()
+  tab.resize(360, 740)
+  tab.visit("/")
+  expect not tab.overflows_horizontally(css("html"))
+  tab.click("JSON")
+  expect not tab.overflows_horizontally(css("html"))
+  tab.click("Record your own")
+  expect not tab.overflows_horizontally(css("html"))
+}
+
+test "nothing that's done at random breaks the page" {
+  set_time_limit(120s)
+  tab = open_tab("/")
+  tab.set_frame_rate(2)
+  tab.run_random_steps(150)
+}
