@@ -41,4 +41,5 @@ main { display: grid; grid-template-columns: minmax(0, 3fr) minmax(0, 2fr); gap:
 
 @media (max-width: 1000px) {
   main, .results { grid-template-columns: minmax(0, 1fr); }
+  .results { order: 2; }
 }

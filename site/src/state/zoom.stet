@@ -15,11 +15,16 @@ pub fn zoom_in() { @zoom = min(@zoom * 2, closest) }
 
 pub fn zoom_out() { @zoom = max(@zoom / 2, 1) }
 
-// Scrolls sideways to put the playhead in the middle, if it has left the frame.
+// Scrolls sideways to put the playhead in the middle, if it has left the frame. While it's being
+// dragged, it's only brought back to the edge, or the timeline would leap under the pointer.
 pub fn reveal_playhead() {
   if @zoom == 1 { return }
-  (some(frame), some(reel), some(playhead)) =
-    (page.rect("#frame"), page.rect(".reel"), page.rect(".playhead")) else return
-  if frame.x <= playhead.x <= frame.x + frame.width { return }
-  Window.scroll("frame", (playhead.x - reel.x - frame.width / 2.0).to_int_clamped(0, 1_000_000), 0)
+  frame = page.rect("#frame") else return
+  reel = page.rect(".reel") else return
+  x = page.rect(".playhead")?.x else return
+  if frame.x <= x <= frame.x + frame.width { return }
+
+  is_dragging = not Window.find(".strip:active", "").is_empty()
+  wanted = if is_dragging { (x - frame.x).clamp(0.0, frame.width) } else { frame.width / 2.0 }
+  Window.scroll("frame", (x - reel.x - wanted).to_int_clamped(0, 1_000_000), 0)
 }

@@ -24,7 +24,6 @@ pub view Comparison() {
     <data_table.Table
       table={@table}
       label="The final form, before and after"
-      cards={false}
       style.max-height="27rem"
     >
       view cell(row, field) {

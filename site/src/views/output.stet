@@ -52,7 +52,7 @@ pub view Output() {
 view EventTable(entries: [Entry]) {
   live columns = [
     data_table.column("at", "Time (ms)", sortable: false, width: 96, numeric: true),
-    data_table.column("kind", "Event", sortable: false),
+    data_table.column("kind", "Event", sortable: false, width: 124),
     data_table.column("target", "Key or place", sortable: false),
     data_table.column("meaning", "Meaning", sortable: false),
   ]

@@ -40,7 +40,7 @@
 }
 
 .transport { display: flex; flex-wrap: wrap; align-items: center; gap: 0.5rem 0.75rem; padding: 0.5rem 0.75rem; }
-.transport input[type="range"] { flex: 1 1 4rem; width: auto; min-width: 0; }
+.transport input[type="range"] { flex: 1 1 5rem; width: auto; min-width: 0; }
 .clock { min-width: 7.5rem; text-align: right; font-variant-numeric: tabular-nums; font-size: 0.85rem; }
 
 .held { display: flex; justify-content: end; gap: 0.25rem; width: 8rem; overflow: hidden; font-size: 0.8rem; }
@@ -49,5 +49,6 @@
 
 @media (max-width: 640px) {
   .paper { grid-template-columns: 1fr; }
+  .clock { flex: 1; text-align: left; }
   .accounts { height: 8rem; padding-top: 0.6rem; }
 }

@@ -10,8 +10,8 @@ dd span { color: var(--muted-foreground); }
 
 .settings { display: flex; flex-wrap: wrap; align-items: center; gap: 0.2rem 0.75rem; }
 .settings button { margin-inline-start: auto; }
-.pace { display: flex; flex: 1 1 55%; align-items: center; gap: 0.5rem; }
-.pace input { flex: 1; min-width: 0; }
+.pace { display: flex; flex: 1 1 50%; align-items: center; gap: 0.5rem; }
+.pace input { flex: 1; width: 3rem; min-width: 0; }
 .pace span { min-width: 5.8rem; color: var(--muted-foreground); font-variant-numeric: tabular-nums; }
 
 /* The list takes whatever height the stage leaves, and scrolls. */
@@ -36,3 +36,9 @@ dd span { color: var(--muted-foreground); }
 
 .tips { justify-content: center; padding: 1rem 1.5rem; }
 .tips ul { margin: 0; color: var(--muted-foreground); line-height: 1.7; }
+
+/* In one column, the timeline comes straight after the form that it scrubs. */
+@media (max-width: 1000px) {
+  .summary:not(.tips) { order: 1; }
+  .findings { flex: none; max-height: 16rem; contain: none; }
+}

@@ -127,9 +127,7 @@ view Findings() {
     for pause in @pauses {
       <li class="guarded">
         <Icon name={icons.shield_check}/>
-        <p>
-          "Waits {seconds(pause.span.length())} so that two clicks on {pause.target} aren’t a double click"
-        </p>
+        <p>"Waits {seconds(pause.span.length())} to avoid a double click on {pause.target}"</p>
       </li>
     }
     if @removed.is_empty() and @hovers == 0 and @pauses.is_empty() {

@@ -14,7 +14,7 @@ test "the figures and the findings say what was tidied" {
     "Click on Admin ×2",
     "Ctrl with no other key",
     "36 pointer moves with the button up",
-    "Waits 0.49 s so that two clicks on More seats aren’t a double click",
+    "Waits 0.49 s to avoid a double click on More seats",
   ]
   expect text_in(tab, ".edit-strip .removed") == "Ctrl|g|n|⌫|⌫|Admin|Admin"
   expect tab.texts(css(".tidied-strip .lane-keys .clip")).join("") == "Ada␣King⇥qa@ex.devzBea↵"

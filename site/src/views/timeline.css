@@ -49,5 +49,5 @@
 .legend i { width: 16px; height: 12px; border-radius: 2px; }
 .legend .idle-swatch { background: repeating-linear-gradient(135deg, #ffffff40 0 2px, transparent 2px 5px); }
 .legend .removed-swatch { border: 1px dashed; }
-.legend .hover-swatch { height: 0; border-top: 2px dotted; }
+.legend .hover-swatch { height: 0; border-radius: 0; border-top: 2px dotted; }
 .legend .pin-swatch { width: 8px; height: 8px; border-radius: 50%; background: var(--good); }

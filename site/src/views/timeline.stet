@@ -15,7 +15,7 @@ import ./toolbar { Toolbar }
 
 pub view Timeline() {
   task follow_playhead {
-    restart on player.time, zoom.zoom
+    restart on player.time, player.version, zoom.zoom
 
     await next_draw()
     zoom.reveal_playhead()

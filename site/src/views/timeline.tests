@@ -1,4 +1,4 @@
-import test_tabs { css, open_tab }
+import test_tabs { css, open_blank_tab, open_tab, wait }
 import ../pages { name_in, scrub, text_in }
 
 with test_tabs
@@ -43,4 +43,13 @@ test "zooming widens the timeline, and keeps the playhead in view" {
   expect (tab.bounding_box(css(".edit-strip")).width - 4.0 * width).abs() < 1.0
   (frame, playhead) = (tab.bounding_box(css("#frame")), tab.bounding_box(css(".playhead")))
   expect frame.x < playhead.x < frame.x + frame.width
+}
+
+test "a phone opens zoomed in on the playhead" {
+  tab = open_blank_tab()
+  tab.resize(390, 800)
+  tab.visit("/")
+  wait(100ms)
+  (frame, playhead) = (tab.bounding_box(css("#frame")), tab.bounding_box(css(".playhead")))
+  expect frame.x < playhead.x < frame.x + frame.width and tab.is_enabled("Zoom out")
 }
