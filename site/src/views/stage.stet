@@ -25,6 +25,8 @@ pub view Stage() {
         on.pointermove={recording.pointer_move(event)}
         on.pointerup={recording.pointer_up(event)}
         on.pointercancel={recording.pointer_cancel(event)}
+        // A Mac opens a menu for Ctrl with a click, which would swallow the release.
+        on.contextmenu={if recording.is_on { event.prevent_default() }}
       >
         <FormPicture scene={@scene} shows_pointer={not recording.is_on}/>
       </div>
