@@ -85,6 +85,19 @@ test "removing a click doesn't join those on either side of it" {
   expect clicks_in(remove_clip(macro, clips_of(macro)[1])) == [:single, :single]
 }
 
+test "the second half of a double click doesn't join some other click" {
+  var script = Script()
+  script.click(Part.name.middle())
+  script.wait(1000)
+  script.click(Part.name.middle(), times: 2)
+  expect clicks_in(cut(script.macro(), Span { from: 120, to: 1280 })) == [:single, :single]
+}
+
+test "a pin goes wherever its press does" {
+  looped = loop_span(set_pinned(shouting(), [1], true), Span { from: 90, to: 240 }, 2)
+  expect clips_of(looped).filter(clip => clip.is_pinned).map(clip => clip.from) == [100, 250]
+}
+
 type Percent = Int where 0 <= it <= 100
 
 fn span_of(macro: Macro, a: Percent, b: Percent) -> Span {
@@ -135,4 +148,26 @@ test "cutting nothing, or looping once, changes nothing" (
   macro = macro_of(moves)
   expect cut(macro, span_of(macro, a, a)) == macro
   expect loop_span(macro, span_of(macro, a, b), 1) == macro
+}
+
+test "no cut or loop through a flurry of clicks gives one a new meaning" {
+  macro = macro_of([
+    (:short, :click(:name)),
+    (:long, :down(:shift)),
+    (:short, :click(:beside_name)),
+    (:short, :click(:name)),
+    (:short, :up(:shift)),
+    (:short, :click(:name)),
+    (:short, :click(:admin)),
+    (:short, :click(:name)),
+  ])
+  edges = macro.events.flat_map(event => [event.at, event.at + 1])
+  for index, from in edges {
+    for to in edges[index..] {
+      (head, span, tail) =
+        (Span { from: 0, to: from }, Span { from, to }, Span { from: to, to: macro.length })
+      expect_presses(cut(macro, span), macro, [head, tail])
+      expect_presses(loop_span(macro, span, 2), macro, [head, span, span, tail])
+    }
+  }
 }

@@ -69,6 +69,14 @@ test "keys that are down when the recording stops are released" {
   expect tab.is_visible("Nothing held") and name_in(tab) == "AA"
 }
 
+test "a clip grows while its key is held" {
+  tab = start_recording()
+  tab.key_down("shift")
+  wait(5s)
+  share = tab.bounding_box(css(".clip")).width / tab.bounding_box(css(".live-strip")).width
+  expect 0.48 < share < 0.52
+}
+
 test "keys are released when the window loses the focus" {
   tab = start_recording()
   tab.key_down("shift")

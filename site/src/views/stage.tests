@@ -23,6 +23,9 @@ test "scrubbing shows the other controls, the selection and the accounts" {
   expect tab.count(css(".ticked")) == 1 and text_in(tab, ".seats, .gigabytes") == "1|10 GB"
   scrub(tab, 12_750)
   expect tab.count(css(".ticked")) == 0 and text_in(tab, ".seats, .gigabytes") == "3|50 GB"
+  expect tab.attribute(css(".thumb"), "cx") == "110"
+  expect tab.attribute(css(".highlight"), "x") == "10"
+    and tab.attribute(css(".highlight"), "width") == "30"
   expect selection_in(tab) == "Ada" and tab.count(css(".ring")) == 2
   expect text_in(tab, ".accounts li > *") == "Ada King|qa@ex.devz · 3 seats · 50 GB"
 }

@@ -53,3 +53,21 @@ test "a phone opens zoomed in on the playhead" {
   (frame, playhead) = (tab.bounding_box(css("#frame")), tab.bounding_box(css(".playhead")))
   expect frame.x < playhead.x < frame.x + frame.width and tab.is_enabled("Zoom out")
 }
+
+test "the ruler's marks and the playhead are at their times" {
+  tab = open_tab("/")
+  scrub(tab, 10_000)
+  drag = tab.bounding_box(css(".edit-strip .tone-drag .clip"))
+  expect (tab.bounding_box(css(".edit-strip .ruler span", text: "10 s")).x - drag.x).abs() < 1.0
+  expect (tab.bounding_box(css(".playhead")).x - drag.x).abs() < 2.0
+}
+
+test "the tidied strip scrubs the tidied macro, and marks the wait between the two clicks" {
+  tab = open_tab("/")
+  clicks = tab.bounding_boxes(css(".tidied-strip .tone-click .clip"))
+  pause = tab.bounding_box(css(".wait"))
+  expect (pause.x - clicks[1].x - clicks[1].width).abs() < 1.0
+  expect (pause.x + pause.width - clicks[2].x).abs() < 1.0
+  tab.click(css(".wait"))
+  expect text_in(tab, ".clock").ends_with(" of 4.38 s") and text_in(tab, ".seats") == "2"
+}
