@@ -61,7 +61,7 @@ These are only tested, with examples and generated recordings:
   lets recording, scrubbing and the cleanup's check run the very same form. It has its own clipboard,
   takes no dead keys or input methods, and doesn't bring up a phone's keyboard.
 - "Loop" repeats a range in the macro itself. "Play range" only replays it on the screen.
-- A held key's repeats are events of their own, so shortening a hold never changes what it types.
+- A held key's repeats are events of their own, so tightening a hold never changes what it types.
 - Cutting Shift changes the case of the letters a to z. Any other key types what it typed when it
   was recorded, since keyboard layouts differ.
 - A macro can have 3,000 events and last ten minutes. Near that limit, tidying takes a second or
