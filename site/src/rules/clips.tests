@@ -1,4 +1,4 @@
-import ./helpers { Move, Pause, macro_of }
+import ./helpers { Recordings }
 import ./layout { Part }
 import ./script { Script }
 
@@ -24,8 +24,8 @@ test "holds, clicks and drags become clips" {
   expect hovers_of(script.macro()) == [(1030, 1280)]
 }
 
-test "every event is in one clip, or else is a hover" (moves: List<(Pause, Move)>) {
-  macro = macro_of(moves)
+test "every event is in one clip, or else is a hover" (recordings: Recordings) {
+  macro = recordings.each_macro()
   (clips, hovers) = (clips_of(macro), hover_positions(macro))
   for index, event in macro.events {
     expect clips.count(clip => clip.has(index, event)) + hovers.count(hover => hover == index) == 1

@@ -1,8 +1,16 @@
 import ./form { final_form }
-import ./helpers { Move, Pause, macro_of }
+import ./helpers { Deed, Move, Pause, macro_of, macro_of_deeds }
 
 test "a row differs just when the forms do" (moves: List<(Pause, Move)>, last: (Pause, Move)) {
   (a, b) = (final_form(macro_of(moves)), final_form(macro_of(moves + [last])))
+  expect compare(a, b).any(row => row.differs) == (a != b)
+}
+
+test "any one deed that changes the form shows as a difference" (
+  deeds: List<(Pause, Deed)>,
+  last: (Pause, Deed),
+) {
+  (a, b) = (final_form(macro_of_deeds(deeds)), final_form(macro_of_deeds(deeds + [last])))
   expect compare(a, b).any(row => row.differs) == (a != b)
 }
 

@@ -1,4 +1,4 @@
-import ./helpers { Move, Pause, macro_of }
+import ./helpers { Recordings }
 import ./script { Script }
 import ./text_box { text_of }
 
@@ -85,6 +85,6 @@ test "text can be cut from one box and pasted in another" {
   expect (form.name.text(), form.email.text()) == ("", "ada")
 }
 
-test "no macro leaves a part grabbed" (moves: List<(Pause, Move)>) {
-  expect final_form(macro_of(moves)).grabbed is none
+test "no macro leaves a part grabbed" (recordings: Recordings) {
+  expect final_form(recordings.each_macro()).grabbed is none
 }

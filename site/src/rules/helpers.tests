@@ -1,8 +1,15 @@
-import ./events { Action, Event, Key, Point }
+import ./events { Action, Event, Key, Modifier, NamedKey, Point }
+import ./layout { Part }
 import ./macro { Macro }
 import ./meaning { Clicks, inputs }
 
-// A list of Moves is a messy recording. There are few of each thing, so that they often coincide.
+// Two messy recordings, for a test to generate. The moves crowd onto a few keys and spots, so that
+// they often coincide, and the deeds reach every key and part that the form knows.
+pub data Recordings { moves: List<(Pause, Move)>, deeds: List<(Pause, Deed)> }
+
+// The test is run with each of the two.
+pub fn Recordings.each_macro(self) -> Macro { each(macro_of(@moves), macro_of_deeds(@deeds)) }
+
 pub type Finger = shift | control | letter | backspace | tab
 pub type Spot = name | beside_name | admin | add
 pub type Pause = instant | short | almost_double | long
@@ -18,10 +25,14 @@ pub type Move =
   | click(Spot)
 
 pub fn macro_of(moves: [(Pause, Move)]) -> Macro {
+  performed(moves.map(((pause, move)) => (pause, actions_of(move))))
+}
+
+fn performed(bursts: [(Pause, List<Action>)]) -> Macro {
   var events = List<Event>(), at = 0
-  for (pause, move) in moves {
+  for (pause, actions) in bursts {
     at += milliseconds(pause)
-    for action in actions_of(move) {
+    for action in actions {
       events.push(Event { at, action })
       at += if pause == :instant { 0 } else { 20 }
     }
@@ -63,6 +74,96 @@ table point_of(spot: Spot) -> Point {
   :beside_name => Point { x: 123, y: 36 }
   :admin       => Point { x: 120, y: 232 }
   :add         => Point { x: 340, y: 232 }
+}
+
+pub type Percent = Int where 0 <= it <= 100
+pub type Letter = a | c | v | x | space | at_sign | accented | capital
+pub type Stroke = named(NamedKey) | letter(Letter)
+pub type Place = on(Part, Percent) | background
+
+// Some deeds take several keys, since single ones would seldom get as far as the clipboard.
+pub type Deed =
+  | modifier_down(Modifier)
+  | modifier_up(Modifier)
+  | down(Stroke)
+  | repeat(Stroke)
+  | up(Stroke)
+  | tap(Stroke)
+  | hold(Stroke)
+  | chord(Modifier, Stroke)
+  | fill_in(is_email: Bool)
+  | select_word
+  | copy_all
+  | paste
+  | press(Place)
+  | move(Place)
+  | lift(Place)
+  | click(Place)
+  | double_click(Place)
+  | drag(Part, Percent, Percent)
+
+pub fn macro_of_deeds(deeds: [(Pause, Deed)]) -> Macro {
+  performed(deeds.map(((pause, deed)) => (pause, deed.actions())))
+}
+
+fn Deed.actions(self) -> List<Action> {
+  match self {
+    :modifier_down(modifier) => [:key_down(:modifier(modifier))]
+    :modifier_up(modifier) => [:key_up(:modifier(modifier))]
+    :down(stroke) => [:key_down(stroke.key())]
+    :repeat(stroke) => [:key_repeat(stroke.key())]
+    :up(stroke) => [:key_up(stroke.key())]
+    :tap(stroke) => tap(stroke.key())
+    :hold(stroke) => around(stroke.key(), List.filled(3, Action.key_repeat(stroke.key())))
+    :chord(modifier, stroke) => around(:modifier(modifier), tap(stroke.key()))
+    :fill_in(is_email) => click(Part.middle(if is_email { :email } else { :name }))
+      + ['a', 'b', ' ', 'c'].flat_map(character => tap(:character(character)))
+    :select_word => around(:modifier(:alt), around(:modifier(:shift), tap(:named(:left))))
+    :copy_all => around(:modifier(:control), tap(:character('a')) + tap(:character('c')))
+    :paste => around(:modifier(:meta), tap(:character('v')))
+    :press(place) => [:button_down(place.point())]
+    :move(place) => [:pointer_move(place.point())]
+    :lift(place) => [:button_up(place.point())]
+    :click(place) => click(place.point())
+    :double_click(place) => click(place.point()) + click(place.point())
+    :drag(part, from, to) => {
+      (start, end) = (Place.on(part, from).point(), Place.on(part, to).point())
+      [:button_down(start), :pointer_move(part.middle()), :pointer_move(end), :button_up(end)]
+    }
+  }
+}
+
+fn around(key: Key, actions: [Action]) -> List<Action> {
+  [Action.key_down(key)] + actions + [Action.key_up(key)]
+}
+
+fn tap(key: Key) -> List<Action> { around(key, []) }
+
+fn click(point: Point) -> List<Action> { [:button_down(point), :button_up(point)] }
+
+fn Stroke.key(self) -> Key {
+  match self {
+    :named(named) => :named(named)
+    :letter(letter) => :character(character_of(letter))
+  }
+}
+
+table character_of(letter: Letter) -> Char {
+  :a        => 'a'
+  :c        => 'c'
+  :v        => 'v'
+  :x        => 'x'
+  :space    => ' '
+  :at_sign  => '@'
+  :accented => 'é'
+  :capital  => 'A'
+}
+
+fn Place.point(self) -> Point {
+  match self {
+    :on(part, percent) => part.point_at((part.width - 1) * percent / 100)
+    :background => Point { x: 3, y: 3 }
+  }
 }
 
 pub fn times_of(macro: Macro) -> List<Int> { macro.events.map(event => Int(event.at)) }

@@ -1,5 +1,5 @@
 import ./events { Point }
-import ./helpers { Move, Pause, macro_of }
+import ./helpers { Recordings }
 import ./script { Script }
 
 test "each event is written with its meaning" {
@@ -28,9 +28,9 @@ test "each event is written with its meaning" {
   ]
 }
 
-test "in the JSON itself, every press has exactly one release" (moves: List<(Pause, Move)>) {
+test "in the JSON itself, every press has exactly one release" (recordings: Recordings) {
   var held = Set<Text>()
-  for entry in json.decode<List<Entry>>(as_json(entries_of(macro_of(moves)))) {
+  for entry in json.decode<List<Entry>>(as_json(entries_of(recordings.each_macro()))) {
     name = entry.key else "the button"
     match entry.kind {
       :keydown if entry.repeat == true => expect held.has(name)

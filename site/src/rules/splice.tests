@@ -1,7 +1,7 @@
 import ./clips { clips_of }
 import ./events { Point }
 import ./form { final_form }
-import ./helpers { Move, Pause, clicks_in, macro_of }
+import ./helpers { Percent, Recordings, clicks_in, macro_of }
 import ./layout { Part }
 import ./script { Script }
 
@@ -98,8 +98,6 @@ test "a pin goes wherever its press does" {
   expect clips_of(looped).filter(clip => clip.is_pinned).map(clip => clip.from) == [100, 250]
 }
 
-type Percent = Int where 0 <= it <= 100
-
 fn span_of(macro: Macro, a: Percent, b: Percent) -> Span {
   Span { from: macro.length * min(a, b) / 100, to: macro.length * max(a, b) / 100 }
 }
@@ -128,11 +126,11 @@ fn expect_presses(edited: Macro, source: Macro, spans: [Span]) {
 }
 
 test "an edit keeps the meaning of every press that it leaves" (
-  moves: List<(Pause, Move)>,
+  recordings: Recordings,
   a: Percent,
   b: Percent,
 ) {
-  macro = macro_of(moves)
+  macro = recordings.each_macro()
   span = span_of(macro, a, b)
   (head, tail) = (Span { from: 0, to: span.from }, Span { from: span.to, to: macro.length })
   expect_presses(cut(macro, span), macro, [head, tail])
@@ -141,11 +139,11 @@ test "an edit keeps the meaning of every press that it leaves" (
 }
 
 test "cutting nothing, or looping once, changes nothing" (
-  moves: List<(Pause, Move)>,
+  recordings: Recordings,
   a: Percent,
   b: Percent,
 ) {
-  macro = macro_of(moves)
+  macro = recordings.each_macro()
   expect cut(macro, span_of(macro, a, a)) == macro
   expect loop_span(macro, span_of(macro, a, b), 1) == macro
 }

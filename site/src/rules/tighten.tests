@@ -1,5 +1,5 @@
 import ./events { Point }
-import ./helpers { Move, Pause, clicks_in, macro_of, times_of }
+import ./helpers { Recordings, clicks_in, times_of }
 import ./script { Script }
 
 const spot = Point { x: 100, y: 100 }
@@ -44,8 +44,9 @@ test "keys typed between two clicks count toward keeping them apart" {
   expect times_of(tighten(script.macro(), 20)) == [0, 20, 40, 60, 80, 100, 120, 140, 550, 570]
 }
 
-test "tightening twice is the same as once" (moves: List<(Pause, Move)>, pace: Pace) {
-  once = tighten(macro_of(moves), pace)
+test "tightening twice is the same as once" (recordings: Recordings, pace: Pace) {
+  macro = recordings.each_macro()
+  once = tighten(macro, pace)
   expect tighten(once, pace) == once
-  expect inputs(once.events) == inputs(macro_of(moves).events)
+  expect inputs(once.events) == inputs(macro.events)
 }

@@ -1,5 +1,5 @@
 import ./form { final_form }
-import ./helpers { Move, Pause, macro_of }
+import ./helpers { Recordings }
 import ./layout { Part }
 import ./script { Script }
 import ./splice { set_pinned }
@@ -72,9 +72,9 @@ test "a pinned clip stays, with what it needs" {
 }
 
 test "cleaning keeps the form and the pins, and leaves nothing for next time" (
-  moves: List<(Pause, Move)>,
+  recordings: Recordings,
 ) {
-  recorded = macro_of(moves)
+  recorded = recordings.each_macro()
   pins = clips_of(recorded).map(clip => clip.first).filter(position => position % 5 == 4)
   cleaned = clean(set_pinned(recorded, pins, true))
   expect final_form(cleaned.macro) == final_form(recorded)
