@@ -1,7 +1,7 @@
 // What the page keeps between visits.
 import json { Json }
 import ./events { Event, Millis }
-import ./limits { longest_time, most_events }
+import ./limits { is_within_limits, longest_time, most_events }
 import ./macro { Macro }
 
 // `edited` is `original` after the cuts, loops and pins that were made by hand.
@@ -31,4 +31,9 @@ pub fn Saved.restored(self) -> Document? {
 fn SavedMacro.restored(self) -> Macro? {
   is_too_long = @length > longest_time or @events.any(event => event.at >= longest_time)
   if is_too_long or @events.size > most_events { none } else { Macro.of(@events, @length) }
+}
+
+pub proof fn saving_changes_nothing(document: Document) {
+  require is_within_limits(document.original), is_within_limits(document.edited)
+  claim if document.saved().restored() returns restored { restored == document }
 }

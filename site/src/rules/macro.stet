@@ -16,6 +16,16 @@ pub spec fn alternates(events: [Event]) -> Bool {
   }
 }
 
+pub spec fn is_down(events: [Event], control: Control) -> Bool { depth(events, control) == 1 }
+
+// To a browser a repeat is one more keydown, so a repeat of a key that's up would never be
+// released.
+pub spec fn repeats_while_down(events: [Event]) -> Bool {
+  every i in 0..events.size {
+    if events[i].action is :key_repeat(key) { is_down(events[..i], :key(key)) }
+  }
+}
+
 pub spec fn is_in_order(events: [Event]) -> Bool {
   every later in 0..events.size {
     every earlier in 0..later { events[earlier].at <= events[later].at }
@@ -26,6 +36,7 @@ pub type Macro { pub readonly events: List<Event>, pub readonly length: Millis }
   // Every press has exactly one release: the two take turns, and nothing is down at the end.
   claim alternates(@events)
   claim every control: Control { depth(@events, control) == 0 }
+  claim repeats_while_down(@events)
   claim is_in_order(@events)
   claim every event in @events { event.at < @length }
 
@@ -33,14 +44,29 @@ pub fn Macro.empty() -> Macro { Macro { events: [], length: 0 } }
 
 // Makes a macro of any events at all, by mending them as a Builder does.
 pub fn Macro.of(events: [Event], length: Millis) -> Macro {
+  claim if needs_no_mending(events, length) { result.events == events and result.length == length }
+
   var builder = Builder()
-  for event in events {
+  for index, event in events {
+    invariant if needs_no_mending(events, length) {
+      builder.events == events[..index] and builder.now == (events[..index].last()?.at else 0)
+    }
+
     builder.wait_until(event.at)
     builder.add(event.action, is_pinned: event.is_pinned)
   }
 
   builder.wait_until(length)
   builder.finish()
+}
+
+// These are a Macro's own claims.
+pub spec fn needs_no_mending(events: [Event], length: Int) -> Bool {
+  alternates(events)
+    and (every control: Control { depth(events, control) == 0 })
+    and repeats_while_down(events)
+    and is_in_order(events)
+    and every event in events { event.at < length }
 }
 
 pub spec fn has_same_actions(a: [Event], b: [Event]) -> Bool {
@@ -91,6 +117,7 @@ pub type Builder {
   claim every control: Control {
     depth(@events, control) == if @held.has(control) { 1 } else { 0 }
   }
+  claim repeats_while_down(@events)
   claim is_in_order(@events)
   claim every event in @events { event.at <= @now }
 
@@ -145,6 +172,7 @@ pub fn Builder.hold_just(edit self, modifiers: Modifiers) {
 // The latest press is released first, so a modifier outlasts what it modifies.
 pub fn Builder.release_all(edit self) {
   claim @held.is_empty()
+  claim if old @held.is_empty() { identical(self, old self) }
 
   while @held.last() is some(control) { @release(copy control) }
 }

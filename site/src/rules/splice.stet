@@ -34,6 +34,11 @@ pub fn remove_clip(macro: Macro, clip: Clip) -> Macro {
 
 // Pins or unpins the presses at these positions.
 pub fn set_pinned(macro: Macro, positions: [Size], is_pinned: Bool) -> Macro {
+  claim result.length == macro.length and result.events.size == macro.events.size
+  claim every i, event in macro.events {
+    result.events[i] == if positions.has(i) { Event { ..event, is_pinned } } else { event }
+  }
+
   var events = copy macro.events
   for position in positions { events[position].is_pinned = is_pinned }
   Macro.of(events, macro.length)
