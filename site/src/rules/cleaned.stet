@@ -1,5 +1,5 @@
 // The check that every automatic cleanup has to pass. The search in traceless.stet only proposes.
-import ./events { Event }
+import ./events { Control, Event }
 import ./form { final_form }
 import ./macro { Macro }
 import ./meaning { inputs, meaning_at }
@@ -10,30 +10,85 @@ pub type Cleaned {
   pub readonly source: Macro,
   pub readonly macro: Macro,
   pub readonly kept: List<Size>,
+  // For each event of `source`, whether it has to stay.
+  is_protected: List<Bool>,
 }
   // The form ends up identical.
   claim final_form(@macro) == final_form(@source)
-  // What's left has the modifiers that it had, and no click has become a double click.
+  // What's left is in its old order, has the modifiers that it had, and no click has become a
+  // double click.
   claim is_picked_from(@macro.events, @source.events, @kept)
+  // Every pinned clip is still there, and is whole.
+  claim every i in 0..@source.events.size {
+    if is_in_pinned_clip(@source.events, i) { @kept.has(i) }
+  }
+  claim marks_pinned_clips(@is_protected, @source.events)
 
 pub spec fn is_picked_from(events: [Event], source: [Event], kept: [Size]) -> Bool {
   kept.size == events.size and every i in 0..kept.size {
     kept[i] < source.size
+      and (every earlier in 0..i { kept[earlier] < kept[i] })
       and events[i].action == source[kept[i]].action
       and meaning_at(events, i) == meaning_at(source, kept[i])
   }
 }
 
+// The event is a pinned press, or its release, or a repeat or a move between the two.
+pub spec fn is_in_pinned_clip(events: [Event], index: Int) -> Bool {
+  require 0 <= index < events.size
+
+  events[index].is_pinned and events[index].action.pressed() is not none
+    or is_held_by_pin(events[..index], events[index].action.control())
+}
+
+// The control has had a pinned press, and no release since.
+spec fn is_held_by_pin(events: [Event], control: Control) -> Bool {
+  any press in 0..events.size {
+    events[press].is_pinned
+      and events[press].action.pressed() == control
+      and every later in press + 1..events.size { events[later].action.released() != control }
+  }
+}
+
+spec fn marks_pinned_clips(marks: [Bool], events: [Event]) -> Bool {
+  marks.size == events.size
+    and every i in 0..marks.size { marks[i] == is_in_pinned_clip(events, i) }
+}
+
+fn mark_pinned_clips(events: [Event]) -> List<Bool> {
+  claim marks_pinned_clips(result, events)
+
+  var marks = List<Bool>(), held = List<Control>()
+  for index, event in events {
+    invariant marks.size == index
+    invariant every i in 0..index { marks[i] == is_in_pinned_clip(events, i) }
+    invariant every control: Control {
+      held.has(control) == is_held_by_pin(events[..index], control)
+    }
+
+    if event.is_pinned and event.action.pressed() is some(control) { held.push(control) }
+    marks.push(held.has(event.action.control()))
+    if event.action.released() is some(control) { held.retain(other => other != control) }
+  }
+
+  marks
+}
+
 pub fn Cleaned.new(source: Macro) -> Cleaned {
   claim identical(result.source, source) and identical(result.macro, source)
 
-  Cleaned { source, macro: source, kept: List.filled_by(source.events.size, i => i) }
+  kept = List.filled_by(source.events.size, i => Size(i))
+  Cleaned { source, macro: source, kept, is_protected: mark_pinned_clips(source.events) }
 }
 
 // Removes the events at these positions of `macro` if that's harmless, and says whether it was.
 pub fn Cleaned.try_removing(edit self, positions: Set<Size>) -> ignorable Bool {
   claim identical(@source, old @source)
   claim result or identical(self, old self)
+
+  for i, position in @kept {
+    if @is_protected[position] and positions.has(i) { return false }
+  }
 
   staying = List.filled_by(@kept.size, i => Size(i)).filter(i => not positions.has(i))
   smaller = Macro.of(staying.map(i => @macro.events[i]), @macro.length)
@@ -44,6 +99,10 @@ pub fn Cleaned.try_removing(edit self, positions: Set<Size>) -> ignorable Bool {
 }
 
 fn means_the_same(events: [Event], source: [Event], kept: [Size]) -> Bool {
+  proved require every later in 0..kept.size {
+    every earlier in 0..later { kept[earlier] < kept[later] }
+  }
+
   claim if result { is_picked_from(events, source, kept) }
 
   (now, before) = (inputs(events), inputs(source))

@@ -1,5 +1,6 @@
 import ./layout { Part }
 import ./script { Script }
+import ./splice { set_pinned }
 
 fn may_remove(script: Script, positions: [Size]) -> Bool {
   var cleaned = Cleaned(script.macro())
@@ -44,4 +45,25 @@ test "half of a hold can't be removed" {
   script.press(:left)
   expect may_remove(script, [0, 1])
   expect not may_remove(script, [0]) and not may_remove(script, [1])
+}
+
+test "no part of a pinned clip can be removed, but the next press of its key can" {
+  var script = Script()
+  script.hold(:named(:left), 1)
+  script.press(:left)
+  script.drag(Part.name.point_at(20), Part.name.point_at(60))
+  script.glide(Part.email.middle())
+  pinned = Cleaned(set_pinned(script.macro(), [0, 5], true))
+  for (positions, is_free) in [
+    (Set<Size>.of([0, 1, 2]), false),
+    (Set<Size>.of([1]), false),
+    (Set<Size>.of([2, 3]), false),
+    (Set<Size>.of([3, 4]), true),
+    (Set<Size>.of([6]), false),
+    (Set<Size>.of([13]), true),
+  ] {
+    var cleaned = copy pinned, unpinned = Cleaned(script.macro())
+    expect cleaned.try_removing(positions) == is_free
+    expect unpinned.try_removing(positions)
+  }
 }

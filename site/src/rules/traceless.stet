@@ -11,6 +11,8 @@ import ./meaning { Input, inputs }
 const longest_detour = 60
 
 pub fn clean(source: Macro) -> Cleaned {
+  claim identical(result.source, source)
+
   var cleaned = Cleaned(source)
   cleaned.try_removing(Set.of(hover_positions(source)))
 
