@@ -1,8 +1,8 @@
 // The brief's rules for tightening, in its own terms. The claims on `tighten` rely on Context to
 // say what an event means, and these don't, so a mistake in Context can't hide in both.
 import ./events { Event, Modifier }
-import ./macro { Macro, depth, same_depth }
-import ./meaning { context_after }
+import ./macro { Macro, depth, is_down, same_depth }
+import ./meaning { context_after, meaning_at }
 import ./tighten { Pace, tighten }
 
 // The event at `second` is the next press of the button after the one at `first`.
@@ -44,6 +44,37 @@ pub proof fn modifiers_apply_while_down(macro: Macro, count: Size, modifier: Mod
     == (depth(macro.events[..count], :key(:modifier(modifier))) == 1)
 
   if count > 0 { modifiers_apply_while_down(macro, count - 1, modifier) }
+}
+
+// The claims on tightening and on the cleanup say that each event's meaning is kept. That meaning
+// has the event's own key or place, and just the modifiers that are down.
+pub proof fn meaning_has_the_modifiers(macro: Macro, index: Size, modifier: Modifier) {
+  require index < macro.events.size
+
+  spec meaning = meaning_at(macro.events, index)
+  claim match (macro.events[index].action, meaning) {
+    (:key_down(:modifier(_)) | :key_repeat(:modifier(_)) | :key_up(_), _) => meaning == :nothing
+    (:key_down(key) | :key_repeat(key), :stroke(meant, _)) => meant == key
+    (:button_down(point), :press(meant, _, _)) => meant == point
+    (:pointer_move(point), :move(meant, _)) => meant == point
+    (:button_up(point), :lift(meant, _)) => meant == point
+    else => false
+  }
+
+  claim if meaning != :nothing {
+    meaning.modifiers().has(modifier) == is_down(macro.events[..index], :key(:modifier(modifier)))
+  }
+
+  modifiers_apply_while_down(macro, index, modifier)
+}
+
+// A press's meaning is a single click unless it makes a double click with the press before.
+pub proof fn meaning_has_the_double_click(events: [Event], first: Size, second: Size) {
+  require are_next_clicks(events, first, second)
+  claim (meaning_at(events, second) is :press(_, _, :single))
+    == not is_double_click(events[first], events[second])
+
+  last_click_is(events[..second], first)
 }
 
 proof fn last_click_is(events: [Event], index: Size) {
