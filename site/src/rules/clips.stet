@@ -75,6 +75,14 @@ pub fn Clip.has(self, index: Size, event: Event) -> Bool {
   @first <= index <= @last and event.action.control() == @control
 }
 
+// Whether the clip runs from a press in this macro to that press's own release.
+pub fn Clip.is_in(self, macro: Macro) -> Bool {
+  @first < @last < macro.events.size
+    and macro.events[@first].action.pressed() == @control
+    and macro.events[@last].action.released() == @control
+    and macro.events[@first..@last].all(event => event.action.released() != @control)
+}
+
 // Where the button went down.
 pub fn Clip.point(self) -> Point? {
   if @input is :press(point, _, _) { point } else { none }

@@ -161,9 +161,40 @@ pub fn Builder.release(edit self, control: Control) {
   })
 }
 
+pub spec fn presses_non_modifier(action: Action) -> Bool {
+  action.pressed() is some(control) and not control.is_modifier()
+}
+
+// `after` goes on from `before`, and presses nothing more but modifiers.
+pub spec fn adds_no_press(before: [Event], after: [Event]) -> Bool {
+  before.size <= after.size
+    and after[..before.size] == before
+    and every i in before.size..after.size { not presses_non_modifier(after[i].action) }
+}
+
 // Presses these modifiers, and releases the others.
 pub fn Builder.hold_just(edit self, modifiers: Modifiers) {
-  for modifier in Modifier.all {
+  claim adds_no_press(old @events, @events)
+  claim every control: Control {
+    @held.has(control)
+      == if control is :key(:modifier(modifier)) {
+        modifiers.has(modifier)
+      } else {
+        (old @held).has(control)
+      }
+  }
+
+  for index, modifier in Modifier.all {
+    invariant adds_no_press(old @events, @events)
+    invariant every control: Control {
+      @held.has(control)
+        == if control is :key(:modifier(done)) and Int(done) < index {
+          modifiers.has(done)
+        } else {
+          (old @held).has(control)
+        }
+    }
+
     key = Key.modifier(modifier)
     @add(if modifiers.has(modifier) { :key_down(key) } else { :key_up(key) })
   }
@@ -171,13 +202,15 @@ pub fn Builder.hold_just(edit self, modifiers: Modifiers) {
 
 // The latest press is released first, so a modifier outlasts what it modifies.
 pub fn Builder.release_all(edit self) {
-  claim @held.is_empty()
+  claim @held.is_empty() and adds_no_press(old @events, @events)
   claim if old @held.is_empty() { identical(self, old self) }
 
   while @held.last() is some(control) { @release(copy control) }
 }
 
 pub fn Builder.finish(take self) -> Macro {
+  claim adds_no_press(@events, result.events)
+
   @release_all()
   Macro { events: @events, length: max(@now, end_of(@events)) }
 }

@@ -1,10 +1,14 @@
 // The edits that are made by hand. Each one plays stretches of a macro into a new one, and mends
 // the seams between them.
 import ./clips { Clip }
-import ./events { Control, Event, Millis }
-import ./macro { Builder, Macro }
-import ./meaning { Context, Input, Modifiers, inputs }
+import ./events { Control, Event, Millis, Modifier }
+import ./macro { Builder, Macro, adds_no_press, depth, is_down, presses_non_modifier }
+import ./meaning { Context, Input, Modifiers, context_after, inputs }
+import ./presses { between, is_held, plays, press_at, presses_in }
+import ./promises { modifiers_apply_while_down }
 import ./tighten { apart_time }
+
+part proofs/splice
 
 // A stretch of time, which includes `from` and not `to`.
 pub data Span { from: Millis, to: Millis } where from <= to
@@ -14,13 +18,25 @@ pub fn Span.length(self) -> Millis { @to - @from }
 pub fn Span.has(self, time: Millis) -> Bool { @from <= time < @to }
 
 pub fn cut(macro: Macro, span: Span) -> Macro {
+  spec kept = between(macro, 0, span.from) + between(macro, span.to, macro.length)
+  claim plays(result.events, macro.events, kept, none)
+
   splice(macro, [Span { from: 0, to: span.from }, rest_of(macro, span.to)])
 }
 
-pub fn keep_only(macro: Macro, span: Span) -> Macro { splice(macro, [span]) }
+pub fn keep_only(macro: Macro, span: Span) -> Macro {
+  claim plays(result.events, macro.events, between(macro, span.from, span.to), none)
+
+  splice(macro, [span])
+}
 
 // Plays the span this many times in all.
 pub fn loop_span(macro: Macro, span: Span, times: Size) -> Macro {
+  spec turns = between(macro, span.from, span.to).repeat(times)
+  spec kept = between(macro, 0, span.from) + turns + between(macro, span.to, macro.length)
+  claim plays(result.events, macro.events, kept, none)
+
+  proof positions_of_loop(macro, span, times, rest_of(macro, span.to))
   splice(
     macro,
     [Span { from: 0, to: span.from }] + List.filled(times, span) + [rest_of(macro, span.to)],
@@ -29,6 +45,9 @@ pub fn loop_span(macro: Macro, span: Span, times: Size) -> Macro {
 
 // Takes out one clip, and leaves whatever overlaps it.
 pub fn remove_clip(macro: Macro, clip: Clip) -> Macro {
+  require clip.is_in(macro)
+  claim plays(result.events, macro.events, range_list(0, macro.events.size), clip)
+
   splice(macro, [rest_of(macro, 0)], skipped: clip)
 }
 
@@ -47,80 +66,162 @@ pub fn set_pinned(macro: Macro, positions: [Size], is_pinned: Bool) -> Macro {
 fn rest_of(macro: Macro, from: Millis) -> Span { Span { from, to: max(from, macro.length) } }
 
 fn splice(source: Macro, spans: [Span], skipped: Clip? = none) -> Macro {
-  var splicer = Splicer { events: source.events, meanings: inputs(source.events) }
-  for span in spans {
-    if span.length() == 0 { continue }
-    (first, end) = (source.count_before(span.from), source.count_before(span.to))
-    splicer.jump_to(first)
-
-    var time = span.from
-    for index in first..end {
-      event = source.events[index]
-      splicer.builder.wait(event.at - time)
-      time = event.at
-      if not (skipped?.has(index, event) else false) { splicer.play(index) }
-    }
-
-    splicer.builder.wait(span.to - time)
-    splicer.position = end
+  proved require if skipped is some(clip) {
+    clip.is_in(source) and spans.all(span => span.from == 0)
   }
 
-  splicer.builder.finish()
+  claim plays(result.events, source.events, positions_in(source, spans), skipped)
+
+  var splicer = Splicer { source, skipped, meanings: inputs(source.events) }
+  for index, span in spans {
+    invariant identical(splicer.source, source) and splicer.skipped == skipped
+    invariant splicer.played == positions_in(source, spans[..index])
+
+    splicer.play_span(span)
+  }
+
+  spec built = splicer.builder.events
+  edited = splicer.builder.finish()
+  proof same_presses(built, edited.events)
+  edited
+}
+
+spec fn positions_in(source: Macro, spans: [Span]) -> [Int] {
+  spans.flat_map(span => between(source, span.from, span.to))
 }
 
 type Splicer {
-  events: [Event],
+  source: Macro,
+  skipped: Clip?,
   meanings: List<Input>,
   builder: Builder = Builder(),
-  // Where in `events` the last span ended.
+  // Where in `source` the next event is, and where each one was that has been played or skipped.
   position: Size = 0,
-  // The last click that was played: where it is in `events`, and the context that it left.
+  played: ProofOnly<List<Int>> = proof_only([]),
+  // The last click that was played: where it is in `source`, and the context that it left.
   last_click: Size? = none,
   context: Context = Context {},
+}
+  claim if @skipped is some(clip) { clip.is_in(@source) }
+  claim is_in_step(@builder.events, @source.events, @position, @skipped)
+  claim plays(@builder.events, @source.events, @played, @skipped)
+  claim every method { identical(@source, old @source) and @skipped == old @skipped }
+
+fn Splicer.play_span(edit self, span: Span) {
+  proved require @skipped is none or span.from == 0
+  claim @played == old @played + between(@source, span.from, span.to)
+
+  if span.length() == 0 { return }
+  (first, end) = (@source.count_before(span.from), @source.count_before(span.to))
+  proof filter_is_range(@source.events, @source.events.size, span, first, end)
+  @jump_to(first)
+
+  var time = span.from
+  for index in first..end {
+    invariant identical(@source, old @source) and @skipped == old @skipped
+    invariant @position == index and @played == old @played + range_list(first, index)
+
+    at = @source.events[index].at
+    @builder.wait(at - time)
+    time = at
+    @play_next()
+  }
+
+  @builder.wait(span.to - time)
 }
 
 // A hold goes on across a seam only if it's the same hold on both sides. Otherwise the halves of
 // two clicks would make a drag. Modifiers are set to what the events after the seam were recorded
 // with.
 fn Splicer.jump_to(edit self, target: Size) {
-  jumped = @events[min(@position, target)..max(@position, target)]
-  for control in @builder.held.reversed() {
-    if not control.is_modifier() and jumped.any(event => begins_or_ends(event, control)) {
+  proved require target <= @source.events.size and (@skipped is none or target == 0)
+  claim @position == target and @played == old @played
+
+  (from, to) = (min(@position, target), max(@position, target))
+  jumped = @source.events[from..to]
+  held = @builder.held.reversed()
+  for index, control in held {
+    invariant adds_no_press(old @builder.events, @builder.events)
+    invariant every other in @builder.held { held.has(other) }
+    invariant every other in held[..index] {
+      if @builder.held.has(other) and not other.is_modifier() {
+        is_down(@source.events[..target], other)
+      }
+    }
+
+    if control.is_modifier() { continue }
+    if jumped.any(event => begins_or_ends(event, control)) {
       @builder.release(control)
+    } else {
+      proof untouched_stays(@source.events, from, to, control)
     }
   }
 
-  @builder.hold_just(modifiers_after(@events[..target]))
+  @builder.hold_just(modifiers_after(@source, target))
+  @position = target
+  proof same_presses(old @builder.events, @builder.events)
 }
 
 fn begins_or_ends(event: Event, control: Control) -> Bool {
   event.action.pressed() == control or event.action.released() == control
 }
 
-fn modifiers_after(events: [Event]) -> Modifiers {
+fn modifiers_after(macro: Macro, count: Size) -> Modifiers {
+  proved require count <= macro.events.size
+  claim every modifier: Modifier {
+    result.has(modifier) == is_down(macro.events[..count], :key(:modifier(modifier)))
+  } by {
+    modifiers_apply_while_down(macro, count, modifier)
+  }
+
   var context = Context {}
-  for event in events { context = context.after(event) }
+  for index in 0..count {
+    invariant context == context_after(macro.events[..index])
+
+    context = context.after(macro.events[index])
+  }
+
   context.modifiers
 }
 
-fn Splicer.play(edit self, index: Size) {
-  event = @events[index]
-  if event.action is :button_down(point) {
-    would_join = @context.clicks(@builder.now, point) != :single
-    if would_join and not @joined_last_click(index) and @context.last_click is some(last) {
-      @builder.wait_until(last.at + apart_time)
+fn Splicer.play_next(edit self) {
+  proved require @position < @source.events.size
+  claim @position == old @position + 1 and @played == old @played + [Int(old @position)]
+
+  (index, event) = (@position, @source.events[@position])
+  if not (@skipped?.has(index, event) else false) {
+    if event.action is :button_down(point) {
+      would_join = @context.clicks(@builder.now, point) != :single
+      if would_join and not @joined_last_click(index) and @context.last_click is some(last) {
+        @builder.wait_until(last.at + apart_time)
+      }
+
+      @context = @context.after(Event { ..event, at: @builder.now })
+      @last_click = index
     }
 
-    @context = @context.after(Event { ..event, at: @builder.now })
-    @last_click = index
+    @builder.add(event.action, is_pinned: event.is_pinned)
   }
 
-  @builder.add(event.action, is_pinned: event.is_pinned)
+  @position += 1
+  @played = proof_only(@played + [Int(index)])
+  prove presses_in(@builder.events)
+      == presses_in(old @builder.events) + press_at(@source.events, index, @skipped) by {
+    if @builder.events.size > (old @builder.events).size {
+      same_press(old @builder.events, @builder.events, @source.events, index, @skipped)
+    } else {
+      prove @builder.events == old @builder.events
+      prove depth(@source.events[..index + 1], event.action.control()) <= 1
+      if @skipped is some(clip) { down_throughout(@source, clip, index) }
+      prove not presses_non_modifier(event.action) or @skipped?.first == index
+      prove press_at(@source.events, index, @skipped) == []
+    }
+  }
 }
 
 // Whether the click at this position was recorded as a double click with the one that was last
 // played.
 fn Splicer.joined_last_click(self, index: Size) -> Bool {
-  previous = @events[..index].find_last_where(event => event.action is :button_down(_))
+  previous = @source.events[..index].find_last_where(event => event.action is :button_down(_))
   previous == @last_click and @meanings[index] is :press(_, _, :double | :triple)
 }

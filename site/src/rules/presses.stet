@@ -1,0 +1,50 @@
+// The words in which the edits in splice.stet say which presses they keep. They go by which keys
+// are down, and not by Context, so a mistake in Context can't hide in both an edit and its claim.
+import ./clips { Clip }
+import ./events { Action, Control, Event, Modifier }
+import ./macro { Macro, is_down, presses_non_modifier }
+import ./meaning { Modifiers }
+
+// A press of the button, or of a key that isn't a modifier.
+pub spec data Press { action: Action, modifiers: Modifiers, is_pinned: Bool }
+
+// `edited` has the presses that are at these positions of `source` and no others, in this order,
+// each with its own key or place, its modifiers and its pin. A `removed` clip counts as never
+// having been pressed.
+pub spec fn plays(edited: [Event], source: [Event], positions: [Int], removed: Clip?) -> Bool {
+  presses_in(edited) == positions.flat_map(position => press_at(source, position, removed))
+}
+
+// The positions of the events that come at `from` or later, and before `to`.
+pub spec fn between(macro: Macro, from: Int, to: Int) -> [Int] {
+  range_list(0, macro.events.size).filter(i => from <= macro.events[i].at < to)
+}
+
+pub spec fn presses_in(events: [Event]) -> [Press] {
+  if events.is_empty() { return [] }
+  presses_in(events[..events.size - 1]) + press_at(events, events.size - 1, none)
+}
+
+// The press at this position, if there is one.
+pub spec fn press_at(events: [Event], position: Int, removed: Clip?) -> [Press] {
+  event = events.get(position) else return []
+  if not presses_non_modifier(event.action) or removed?.first == position { return [] }
+  modifiers = Modifiers {
+    control: is_held(events, position, :key(:modifier(:control)), removed),
+    alt: is_held(events, position, :key(:modifier(:alt)), removed),
+    shift: is_held(events, position, :key(:modifier(:shift)), removed),
+    meta: is_held(events, position, :key(:modifier(:meta)), removed),
+  }
+
+  [Press { action: event.action, modifiers, is_pinned: event.is_pinned }]
+}
+
+// Whether the control is down just before the event at this position.
+pub spec fn is_held(events: [Event], position: Int, control: Control, removed: Clip?) -> Bool {
+  require 0 <= position <= events.size
+
+  is_down(events[..position], control)
+    and not (removed is some(clip)
+      and clip.control == control
+      and clip.first < position <= clip.last)
+}

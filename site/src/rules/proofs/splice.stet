@@ -1,0 +1,77 @@
+// The lemmas that the edits' claims rest on.
+part of splice
+
+// The builder has just the modifiers down that the source has at this position, and nothing else
+// that the source hasn't. So whatever the source presses next, the builder can press too.
+spec fn is_in_step(built: [Event], source: [Event], position: Int, skipped: Clip?) -> Bool {
+  0 <= position <= source.size and every control: Control {
+    if control.is_modifier() {
+      is_down(built, control) == is_held(source, position, control, skipped)
+    } else {
+      not is_down(built, control) or is_held(source, position, control, skipped)
+    }
+  }
+}
+
+proof fn same_presses(before: [Event], after: [Event]) {
+  require adds_no_press(before, after)
+  claim presses_in(after) == presses_in(before)
+
+  if after.size > before.size { same_presses(before, after[..after.size - 1]) }
+}
+
+proof fn untouched_stays(events: [Event], from: Int, to: Int, control: Control) {
+  require 0 <= from <= to <= events.size
+  require every i in from..to { not begins_or_ends(events[i], control) }
+  claim depth(events[..to], control) == depth(events[..from], control)
+
+  if to > from { untouched_stays(events, from, to - 1, control) }
+}
+
+proof fn filter_is_range(events: [Event], count: Int, span: Span, first: Int, end: Int) {
+  require 0 <= count <= events.size, 0 <= first <= end
+  require every i in 0..events.size { (span.from <= events[i].at < span.to) == (first <= i < end) }
+  claim range_list(0, count).filter(i => span.from <= events[i].at < span.to)
+    == range_list(first, min(end, count))
+
+  if count > 0 { filter_is_range(events, count - 1, span, first, end) }
+}
+
+proof fn same_press(
+  before: [Event],
+  after: [Event],
+  source: [Event],
+  position: Int,
+  skipped: Clip?,
+) {
+  require 0 <= position < source.size, is_in_step(before, source, position, skipped)
+  require after.size == before.size + 1, after[..before.size] == before
+  require after[before.size].action == source[position].action
+  require after[before.size].is_pinned == source[position].is_pinned
+  require skipped?.first != position
+  claim presses_in(after) == presses_in(before) + press_at(source, position, skipped)
+}
+
+proof fn positions_of_turns(macro: Macro, span: Span, times: Size) {
+  claim positions_in(macro, [span].repeat(times))
+    == between(macro, span.from, span.to).repeat(times)
+
+  if times > 0 { positions_of_turns(macro, span, times - 1) }
+}
+
+proof fn positions_of_loop(macro: Macro, span: Span, times: Size, rest: Span) {
+  require rest.from == span.to and rest.to == max(span.to, macro.length)
+  claim positions_in(macro, [Span { from: 0, to: span.from }] + [span].repeat(times) + [rest])
+    == between(macro, 0, span.from)
+      + between(macro, span.from, span.to).repeat(times)
+      + between(macro, span.to, macro.length)
+
+  positions_of_turns(macro, span, times)
+}
+
+proof fn down_throughout(macro: Macro, clip: Clip, position: Int) {
+  require clip.is_in(macro)
+  claim if clip.first < position <= clip.last { is_down(macro.events[..position], clip.control) }
+
+  if clip.first + 1 < position <= clip.last { down_throughout(macro, clip, position - 1) }
+}
