@@ -4,6 +4,7 @@ import ./clips { Clip }
 import ./events { Action, Control, Event, Modifier }
 import ./macro { Macro, is_down, presses_non_modifier }
 import ./meaning { Modifiers }
+import ./promises { are_next_clicks, is_double_click }
 
 // A press of the button, or of a key that isn't a modifier.
 pub spec data Press { action: Action, modifiers: Modifiers, is_pinned: Bool }
@@ -13,6 +14,35 @@ pub spec data Press { action: Action, modifiers: Modifiers, is_pinned: Bool }
 // having been pressed.
 pub spec fn plays(edited: [Event], source: [Event], positions: [Int], removed: Clip?) -> Bool {
   presses_in(edited) == positions.flat_map(position => press_at(source, position, removed))
+}
+
+// Two clicks make a double click in `edited` only if the very same two made one in `source`.
+pub spec fn joins_no_clicks(
+  edited: [Event],
+  source: [Event],
+  positions: [Int],
+  removed: Clip?,
+) -> Bool {
+  were_joined(clicks_among(edited), source, clicks_at(source, positions, removed))
+}
+
+pub spec fn clicks_among(events: [Event]) -> [Event] {
+  events.filter(event => event.action is :button_down(_))
+}
+
+// Those of the positions that have a click.
+pub spec fn clicks_at(events: [Event], positions: [Int], removed: Clip?) -> [Int] {
+  positions.filter(i => events.get(i)?.action is some(:button_down(_)) and removed?.first != i)
+}
+
+// `origins` says where in `source` each of the clicks was.
+pub spec fn were_joined(clicks: [Event], source: [Event], origins: [Int]) -> Bool {
+  clicks.size == origins.size and every i in 1..clicks.size {
+    if is_double_click(clicks[i - 1], clicks[i]) {
+      are_next_clicks(source, origins[i - 1], origins[i])
+        and is_double_click(source[origins[i - 1]], source[origins[i]])
+    }
+  }
 }
 
 // The positions of the events that come at `from` or later, and before `to`.

@@ -6,14 +6,14 @@ import ./meaning { context_after, meaning_at }
 import ./tighten { Pace, tighten }
 
 // The event at `second` is the next press of the button after the one at `first`.
-spec fn are_next_clicks(events: [Event], first: Int, second: Int) -> Bool {
+pub spec fn are_next_clicks(events: [Event], first: Int, second: Int) -> Bool {
   0 <= first < second < events.size
     and events[first].action is :button_down(_)
     and events[second].action is :button_down(_)
     and every between in first + 1..second { events[between].action is not :button_down(_) }
 }
 
-spec fn is_double_click(first: Event, second: Event) -> Bool {
+pub spec fn is_double_click(first: Event, second: Event) -> Bool {
   (:button_down(a), :button_down(b)) = (first.action, second.action) else return false
   second.at - first.at <= 500 and -4 <= a.x - b.x <= 4 and -4 <= a.y - b.y <= 4
 }

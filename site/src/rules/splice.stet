@@ -3,9 +3,14 @@
 import ./clips { Clip }
 import ./events { Control, Event, Millis, Modifier }
 import ./macro { Builder, Macro, adds_no_press, depth, is_down, presses_non_modifier }
-import ./meaning { Context, Input, Modifiers, context_after, inputs }
-import ./presses { between, is_held, plays, press_at, presses_in }
-import ./promises { modifiers_apply_while_down }
+import ./meaning { Context, Input, Modifiers, context_after, inputs, meaning_at }
+import ./presses {
+  between, clicks_at, clicks_among, is_held, joins_no_clicks, plays, press_at, presses_in,
+  were_joined,
+}
+import ./promises {
+  are_next_clicks, is_double_click, meaning_has_the_double_click, modifiers_apply_while_down,
+}
 import ./tighten { apart_time }
 
 part proofs/splice
@@ -20,12 +25,15 @@ pub fn Span.has(self, time: Millis) -> Bool { @from <= time < @to }
 pub fn cut(macro: Macro, span: Span) -> Macro {
   spec kept = between(macro, 0, span.from) + between(macro, span.to, macro.length)
   claim plays(result.events, macro.events, kept, none)
+  claim joins_no_clicks(result.events, macro.events, kept, none)
 
   splice(macro, [Span { from: 0, to: span.from }, rest_of(macro, span.to)])
 }
 
 pub fn keep_only(macro: Macro, span: Span) -> Macro {
-  claim plays(result.events, macro.events, between(macro, span.from, span.to), none)
+  spec kept = between(macro, span.from, span.to)
+  claim plays(result.events, macro.events, kept, none)
+  claim joins_no_clicks(result.events, macro.events, kept, none)
 
   splice(macro, [span])
 }
@@ -35,6 +43,7 @@ pub fn loop_span(macro: Macro, span: Span, times: Size) -> Macro {
   spec turns = between(macro, span.from, span.to).repeat(times)
   spec kept = between(macro, 0, span.from) + turns + between(macro, span.to, macro.length)
   claim plays(result.events, macro.events, kept, none)
+  claim joins_no_clicks(result.events, macro.events, kept, none)
 
   proof positions_of_loop(macro, span, times, rest_of(macro, span.to))
   splice(
@@ -47,6 +56,7 @@ pub fn loop_span(macro: Macro, span: Span, times: Size) -> Macro {
 pub fn remove_clip(macro: Macro, clip: Clip) -> Macro {
   require clip.is_in(macro)
   claim plays(result.events, macro.events, range_list(0, macro.events.size), clip)
+  claim joins_no_clicks(result.events, macro.events, range_list(0, macro.events.size), clip)
 
   splice(macro, [rest_of(macro, 0)], skipped: clip)
 }
@@ -71,6 +81,7 @@ fn splice(source: Macro, spans: [Span], skipped: Clip? = none) -> Macro {
   }
 
   claim plays(result.events, source.events, positions_in(source, spans), skipped)
+  claim joins_no_clicks(result.events, source.events, positions_in(source, spans), skipped)
 
   var splicer = Splicer { source, skipped, meanings: inputs(source.events) }
   for index, span in spans {
@@ -105,6 +116,10 @@ type Splicer {
   claim if @skipped is some(clip) { clip.is_in(@source) }
   claim is_in_step(@builder.events, @source.events, @position, @skipped)
   claim plays(@builder.events, @source.events, @played, @skipped)
+  claim joins_no_clicks(@builder.events, @source.events, @played, @skipped)
+  claim @last_click == clicks_at(@source.events, @played, @skipped).last()
+  claim remembers(@context, clicks_among(@builder.events))
+  claim are_meanings(@meanings, @source.events)
   claim every method { identical(@source, old @source) and @skipped == old @skipped }
 
 fn Splicer.play_span(edit self, span: Span) {
@@ -222,6 +237,16 @@ fn Splicer.play_next(edit self) {
 // Whether the click at this position was recorded as a double click with the one that was last
 // played.
 fn Splicer.joined_last_click(self, index: Size) -> Bool {
+  proved require index < @source.events.size
+  claim if result and @last_click is some(last) {
+    are_next_clicks(@source.events, last, index)
+      and is_double_click(@source.events[last], @source.events[index])
+  }
+
   previous = @source.events[..index].find_last_where(event => event.action is :button_down(_))
+  proof if previous is some(last) and @source.events[index].action is :button_down(_) {
+    meaning_has_the_double_click(@source.events, last, index)
+  }
+
   previous == @last_click and @meanings[index] is :press(_, _, :double | :triple)
 }

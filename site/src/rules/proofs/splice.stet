@@ -13,9 +13,23 @@ spec fn is_in_step(built: [Event], source: [Event], position: Int, skipped: Clip
   }
 }
 
+// The context has the time and place of the last of these clicks.
+spec fn remembers(context: Context, clicks: [Event]) -> Bool {
+  match (context.last_click, clicks.last()) {
+    (none, none) => true
+    (some(click), some(event)) => event.at == click.at and event.action == :button_down(click.point)
+    else => false
+  }
+}
+
+spec fn are_meanings(meanings: [Input], events: [Event]) -> Bool {
+  meanings.size == events.size
+    and every i in 0..events.size { meanings[i] == meaning_at(events, i) }
+}
+
 proof fn same_presses(before: [Event], after: [Event]) {
   require adds_no_press(before, after)
-  claim presses_in(after) == presses_in(before)
+  claim presses_in(after) == presses_in(before) and clicks_among(after) == clicks_among(before)
 
   if after.size > before.size { same_presses(before, after[..after.size - 1]) }
 }
