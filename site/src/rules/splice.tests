@@ -1,5 +1,5 @@
 import ./clips { clips_of }
-import ./events { Point }
+import ./events { Action, Point }
 import ./form { final_form }
 import ./helpers { Percent, Recordings, clicks_in, macro_of }
 import ./layout { Part }
@@ -167,5 +167,142 @@ test "no cut or loop through a flurry of clicks gives one a new meaning" {
       expect_presses(cut(macro, span), macro, [head, tail])
       expect_presses(loop_span(macro, span, 2), macro, [head, span, span, tail])
     }
+  }
+}
+
+// A plain model of an edit, which goes by clips and times. It leaves out the modifiers' own events.
+type Model {
+  timeline: List<(Int, Action)> = [],
+  now: Int = 0,
+  holding: List<Clip> = [],
+  pointer: Point = Point { x: 0, y: 0 },
+  // The last click that was played, and when.
+  last_click: (Clip, Int)? = none,
+}
+
+fn modeled(source: Macro, spans: [Span], removed: Clip? = none) -> Model {
+  var model = Model {}
+  clips = clips_of(source)
+  for span in spans.filter(span => span.from < span.to) {
+    model.release_unless(clip => clip.from < span.from <= clip.to)
+    var time = span.from
+    for index, event in source.events {
+      if not span.from <= event.at < span.to { continue }
+      model.now += event.at - time
+      time = event.at
+      match clips.first_where(clip => clip.has(index, event)) {
+        none => model.write(event.action)
+        some(clip) if clip == removed or clip.kind == :modifier => {}
+        some(clip) => model.play(clip, index, event.action, clips)
+      }
+    }
+
+    model.now += span.to - time
+  }
+
+  model.release_unless(_ => false)
+  model
+}
+
+fn Model.play(edit self, clip: Clip, index: Size, action: Action, clips: [Clip]) {
+  if index == clip.first {
+    if clip.control == :button { @keep_apart(clip, clips) }
+    @holding.push(clip)
+  }
+
+  if @holding.has(clip) or action is :pointer_move(_) { @write(action) }
+  if index == clip.last { @holding.retain(other => other != clip) }
+}
+
+fn Model.keep_apart(edit self, click: Clip, clips: [Clip]) {
+  if @last_click is some((last, at))
+      and (last.point(), click.point()) is (some(a), some(b))
+      and (Int(a.x) - b.x).abs() <= 4
+      and (Int(a.y) - b.y).abs() <= 4 {
+    followed = clips.last_where(other => other.control == :button and other.first < click.first)
+    was_double = followed == last and click.from - last.from <= 500
+    if @now - at <= 500 and not was_double { @now = at + 550 }
+  }
+
+  @last_click = (click, @now)
+}
+
+fn Model.release_unless(edit self, goes_on: fn(Clip) -> Bool) {
+  for clip in @holding.reversed().filter(clip => not goes_on(clip)) {
+    @write(if clip.control is :key(key) { :key_up(key) } else { :button_up(@pointer) })
+  }
+
+  @holding.retain(clip => goes_on(clip))
+}
+
+fn Model.write(edit self, action: Action) {
+  @timeline.push((@now, action))
+  @pointer = action.point() else @pointer
+}
+
+fn expect_model(edited: Macro, model: Model) {
+  events = edited.events.filter(event => not event.action.control().is_modifier())
+  expect events.map(event => (Int(event.at), event.action)) == model.timeline
+
+  // A release at the very end needs a millisecond of its own.
+  expect edited.length == max(model.now, edited.events.last().map(event => event.at + 1) else 0)
+}
+
+// Spans begin and end on events, or just after them, since that's where a slip would show.
+fn span_at_events(macro: Macro, a: u8, b: u8) -> Span {
+  edges = [Millis(0), macro.length] + macro.events.flat_map(event => [event.at, event.at + 1])
+  (from, to) = (edges[Int(a) % edges.size], edges[Int(b) % edges.size])
+  Span { from: min(from, to), to: max(from, to) }
+}
+
+test "an edit has the repeats, moves, releases and times of a plain model" (
+  recordings: Recordings,
+  a: u8,
+  b: u8,
+) {
+  macro = recordings.each_macro()
+  span = span_at_events(macro, a, b)
+  (head, tail) = (Span { from: 0, to: span.from }, Span { from: span.to, to: macro.length })
+  expect_model(cut(macro, span), modeled(macro, [head, tail]))
+  expect_model(keep_only(macro, span), modeled(macro, [span]))
+  expect_model(loop_span(macro, span, 3), modeled(macro, [head, span, span, span, tail]))
+}
+
+test "removing any clip takes out just its own events" (recordings: Recordings, choice: u8) {
+  macro = recordings.each_macro()
+  clips = clips_of(macro)
+  if clips.is_empty() { return }
+  clip = clips[Int(choice) % clips.size]
+  var others = List<Action>()
+  for index, event in macro.events {
+    if not clip.has(index, event) { others.push(event.action) }
+  }
+
+  edited = remove_clip(macro, clip)
+  expect edited.events.map(event => event.action) == others
+  expect_model(edited, modeled(macro, [Span { from: 0, to: macro.length }], removed: clip))
+}
+
+// What each stroke and move means, repeats included.
+fn strokes_and_moves(macro: Macro, span: Span) -> List<Input> {
+  inputs(macro.events)[macro.count_before(span.from)..macro.count_before(span.to)]
+    .filter(input => input is :stroke(_, _) | :move(_, _))
+}
+
+test "the repeats and moves that a cut leaves have the modifiers that they had" (
+  recordings: Recordings,
+  a: u8,
+  b: u8,
+) {
+  macro = recordings.each_macro()
+  span = span_at_events(macro, a, b)
+  edited = cut(macro, span)
+  var recorded = strokes_and_moves(macro, Span { from: 0, to: span.from })
+    + strokes_and_moves(macro, Span { from: span.to, to: macro.length })
+  for input in strokes_and_moves(edited, Span { from: 0, to: edited.length }) {
+    // Only the repeats of a key whose press was cut may be missing, which the model checks.
+    found = recorded.find(input)
+    expect found is not none
+    recorded.remove_range(0, (found else 0) + 1)
   }
 }
