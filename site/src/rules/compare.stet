@@ -1,25 +1,39 @@
 // Sets two final forms side by side.
 import fields
-import ./form { Account, Form }
-import ./text_box { TextBox, text_of }
+import ./form { Account, Form, final_form, is_at_rest }
+import ./layout { Part }
+import ./macro { Macro }
+import ./text_box { text_of }
 import ./words { account_details, account_name }
 
 pub data Row { part: Text, original: Text, tidied: Text, differs: Bool }
 pub Row is fields.Fields
 
 pub fn compare(original: Form, tidied: Form) -> List<Row> {
+  claim if is_at_rest(original) and is_at_rest(tidied) {
+    result.any(row => row.differs) == (original != tidied)
+  }
+
   var rows = List<Row>()
   after = readings(tidied)
   for index, (part, before) in readings(original) {
+    invariant rows.any(row => row.differs)
+      == any i in 0..index { readings(original)[i].1 != after[i].1 }
+
     rows.push(Row {
       part,
-      original: before,
-      tidied: after[index].1,
+      original: before.text(),
+      tidied: after[index].1.text(),
       differs: before != after[index].1,
     })
   }
 
+  spec has_changed_part = rows.any(row => row.differs)
   for index in 0..max(original.accounts.size, tidied.accounts.size) {
+    invariant rows.any(row => row.differs)
+      == (has_changed_part
+        or any i in 0..index { original.accounts.get(i) != tidied.accounts.get(i) })
+
     (was, now) = (original.accounts.get(index), tidied.accounts.get(index))
     rows.push(Row {
       part: "Account {index + 1}",
@@ -29,29 +43,69 @@ pub fn compare(original: Form, tidied: Form) -> List<Row> {
     })
   }
 
+  proof if is_at_rest(original) and is_at_rest(tidied) and not has_changed_part {
+    readings_miss_nothing(original, tidied)
+  }
+
   rows
 }
 
-fn readings(form: Form) -> List<(Text, Text)> {
+// The page says "Identical" just when the two macros end with the very same form.
+pub proof fn the_verdict_is_right(original: Macro, tidied: Macro) {
+  spec rows = compare(final_form(original), final_form(tidied))
+  claim (rows.count(row => row.differs) == 0) == (final_form(original) == final_form(tidied))
+}
+
+// Rows are compared by these values, so how one is worded can't hide a difference.
+type Reading =
+  | characters(List<Char>)
+  | seats(Int)
+  | gigabytes(Int)
+  | tick(Bool)
+  | focus(Part?)
+  | selection(anchor: Size, caret: Size, selected: List<Char>)
+  | no_selection
+
+fn readings(form: Form) -> List<(Text, Reading)> {
   [
-    ("Name", quoted(form.name.text())),
-    ("Email", quoted(form.email.text())),
-    ("Seats", "{form.seats}"),
-    ("Storage", "{form.storage} GB"),
-    ("Admin", if form.is_admin { "yes" } else { "no" }),
-    ("Focus", form.focus?.label else "nowhere"),
-    ("Selection", if form.focused_box() is some(box) { selection_text(box) } else { "none" }),
-    ("Clipboard", quoted(text_of(form.clipboard))),
+    ("Name", :characters(form.name.characters)),
+    ("Email", :characters(form.email.characters)),
+    ("Seats", :seats(form.seats)),
+    ("Storage", :gigabytes(form.storage)),
+    ("Admin", :tick(form.is_admin)),
+    ("Focus", :focus(form.focus)),
+    ("Selection", selection_in(form)),
+    ("Clipboard", :characters(form.clipboard)),
   ]
+}
+
+// If the form gets another field, this fails until that has a reading.
+proof fn readings_miss_nothing(a: Form, b: Form) {
+  require is_at_rest(a), is_at_rest(b)
+  require every i in 0..readings(a).size { readings(a)[i].1 == readings(b)[i].1 }
+  claim a == Form { ..b, accounts: a.accounts }
+}
+
+fn selection_in(form: Form) -> Reading {
+  box = form.focused_box() else return :no_selection
+  :selection(box.anchor, box.caret, box.selected())
+}
+
+fn Reading.text(self) -> Text {
+  match self {
+    :characters(characters) => quoted(text_of(characters))
+    :seats(count) => "{count}"
+    :gigabytes(count) => "{count} GB"
+    :tick(is_ticked) => if is_ticked { "yes" } else { "no" }
+    :focus(part) => part?.label else "nowhere"
+    :selection(anchor, caret, _) if anchor == caret => "caret at {caret}"
+    :selection(anchor, caret, selected) => "{quoted(text_of(selected))}, from {anchor} to {caret}"
+    :no_selection => "none"
+  }
 }
 
 fn quoted(text: Str) -> Text {
   if text.is_empty() { "empty" } else { "“{text}”" }
-}
-
-fn selection_text(box: TextBox) -> Text {
-  if box.anchor == box.caret { return "caret at {box.caret}" }
-  "{quoted(text_of(box.selected()))}, from {box.anchor} to {box.caret}"
 }
 
 fn account_text(account: Account?) -> Text {

@@ -2,8 +2,8 @@
 // can't disagree about what an event does.
 import ./events { Key, NamedKey, Point }
 import ./layout { Part, character_width, part_at }
-import ./macro { Macro }
-import ./meaning { Clicks, Input, Modifiers, inputs }
+import ./macro { Macro, is_down }
+import ./meaning { Clicks, Input, Modifiers, inputs, meaning_at }
 import ./text_box { TextBox }
 
 pub type Seats = Int where 1 <= it <= 99
@@ -27,15 +27,59 @@ pub data Form {
   clipboard: List<Char> = [],
 }
 
+// The form holds nothing that can't be seen: no part is grabbed, and only the box that has the
+// focus has a selection.
+pub spec fn is_at_rest(form: Form) -> Bool { form.grabbed is none and hides_no_selection(form) }
+
+spec fn hides_no_selection(form: Form) -> Bool {
+  (form.focus == :name or form.name.end() == 0) and (form.focus == :email or form.email.end() == 0)
+}
+
+spec fn ends_pressed(played: [Input]) -> Bool {
+  match played.last() {
+    none | some(:lift(_, _)) => false
+    some(:press(_, _, _)) => true
+    else => ends_pressed(played[..played.size - 1])
+  }
+}
+
 pub fn replay(played: [Input]) -> Form {
+  claim is_at_rest(result) or ends_pressed(played)
+
   var form = Form {}
-  for input in played { form.apply(input) }
+  for index, input in played {
+    invariant hides_no_selection(form) and (form.grabbed is none or ends_pressed(played[..index]))
+
+    form.apply(input)
+  }
+
   form
 }
 
-pub fn final_form(macro: Macro) -> Form { replay(inputs(macro.events)) }
+pub fn final_form(macro: Macro) -> Form {
+  claim is_at_rest(result)
+
+  meanings = inputs(macro.events)
+  proof pressed_while_down(macro, meanings, meanings.size)
+  replay(meanings)
+}
+
+proof fn pressed_while_down(macro: Macro, meanings: [Input], count: Size) {
+  require count <= meanings.size == macro.events.size
+  require every i in 0..meanings.size { meanings[i] == meaning_at(macro.events, i) }
+  claim ends_pressed(meanings[..count]) == is_down(macro.events[..count], :button)
+
+  if count > 0 { pressed_while_down(macro, meanings, count - 1) }
+}
 
 pub fn Form.apply(edit self, input: Input) {
+  claim if hides_no_selection(old self) { hides_no_selection(self) }
+  claim match input {
+    :press(_, _, _) => true
+    :lift(_, _) => @grabbed is none
+    else => @grabbed == old @grabbed
+  }
+
   match input {
     :stroke(key, modifiers) => @stroke(key, modifiers)
     :press(point, modifiers, clicks) => @press(point, modifiers, clicks)
