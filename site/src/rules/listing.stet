@@ -1,8 +1,8 @@
 // The event list that the page hands over, with the browser's names for events and keys.
 import fields
 import json { Json }
-import ./events { Event, Key, Modifier }
-import ./macro { Macro }
+import ./events { Control, Event, Key, Modifier }
+import ./macro { Macro, depth }
 import ./meaning { Input, Modifiers, inputs }
 
 pub type Kind = keydown | keyup | pointerdown | pointermove | pointerup
@@ -22,9 +22,75 @@ pub data Entry {
 
 pub Entry is Json { kind as "type" }
 
+// How many more times the list has pressed this key than released it. The button has no key.
+pub spec fn listed_depth(entries: [Entry], key: Text?) -> Int {
+  entries.count(
+    entry => entry.key == key and entry.kind is :keydown | :pointerdown and entry.repeat != true
+  ) - entries.count(entry => entry.key == key and entry.kind is :keyup | :pointerup)
+}
+
 pub fn entries_of(macro: Macro) -> List<Entry> {
+  claim lists(result, macro.events)
+
   meanings = inputs(macro.events)
   List.filled_by(macro.events.size, index => entry_of(macro.events[index], meanings[index]))
+}
+
+// There's an entry for each event, with its time, its kind and its key.
+pub spec fn lists(entries: [Entry], events: [Event]) -> Bool {
+  entries.size == events.size and every i, event in events {
+    entries[i].at == event.at
+      and entries[i].kind == kind_of(event)
+      and (entries[i].repeat == true) == (event.action is :key_repeat(_))
+      and is_named(entries[i].key, event.action.control())
+  }
+}
+
+spec fn is_named(name: Text?, control: Control) -> Bool {
+  match control {
+    :button => name is none
+    :key(:modifier(modifier)) => name == modifier.web_name
+    :key(:named(named)) => name == named.web_name
+    :key(:character(character)) => name == "{character}"
+  }
+}
+
+// For someone who has only the list, every press has exactly one release, and a key only repeats
+// between the two.
+pub proof fn listed_presses_are_released(macro: Macro, index: Size) {
+  require index < macro.events.size
+
+  spec entries = entries_of(macro)
+  spec key = entries[index].key
+  claim 0 <= listed_depth(entries[..index + 1], key) <= 1
+  claim listed_depth(entries, key) == 0
+  claim if entries[index].repeat == true { listed_depth(entries[..index], key) == 1 }
+
+  control = macro.events[index].action.control()
+  same_listed_depth(entries, macro.events, index, key, control)
+  same_listed_depth(entries, macro.events, index + 1, key, control)
+  same_listed_depth(entries, macro.events, entries.size, key, control)
+}
+
+proof fn same_listed_depth(
+  entries: [Entry],
+  events: [Event],
+  count: Size,
+  key: Text?,
+  control: Control,
+) {
+  require lists(entries, events), count <= events.size, is_named(key, control)
+  claim listed_depth(entries[..count], key) == depth(events[..count], control)
+
+  if count > 0 {
+    same_listed_depth(entries, events, count - 1, key, control)
+    names_differ(key, control, entries[count - 1].key, events[count - 1].action.control())
+  }
+}
+
+proof fn names_differ(a_name: Text?, a: Control, b_name: Text?, b: Control) {
+  require is_named(a_name, a), is_named(b_name, b)
+  claim (a_name == b_name) == (a == b)
 }
 
 fn entry_of(event: Event, input: Input) -> Entry {

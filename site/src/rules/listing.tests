@@ -48,3 +48,35 @@ test "in the JSON itself, every press has exactly one release" (recordings: Reco
 
   expect held.size == 0
 }
+
+test "in the JSON itself, the modifiers and click counts follow from the entries before" (
+  recordings: Recordings,
+) {
+  var held = Set<Text>(), last_click: Entry? = none
+  for entry in json.decode<List<Entry>>(as_json(entries_of(recordings.each_macro()))) {
+    down = ["Control", "Alt", "Shift", "Meta"].filter(name => held.has(name))
+    if entry.key is some(name) and name is "Control" | "Alt" | "Shift" | "Meta" {
+      if entry.kind == :keydown { held.add(name) } else { _ = held.swap_remove(name) }
+    } else if entry.kind != :keyup {
+      expect (entry.modifiers else []).join("+") == down.join("+")
+    }
+
+    if entry.kind == :pointerdown {
+      joined = if last_click is some(last) and are_close(last, entry) {
+        last.clicks else 0
+      } else {
+        0
+      }
+
+      expect entry.clicks == min(joined + 1, 3)
+      last_click = entry
+    }
+  }
+}
+
+fn are_close(a: Entry, b: Entry) -> Bool {
+  (a.x, a.y, b.x, b.y) is (some(a_x), some(a_y), some(b_x), some(b_y))
+    and (a_x - b_x).abs() <= 4
+    and (a_y - b_y).abs() <= 4
+    and b.at - a.at <= 500
+}
