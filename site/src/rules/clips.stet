@@ -1,7 +1,7 @@
 // A clip is one press with its release, and any repeats or dragging between them.
 import ./events { Control, Event, Millis, Modifier, Point }
 import ./layout { part_at }
-import ./macro { Macro }
+import ./macro { Macro, is_down }
 import ./meaning { Input, Modifiers, inputs, is_same_spot }
 import ./words { key_name }
 
@@ -23,9 +23,25 @@ pub data Clip {
 
 // The macro's clips, in the order of their presses.
 pub fn clips_of(macro: Macro) -> List<Clip> {
+  claim every clip in result { clip.is_in(macro) }
+
   meanings = inputs(macro.events)
   var clips = List<Clip>(), open = Map<Control, Size>()
   for index, event in macro.events {
+    invariant every control: Control {
+      open.has(control) == is_down(macro.events[..index], control)
+    }
+
+    invariant every control, position in open {
+      position < clips.size
+        and clips[position].control == control
+        and is_open(clips[position], macro.events[..index])
+    }
+
+    invariant every position, clip in clips {
+      open.get(clip.control) == position or clip.is_in(macro)
+    }
+
     control = event.action.control()
     if event.action.pressed() is not none {
       open[control] = clips.size
@@ -37,6 +53,13 @@ pub fn clips_of(macro: Macro) -> List<Clip> {
   }
 
   clips
+}
+
+// The clip's press is among these events, and its release isn't.
+spec fn is_open(clip: Clip, events: [Event]) -> Bool {
+  clip.first < events.size
+    and events[clip.first].action.pressed() == clip.control
+    and every i in clip.first..events.size { events[i].action.released() != clip.control }
 }
 
 fn begin_clip(index: Size, press: Event, input: Input) -> Clip {
