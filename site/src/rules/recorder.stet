@@ -42,6 +42,9 @@ pub fn Recorder.key_down(edit self, report: KeyReport, is_repeat: Bool = false) 
   if @keys.get(report.code) is some(held) { @builder.add(:key_up(held)) }
   @builder.add(:key_up(key))
   @builder.add(:key_down(key))
+
+  // Two keys can have one name, like the two Enters. The hold now belongs to the later one.
+  @keys.retain((_, other) => other != key)
   @keys[report.code] = key
   true
 }

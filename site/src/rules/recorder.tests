@@ -1,6 +1,7 @@
 import ./clips { clips_of }
 import ./form { final_form }
 import ./layout { Part }
+import ./meaning { inputs }
 
 const shift = Modifiers { shift: true }
 const meta = Modifiers { meta: true }
@@ -47,6 +48,16 @@ test "keys that were pressed under Meta are released with it" {
   expect outline(recorder) == ["Meta 10-50", "Meta+v 20-30", "Meta+v 30-50"]
 }
 
+test "letting go of one Enter doesn't end a hold of the other" {
+  var recorder = Recorder()
+  down(edit recorder, 10, "Enter", "NumpadEnter")
+  down(edit recorder, 20, "Enter", "Enter")
+  recorder.key_up(KeyReport { at: 30, name: "Enter", code: "NumpadEnter" })
+  _ = recorder.key_down(KeyReport { at: 500, name: "Enter", code: "Enter" }, is_repeat: true)
+  recorder.key_up(KeyReport { at: 520, name: "Enter", code: "Enter" })
+  expect outline(recorder) == ["Enter 10-20", "Enter held for 2 strokes 20-520"]
+}
+
 test "a key that was down before the recording began is ignored" {
   var recorder = Recorder()
   _ = recorder.key_down(KeyReport { at: 10, name: "r", code: "KeyR" }, is_repeat: true)
@@ -87,4 +98,66 @@ test "a full recording is still within the limit" {
   }
 
   expect most_events - 30 < recorder.macro(0).events.size <= most_events
+}
+
+// Two of these keys have the same name, as on a keyboard with a number pad.
+table Cap   | label: Str | code: Str {
+  letter    | "a"        | "KeyA"
+  digit     | "1"        | "Digit1"
+  pad_digit | "1"        | "Numpad1"
+}
+
+// A browser may report these in any order. Only the latest key to go down repeats.
+type Heard = down(Cap) | repeat | up(Cap) | press | move(u8) | lift | blur
+
+test "whatever a browser reports, each stroke and click is recorded with its own modifiers" (
+  reports: List<(Heard, Modifiers)>,
+) {
+  var recorder = Recorder(), repeating: Cap? = none, had_meta = false
+  var expected = List<(Text, Modifiers)>()
+  for index, (heard, modifiers) in reports {
+    // Letting go of Meta ends every hold, since a Mac wouldn't report their releases.
+    if heard == :blur or (had_meta and not modifiers.meta) { repeating = none }
+    had_meta = modifiers.meta and heard != :blur
+    at = 30 * index
+    pointer = PointerReport { at, point: Part.name.middle(), modifiers }
+    match heard {
+      :down(cap) => {
+        _ = recorder.key_down(cap.report(at, modifiers))
+        expected.push((cap.label, modifiers))
+        repeating = cap
+      }
+      :repeat => if repeating is some(cap) {
+        _ = recorder.key_down(cap.report(at, modifiers), is_repeat: true)
+        expected.push((cap.label, modifiers))
+      } else {
+        // This key was down before the recording began.
+        _ = recorder.key_down(KeyReport { at, name: "r", code: "KeyR", modifiers }, is_repeat: true)
+      }
+      :up(cap) => {
+        recorder.key_up(cap.report(at, modifiers))
+        if repeating == cap { repeating = none }
+      }
+      :press => {
+        recorder.button_down(pointer)
+        expected.push(("click", modifiers))
+      }
+      :move(x) => recorder.pointer_move(PointerReport { ..pointer, point: Point { x, y: 36 } })
+      :lift => recorder.button_up(pointer)
+      :blur => recorder.release_all(at)
+    }
+  }
+
+  recorded = inputs(recorder.macro(30 * reports.size).events).filter_map(input => match input {
+    :stroke(:character(character), held) => ("{character}", held)
+    :press(_, held, _) => ("click", held)
+    else => none
+  })
+
+  expect recorded == expected
+}
+
+fn Cap.report(self, at: Millis, modifiers: Modifiers) -> KeyReport {
+  name = if self == :letter and modifiers.shift { "A" } else { @label }
+  KeyReport { at, name, code: @code, modifiers }
 }
