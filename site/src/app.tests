@@ -1,18 +1,9 @@
-import json
-import test_tabs { BrowserTab, css, open_blank_tab, open_tab }
-import ./pages { keys_in, select_range, text_in }
-import ./rules/document { Document }
+import test_tabs { css, open_blank_tab, open_tab }
+import ./pages { keys_in, open_with, select_range, text_in }
 import ./rules/macro { Macro }
 import ./rules/script { Script }
 
 with test_tabs
-
-fn open_with(macro: Macro) -> BrowserTab {
-  tab = open_blank_tab()
-  tab.store(:local, "macro", json.encode(Document.of(macro).saved()))
-  tab.visit("/")
-  tab
-}
 
 // This is near the limit, and is hard work for the cleanup: some 1,400 keys, of which all but the
 // last few are typed over.

@@ -1,5 +1,15 @@
 // What the page tests share.
-import test_tabs { BrowserTab, css }
+import json
+import test_tabs { BrowserTab, css, open_blank_tab }
+import ./rules/document { Document }
+import ./rules/macro { Macro }
+
+pub fn open_with(macro: Macro) -> BrowserTab {
+  tab = open_blank_tab()
+  tab.store(:local, "macro", json.encode(Document.of(macro).saved()))
+  tab.visit("/")
+  tab
+}
 
 pub fn text_in(tab: BrowserTab, selector: Str) -> Text { tab.texts(css(selector)).join("|") }
 

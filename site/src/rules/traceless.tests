@@ -81,3 +81,21 @@ test "cleaning keeps the form and the pins, and leaves nothing for next time" (
   expect pins.all(pin => cleaned.kept.has(pin))
   expect clean(cleaned.macro).macro == cleaned.macro
 }
+
+test "a clip goes whole or stays whole, and a pinned one stays" (
+  recordings: Recordings,
+  pins: [u8],
+) {
+  recorded = recordings.each_macro()
+  presses = clips_of(recorded).map(clip => clip.first)
+  if presses.is_empty() { return }
+  pinned = set_pinned(recorded, pins.map(pin => presses[Int(pin) % presses.size]), true)
+  kept = Set.of(clean(pinned).kept)
+  for clip in clips_of(pinned) {
+    for index in clip.first..=clip.last {
+      if clip.has(index, pinned.events[index]) {
+        expect kept.has(index) == (clip.is_pinned or kept.has(clip.first))
+      }
+    }
+  }
+}

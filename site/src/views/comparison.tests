@@ -1,5 +1,6 @@
 import test_tabs { css, open_tab }
-import ../pages { select_range, text_in }
+import ../pages { open_with, select_range, text_in }
+import ../rules/script { Script }
 
 with test_tabs
 
@@ -35,4 +36,19 @@ test "cutting a fumble that left no trace changes nothing" {
   select_range(tab, 7000, 8100)
   tab.click("Cut")
   expect text_in(tab, ".verdict") == "Identical"
+}
+
+test "a cut that changes only the clipboard isn't called identical" {
+  var script = Script()
+  script.press(:tab)
+  script.write("a")
+  script.chord(:control, :character('a'))
+  from = script.now()
+  script.chord(:control, :character('c'))
+  tab = open_with(script.macro())
+  expect text_in(tab, ".verdict") == "Identical"
+  select_range(tab, from, script.now())
+  tab.click("Cut")
+  expect text_in(tab, ".verdict") == "1 change"
+  expect text_in(tab, ".comparison tr:has(mark) td") == "Clipboard|“a”|empty"
 }
