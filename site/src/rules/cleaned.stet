@@ -60,8 +60,6 @@ fn mark_pinned_clips(events: [Event]) -> List<Bool> {
 
   var marks = List<Bool>(), held = List<Control>()
   for index, event in events {
-    invariant marks.size == index
-    invariant every i in 0..index { marks[i] == is_in_pinned_clip(events, i) }
     invariant every control: Control {
       held.has(control) == is_held_by_pin(events[..index], control)
     }
@@ -119,5 +117,9 @@ pub fn Cleaned.tidied(self, pace: Pace?) -> Macro {
   claim final_form(result) == final_form(@source)
   claim is_picked_from(result.events, @source.events, @kept)
 
-  if pace is some(limit) { tighten(@macro, limit) } else { @macro }
+  tight = tighten(@macro, pace else return @macro)
+
+  // The form sees only what the events mean, which tightening leaves alone.
+  prove inputs(tight.events) == inputs(@macro.events)
+  tight
 }

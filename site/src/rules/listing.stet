@@ -66,6 +66,8 @@ pub proof fn listed_presses_are_released(macro: Macro, index: Size) {
   claim listed_depth(entries, key) == 0
   claim if entries[index].repeat == true { listed_depth(entries[..index], key) == 1 }
 
+  // A name stands for just one control, so at each of these three points the macro's claims carry
+  // over.
   control = macro.events[index].action.control()
   same_listed_depth(entries, macro.events, index, key, control)
   same_listed_depth(entries, macro.events, index + 1, key, control)

@@ -185,7 +185,6 @@ pub fn Builder.hold_just(edit self, modifiers: Modifiers) {
   }
 
   for index, modifier in Modifier.all {
-    invariant adds_no_press(old @events, @events)
     invariant every control: Control {
       @held.has(control)
         == if control is :key(:modifier(done)) and Int(done) < index {

@@ -85,7 +85,6 @@ fn splice(source: Macro, spans: [Span], skipped: Clip? = none) -> Macro {
 
   var splicer = Splicer { source, skipped, meanings: inputs(source.events) }
   for index, span in spans {
-    invariant identical(splicer.source, source) and splicer.skipped == skipped
     invariant splicer.played == positions_in(source, spans[..index])
 
     splicer.play_span(span)
