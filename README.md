@@ -28,32 +28,60 @@ the settings last until a reload.
 
 **Every press has exactly one release, wherever you cut.** This is proved of every macro that the
 page can make, whether by recording, cutting, looping, tidying or loading: each key's presses and
-releases take turns, as do the button's, and nothing is down at the end
-([macro.stet](site/src/rules/macro.stet)). Which events a cut keeps, and writing them as JSON, are
-only tested.
+releases take turns, as do the button's, a key only repeats while it's down, and nothing is down at
+the end ([macro.stet](site/src/rules/macro.stet)). The same is proved of the event list, going by
+the names that it gives the keys ([listing.stet](site/src/rules/listing.stet)). Writing that list as
+JSON text, and its places, characters, modifiers and click counts, are only tested.
+
+**An edit keeps the presses that it should, and makes no new double click.** It's proved that a cut
+leaves just the presses outside the range, "Keep only this" just those inside it, and a loop those
+inside it as many times as you asked. They stay in order, and each keeps its key or place, its
+modifiers and its pin. Cutting one clip leaves every other press, and if that clip is a modifier,
+they lose only that one, while it was down. After any of these, two clicks make a double click only
+if the same two did before ([splice.stet](site/src/rules/splice.stet),
+[presses.stet](site/src/rules/presses.stet)). That's about the presses of the button, and of keys
+other than the modifiers. These are only tested, on generated recordings and examples:
+
+- The times, and which repeats, moves and releases are left. A hold whose release is cut is released
+  at the cut. A key or a click whose press is cut goes altogether, but a modifier is pressed at the
+  cut, and what's left of a drag's moves is made with the button up.
+- A pause is put in where two clicks would have joined, and nowhere else. So a double click stays
+  one, unless you cut half of it, or loop a range that begins or ends between its presses.
 
 **Tightening never turns two clicks into a double click, or changes which modifiers apply.** This is
 proved for every macro and pace, and so is that a double click stays one. It's also proved that no
-event comes later than it did, and that only a click waits longer than the pace
+event comes later than it did, and that between events only a click waits longer than the pace
 ([tighten.stet](site/src/rules/tighten.stet), [promises.stet](site/src/rules/promises.stet)). A
 double click here is two presses in a row within 500 ms and 4 of the form's pixels. A desktop that
 allows longer may disagree.
 
-**An automatic cleanup is kept only if the form ends up identical.** Every removal is checked by
-replaying the macro without it, and is refused if the form would differ, or if anything that's left
-would have other modifiers or another click count. It's proved that no removal escapes that check,
-and that the tidied macro ends with the same form as your edit
-([cleaned.stet](site/src/rules/cleaned.stet)). Identical covers the fields, the accounts, the focus,
-the selection and the form's clipboard. The search for removals is only tested, and can miss some.
+**An automatic cleanup is kept only if the form ends up identical.** Every removal is checked, each
+time, by replaying the macro without it. It's refused if the form would differ, if anything that's
+left would have other modifiers or another click count, or if it would touch a pinned clip. It's
+proved that no removal escapes that check, so the tidied macro ends with the same form as your edit,
+and has every pinned clip whole. It's also proved that it has only your edit's events, in their
+order and none twice ([cleaned.stet](site/src/rules/cleaned.stet)). Identical covers the fields, the
+accounts, the focus, the selection and the form's clipboard. The search for removals is only tested,
+and can miss some. So is that it takes other clips whole or not at all.
 
-These are only tested, with examples and generated recordings:
+**The verdict is "Identical" just when the two final forms are.** It's proved that the comparison
+finds a difference if there is one, in any part of the form, and otherwise finds none
+([compare.stet](site/src/rules/compare.stet)). Which row it marks, and its wording, are only tested.
 
-- A cut or a loop keeps each remaining press's modifiers, and makes no new double click. Where it
-  would, a pause is put in.
-- A hold whose release is cut is released at the cut. A key or a click whose press is cut goes
-  altogether, but a modifier is pressed at the cut.
-- The cleanup leaves pinned clips alone.
-- How the practice form behaves, how the browser's events are recorded, and all that the page shows.
+It's also proved that pinning changes nothing but the pins, and that what's saved of an edit within
+the limits gives back the same edit ([document.stet](site/src/rules/document.stet)). Its trip
+through JSON and the browser's storage is only tested.
+
+The proofs stop at the rules, and most say nothing of a call that panics or never ends. Cutting a
+clip checks at run time that it's a clip of that macro. These are only tested:
+
+- How the practice form behaves. The proofs above take its replay as given.
+- How the browser's events are recorded, and that a macro stays within the limits.
+- That the page hands the rules the right macro and selection, and all that it shows.
+
+The generated recordings are of two kinds ([helpers.tests](site/src/rules/helpers.tests)). One
+crowds onto a few keys and spots. The other reaches every modifier, named key and part of the form,
+and its clipboard.
 
 ## Decisions and limits
 
@@ -70,7 +98,8 @@ These are only tested, with examples and generated recordings:
 
 ## The code
 
-- [site/src/rules](site/src/rules) has the rules and their claims, with no vars or views.
+- [site/src/rules](site/src/rules) has the rules and their claims, with no vars or views. The
+  edits' lemmas are in its proofs folder.
 - [site/src/state](site/src/state) has the page's state and what changes it.
 - [site/src/views](site/src/views) draws it.
 
