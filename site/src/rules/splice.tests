@@ -1,5 +1,5 @@
 import ./clips { clips_of }
-import ./events { Action, Point }
+import ./events { Action, Key, Point }
 import ./form { final_form }
 import ./helpers { Percent, Recordings, clicks_in, macro_of }
 import ./layout { Part }
@@ -62,6 +62,31 @@ test "removing Shift's clip leaves the letters, in lower case" {
 test "the halves of two clicks don't make a drag" {
   macro = cut(two_clicks(Part.admin.middle(), Part.add.middle()), Span { from: 50, to: 1200 })
   expect outline(macro) == ["Click on Admin 0-50"] and final_form(macro).is_admin
+}
+
+test "a click that was called off by sliding away stays called off" {
+  var script = Script()
+  script.drag(Part.add.middle(), Point { x: 3, y: 3 })
+  macro = script.macro()
+  expect final_form(macro).accounts.is_empty()
+  expect final_form(cut(macro, Span { from: 50, to: 540 })).accounts.is_empty()
+  expect final_form(keep_only(macro, Span { from: 0, to: 50 })).accounts.is_empty()
+  expect final_form(loop_span(macro, Span { from: 0, to: 50 }, 3)).accounts.is_empty()
+}
+
+test "a click that ended with Shift down still does when its release is cut" {
+  (more, shift) = (Part.more.middle(), Key.modifier(:shift))
+  macro = Macro.of(
+    [
+      Event { at: 0, action: :button_down(more) },
+      Event { at: 20, action: :key_down(shift) },
+      Event { at: 100, action: :button_up(more) },
+      Event { at: 150, action: :key_up(shift) },
+    ],
+    200,
+  )
+  expect final_form(macro).seats == 11
+  expect final_form(keep_only(macro, Span { from: 0, to: 50 })).seats == 11
 }
 
 test "cutting the pause between two clicks doesn't make a double click" {
