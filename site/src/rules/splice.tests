@@ -1,6 +1,6 @@
 import ./clips { clips_of }
 import ./events { Action, Key, Point }
-import ./form { final_form }
+import ./form { Form, final_form }
 import ./helpers { Percent, Recordings, clicks_in, macro_of }
 import ./layout { Part }
 import ./script { Script }
@@ -291,6 +291,34 @@ test "an edit has the repeats, moves, releases and times of a plain model" (
   expect_model(cut(macro, span), modeled(macro, [head, tail]))
   expect_model(keep_only(macro, span), modeled(macro, [span]))
   expect_model(loop_span(macro, span, 3), modeled(macro, [head, span, span, span, tail]))
+}
+
+// What each of these clicks or drags would do to the seats, the tick and the accounts.
+fn effects_of(clips: [Clip], macro: Macro) -> List<(Int, Bool, Int)> {
+  meanings = inputs(macro.events)
+  clips.filter(clip => clip.control == :button).map(clip => {
+    var form = Form { seats: 50 }
+    for index in [clip.first, clip.last] { form.apply(meanings[index]) }
+    (Int(form.seats), form.is_admin, Int(form.accounts.size))
+  })
+}
+
+fn expect_effects(edited: Macro, source: Macro, spans: [Span]) {
+  played = spans.flat_map(span => clips_of(source).filter(clip => span.has(clip.from)))
+  expect effects_of(clips_of(edited), edited) == effects_of(played, source)
+}
+
+test "a click that an edit leaves does to the form's buttons just what it did" (
+  recordings: Recordings,
+  a: u8,
+  b: u8,
+) {
+  macro = recordings.each_macro()
+  span = span_at_events(macro, a, b)
+  (head, tail) = (Span { from: 0, to: span.from }, Span { from: span.to, to: macro.length })
+  expect_effects(cut(macro, span), macro, [head, tail])
+  expect_effects(keep_only(macro, span), macro, [span])
+  expect_effects(loop_span(macro, span, 3), macro, [head, span, span, span, tail])
 }
 
 test "removing any clip takes out just its own events" (recordings: Recordings, choice: u8) {
