@@ -26,6 +26,9 @@ pub fn part_at(point: Point) -> Part? {
   })
 }
 
+// These parts act when they're released. The others follow a drag as it goes.
+pub fn Part.is_button(self) -> Bool { self is :fewer | :more | :admin | :add }
+
 pub fn Part.middle(self) -> Point { @point_at(@width / 2) }
 
 // The point that's this far from the part's left edge, halfway down.

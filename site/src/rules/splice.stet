@@ -1,7 +1,8 @@
 // The edits that are made by hand. Each one plays stretches of a macro into a new one, and mends
 // the seams between them.
-import ./clips { Clip }
+import ./clips { Clip, clips_of }
 import ./events { Control, Event, Millis, Modifier }
+import ./layout { part_at }
 import ./macro { Builder, Macro, adds_no_press, depth, is_down, presses_non_modifier }
 import ./meaning { Context, Input, Modifiers, context_after, inputs, meaning_at }
 import ./presses {
@@ -90,6 +91,8 @@ fn splice(source: Macro, spans: [Span], skipped: Clip? = none) -> Macro {
     splicer.play_span(span)
   }
 
+  // The end is a seam too.
+  splicer.jump_to(source.events.size)
   spec built = splicer.builder.events
   edited = splicer.builder.finish()
   proof same_presses(built, edited.events)
@@ -148,7 +151,8 @@ fn Splicer.play_span(edit self, span: Span) {
 // two clicks would make a drag. Modifiers are set to what the events after the seam were recorded
 // with.
 fn Splicer.jump_to(edit self, target: Size) {
-  proved require target <= @source.events.size and (@skipped is none or target == 0)
+  proved require target <= @source.events.size
+  proved require @skipped is none or target == 0 or target == @source.events.size
   claim @position == target and @played == old @played
 
   (from, to) = (min(@position, target), max(@position, target))
@@ -156,7 +160,7 @@ fn Splicer.jump_to(edit self, target: Size) {
   held = @builder.held.reversed()
   for index, control in held {
     invariant adds_no_press(old @builder.events, @builder.events)
-    invariant every other in @builder.held { held.has(other) }
+    invariant every other in @builder.held { other.is_modifier() or held.has(other) }
     invariant every other in held[..index] {
       if @builder.held.has(other) and not other.is_modifier() {
         is_down(@source.events[..target], other)
@@ -165,6 +169,7 @@ fn Splicer.jump_to(edit self, target: Size) {
 
     if control.is_modifier() { continue }
     if jumped.any(event => begins_or_ends(event, control)) {
+      if control == :button { finish_click(edit @builder, @source, @position) }
       @builder.release(control)
     } else {
       proof untouched_stays(@source.events, from, to, control)
@@ -174,6 +179,21 @@ fn Splicer.jump_to(edit self, target: Size) {
   @builder.hold_just(modifiers_after(@source, target))
   @position = target
   proof same_presses(old @builder.events, @builder.events)
+}
+
+// What one of the form's buttons does depends on where it's released, and with which modifiers. So
+// if one is down at this position of the source, it gets the release that was recorded.
+fn finish_click(edit builder: Builder, source: Macro, position: Size) {
+  claim adds_no_press(old builder.events, builder.events)
+  claim every control in builder.held { control.is_modifier() or (old builder.held).has(control) }
+
+  click = clips_of(source)
+      .first_where(clip => clip.control == :button and clip.first < position <= clip.last)
+    else panic("the button is only down while the source's is")
+  if click.point() is some(point) and part_at(point) is some(part) and part.is_button() {
+    builder.hold_just(modifiers_after(source, click.last))
+    builder.add(source.events[click.last].action)
+  }
 }
 
 fn begins_or_ends(event: Event, control: Control) -> Bool {

@@ -209,7 +209,7 @@ fn modeled(source: Macro, spans: [Span], removed: Clip? = none) -> Model {
   var model = Model {}
   clips = clips_of(source)
   for span in spans.filter(span => span.from < span.to) {
-    model.release_unless(clip => clip.from < span.from <= clip.to)
+    model.release_unless(source, clip => clip.from < span.from <= clip.to)
     var time = span.from
     for index, event in source.events {
       if not span.from <= event.at < span.to { continue }
@@ -225,7 +225,7 @@ fn modeled(source: Macro, spans: [Span], removed: Clip? = none) -> Model {
     model.now += span.to - time
   }
 
-  model.release_unless(_ => false)
+  model.release_unless(source, _ => false)
   model
 }
 
@@ -252,9 +252,13 @@ fn Model.keep_apart(edit self, click: Clip, clips: [Clip]) {
   @last_click = (click, @now)
 }
 
-fn Model.release_unless(edit self, goes_on: fn(Clip) -> Bool) {
+fn Model.release_unless(edit self, source: Macro, goes_on: fn(Clip) -> Bool) {
   for clip in @holding.reversed().filter(clip => not goes_on(clip)) {
-    @write(if clip.control is :key(key) { :key_up(key) } else { :button_up(@pointer) })
+    @write(match (clip.control, clip.point().map(part_at) else none) {
+      (:key(key), _) => :key_up(key)
+      (:button, some(:fewer | :more | :admin | :add)) => source.events[clip.last].action
+      (:button, _) => :button_up(@pointer)
+    })
   }
 
   @holding.retain(clip => goes_on(clip))
