@@ -123,6 +123,11 @@ test "a pin goes wherever its press does" {
   expect clips_of(looped).filter(clip => clip.is_pinned).map(clip => clip.from) == [100, 250]
 }
 
+test "a pinned modifier is still pinned when it's pressed at the cut" {
+  edited = cut(set_pinned(shouting(), [0], true), Span { from: 0, to: 50 })
+  expect clips_of(edited).filter(clip => clip.is_pinned).map(clip => clip.name()) == ["Shift"]
+}
+
 fn span_of(macro: Macro, a: Percent, b: Percent) -> Span {
   Span { from: macro.length * min(a, b) / 100, to: macro.length * max(a, b) / 100 }
 }
