@@ -330,6 +330,37 @@ test "a click that an edit leaves does to the form's buttons just what it did" (
   expect_effects(loop_span(macro, span, 3), macro, [head, span, span, span, tail])
 }
 
+// A modifier's hold is left if any of it is, and any other clip if its press is.
+fn expect_pins(edited: Macro, source: Macro, spans: [Span]) {
+  played = spans.filter(span => span.from < span.to)
+  for pinned in clips_of(source).filter(clip => clip.is_pinned) {
+    is_left = played.any(span => {
+      span.has(pinned.from) or (pinned.kind == :modifier and pinned.from < span.from <= pinned.to)
+    })
+
+    expect clips_of(edited).any(clip => clip.is_pinned and clip.control == pinned.control)
+      == is_left
+  }
+}
+
+test "whatever an edit leaves of a pinned clip is pinned" (
+  recordings: Recordings,
+  choice: u8,
+  a: u8,
+  b: u8,
+) {
+  recorded = recordings.each_macro()
+  clips = clips_of(recorded)
+  if clips.is_empty() { return }
+  macro = set_pinned(recorded, [clips[Int(choice) % clips.size].first], true)
+  span = span_at_events(macro, a, b)
+  (head, tail) = (Span { from: 0, to: span.from }, Span { from: span.to, to: macro.length })
+  expect_pins(cut(macro, span), macro, [head, tail])
+  expect_pins(keep_only(macro, span), macro, [span])
+  expect_pins(loop_span(macro, span, 2), macro, [head, span, span, tail])
+  expect cut(macro, Span { from: span.from, to: span.from }) == macro
+}
+
 test "removing any clip takes out just its own events" (recordings: Recordings, choice: u8) {
   macro = recordings.each_macro()
   clips = clips_of(macro)
