@@ -44,7 +44,7 @@ other than the modifiers. These are only tested, on generated recordings and exa
 
 - The times, and which repeats, moves and releases are left. A hold whose release is cut is released
   at the cut. A key or a click whose press is cut goes altogether, but a modifier is pressed at the
-  cut, and what's left of a drag's moves is made with the button up.
+  cut, with its pin, and what's left of a drag's moves is made with the button up.
 - A click on one of the form's buttons does what it did, even if its release is cut. It's released
   at its recorded place and with its recorded modifiers, so one that slid off still does nothing. A
   drag in a box or on the slider ends where it has got to.

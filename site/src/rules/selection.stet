@@ -41,14 +41,15 @@ pub fn Selection.seam_notes(self, macro: Macro) -> List<Text> {
   :range(span) = self else return []
   crossing = clips_of(macro).filter(clip => span.has(clip.from) != span.has(clip.to))
   crossing.filter_map(clip => {
-    is_held_twice =
-      clip.kind == :modifier and crossing.count(other => other.control == clip.control) == 2
+    holds = crossing.filter(other => other.control == clip.control)
+    is_held_twice = clip.kind == :modifier and holds.size == 2 and not holds[1].is_pinned
     seam_note(span.has(clip.from), clip.kind == :modifier, is_held_twice)
       .map(note => "{clip.name()} {note}")
   })
 }
 
-// A modifier that's held on both sides of the cut gets one note for its two clips.
+// A modifier that's held on both sides of the cut gets one note for its two clips, unless the
+// second is pinned, and so has a press of its own.
 table seam_note(loses_press: Bool, is_modifier: Bool, is_held_twice: Bool) -> Str? {
   false | _     | true  => "stays down across the cut"
   true  | _     | true  => none

@@ -176,6 +176,7 @@ fn Splicer.jump_to(edit self, target: Size) {
     }
   }
 
+  press_pinned_modifiers(edit @builder, @source.events[..target], jumped)
   @builder.hold_just(modifiers_after(@source, target))
   @position = target
   proof same_presses(old @builder.events, @builder.events)
@@ -193,6 +194,21 @@ fn finish_click(edit builder: Builder, source: Macro, position: Size) {
   if click.point() is some(point) and part_at(point) is some(part) and part.is_button() {
     builder.hold_just(modifiers_after(source, click.last))
     builder.add(source.events[click.last].action)
+  }
+}
+
+// A pinned modifier that's down after `played` gets a press of its own to carry the pin, unless
+// it's been down all through the events that were jumped.
+fn press_pinned_modifiers(edit builder: Builder, played: [Event], jumped: [Event]) {
+  claim adds_no_press(old builder.events, builder.events)
+  claim every control in builder.held { control.is_modifier() or (old builder.held).has(control) }
+
+  for modifier in Modifier.all {
+    control = Control.key(:modifier(modifier))
+    latest = played.last_where(event => begins_or_ends(event, control)) else continue
+    if not latest.is_pinned or latest.action.pressed() is none { continue }
+    if jumped.any(event => begins_or_ends(event, control)) { builder.release(control) }
+    builder.add(:key_down(:modifier(modifier)), is_pinned: true)
   }
 }
 

@@ -81,6 +81,17 @@ test "a modifier that's held on both sides of a cut becomes one hold" {
   expect text_in(tab, ".edit-strip .tone-modifier") == "Shift|Shift|Ctrl|Shift"
 }
 
+test "a pinned modifier isn't joined to the hold before the cut" {
+  tab = open_tab("/")
+  select_range(tab, 1800, 1900)
+  tab.click("Pin")
+  select_range(tab, 1320, 1900)
+  expect status_of(tab).ends_with("Shift is released at the cut; Shift is pressed at the cut.")
+  tab.click("Cut")
+  expect text_in(tab, ".edit-strip .tone-modifier") == "Shift|Shift|Shift|Ctrl|Shift"
+  expect text_in(tab, ".edit-strip .pinned") == "Shift"
+}
+
 test "looping a click and the Add button adds accounts with more seats" {
   tab = open_tab("/")
   select_range(tab, 9400, 11_200)
