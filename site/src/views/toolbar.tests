@@ -1,5 +1,7 @@
 import test_tabs { BrowserTab, css, open_tab, wait }
-import ../pages { keys_in, name_in, scrub, select_range, status_of, text_in }
+import ../pages { keys_in, name_in, open_with, scrub, select_range, status_of, text_in }
+import ../rules/events { Event }
+import ../rules/macro { Macro }
 
 with test_tabs
 
@@ -122,6 +124,21 @@ test "a range can be all that's kept" {
   select_range(tab, 500, 1680)
   tab.click("Keep only this")
   expect keys_in(tab, "edit") == "Ada" and text_in(tab, ".clock") == "0.00 s of 1.18 s"
+}
+
+test "a key is looped or kept alone, though the next one went down before it came up" {
+  events = [
+    Event { at: 100, action: :key_down(:character('a')) },
+    Event { at: 170, action: :key_down(:character('b')) },
+    Event { at: 200, action: :key_up(:character('a')) },
+    Event { at: 270, action: :key_up(:character('b')) },
+  ]
+  for (button, keys) in [("Loop", "aaab"), ("Keep only this", "a")] {
+    tab = open_with(Macro.of(events, 400))
+    tab.click(css(".edit-strip .clip", text: "a"))
+    tab.click(button)
+    expect keys_in(tab, "edit") == keys
+  }
 }
 
 test "cutting everything leaves a page that still works" {
