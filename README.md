@@ -92,6 +92,8 @@ and its clipboard.
   lets recording, scrubbing and the cleanup's check run the very same form. It has its own clipboard,
   takes no dead keys or input methods, and doesn't bring up a phone's keyboard.
 - "Loop" repeats a range in the macro itself. "Play range" only replays it on the screen.
+- Keeping or looping one tap or click leaves out the next press, even if the two overlap. A
+  modifier, a drag or a key that repeats brings along whatever is pressed during it.
 - A held key's repeats are events of their own, so tightening a hold never changes what it types.
 - Cutting Shift changes the case of the letters a to z. Any other key types what it typed when it
   was recorded, since keyboard layouts differ.

@@ -15,7 +15,7 @@ test "keeping or looping one tap or click plays no later press" (
 
   // No span can part presses that come in the same millisecond.
   count = presses.count(clip => clip.from == tap.from)
-  span = Selection.clip(tap).span()
+  span = Selection.clip(tap).span(macro)
   expect presses_of(keep_only(macro, span)).size == count
   expect presses_of(loop_span(macro, span, 3)).size == presses.size + 2 * count
 }

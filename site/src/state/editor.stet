@@ -81,16 +81,16 @@ pub fn mark_end() {
 
 pub fn cut() {
   selected = copy @selection else return
-  change(selected.cut_from(project.edited), playhead: selected.span().from)
+  change(selected.cut_from(project.edited), playhead: selected.span(project.edited).from)
 }
 
 pub fn trim() {
-  span = @selection?.span() else return
+  span = @selection?.span(project.edited) else return
   change(keep_only(project.edited, span), playhead: 0)
 }
 
 pub fn loop_selection(turns: Turns) {
-  span = @selection?.span() else return
+  span = @selection?.span(project.edited) else return
   looped = loop_span(project.edited, span, turns)
   change(looped, playhead: Int(span.to) + looped.length - project.edited.length)
 }
