@@ -1,5 +1,6 @@
 import test_tabs { css, open_blank_tab, open_tab }
 import ./pages { keys_in, open_with, select_range, text_in }
+import ./rules/layout { Part }
 import ./rules/macro { Macro }
 import ./rules/script { Script }
 
@@ -22,6 +23,15 @@ test "the longest recording is tidied" {
   set_time_limit(120s)
   tab = open_with(longest_scribble())
   expect keys_in(tab, "tidied") == "⇥lorem␣ipsum.a" and text_in(tab, ".verdict") == "Identical"
+}
+
+// A pair can only go from the end of the run, since any other gap would part two of its clicks.
+test "the longest run of quick clicks is tidied" {
+  set_time_limit(120s)
+  var script = Script()
+  script.click(Part.admin.middle(), times: 1490)
+  tab = open_with(script.macro())
+  expect text_in(tab, ".tidied-strip .caption") == "Admin|Admin ×2"
 }
 
 test "the sample can be looped up to the limit" {
