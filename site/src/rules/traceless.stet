@@ -4,14 +4,20 @@ import ./clips { Clip, clips_of, hover_positions }
 import ./events { Event }
 import ./form { Form, replay }
 import ./layout { part_at }
+import ./limits { most_events }
 import ./macro { Macro }
 import ./meaning { Input, inputs }
 
 // How many clips a mistake and its correction may take together.
 const longest_detour = 60
 
+// A sweep's work grows with the square of the macro's size, and the page waits for it. This allows
+// four sweeps of the largest macro, and many more of a small one.
+const most_work = 4 * most_events * most_events
+
 pub fn clean(source: Macro) -> Cleaned {
   claim identical(result.source, source)
+  claim sweep.calls.size * source.events.size * source.events.size <= most_work
 
   var cleaned = Cleaned(source)
   cleaned.try_removing(Set.of(hover_positions(source)))
