@@ -97,8 +97,8 @@ and its clipboard.
 - A held key's repeats are events of their own, so tightening a hold never changes what it types.
 - Cutting Shift changes the case of the letters a to z. Any other key types what it typed when it
   was recorded, since keyboard layouts differ.
-- A macro can have 3,000 events and last ten minutes. Near that limit, tidying takes a second or
-  more after each edit.
+- A macro can have 3,000 events and last ten minutes. Near that limit, tidying can take a few
+  seconds after each edit, and its search stops after four sweeps. A smaller macro gets more.
 - With two tabs open, the last one to make an edit is the one that's saved.
 
 ## The code

@@ -23,7 +23,13 @@ pub fn clean(source: Macro) -> Cleaned {
   cleaned.try_removing(Set.of(hover_positions(source)))
 
   // One removal can allow another, as when a Shift is left with nothing to modify.
-  while sweep(edit cleaned) {}
+  work = source.events.size * source.events.size
+  for done in 0..most_work / max(work, 1) {
+    invariant sweep.calls.size == done
+
+    if not sweep(edit cleaned) { break }
+  }
+
   cleaned
 }
 
@@ -32,13 +38,15 @@ fn sweep(edit cleaned: Cleaned) -> Bool {
   size_before = cleaned.kept.size
   var survey = Survey(cleaned.macro), next = 0
 
-  // `form` is the form after `played` events. Removals come later than those, so it stays right.
+  // `form` is the form after `played` events.
   var form = Form {}, played = 0
   while survey.clips.get(next) is some(clip) {
     for input in survey.meanings[played..clip.first] { form.apply(input) }
     played = clip.first
     if remove_any(edit cleaned, survey.proposals(next, form)) {
+      // This may have freed the pair before, as in a run of quick clicks, so those are tried again.
       survey = Survey(cleaned.macro)
+      (next, form, played) = (survey.pair_before(next), Form {}, 0)
     } else {
       next += 1
     }
@@ -60,6 +68,12 @@ type Survey { events: List<Event>, meanings: List<Input>, clips: List<Clip>, end
 fn Survey.new(macro: Macro) -> Survey {
   meanings = inputs(macro.events)
   Survey { events: macro.events, clips: clips_of(macro), end: replay(meanings), meanings }
+}
+
+// Where to go back to, so as to pass two keys or clicks again before the clip at `index`.
+fn Survey.pair_before(self, index: Size) -> Size {
+  last = @clips[..index].find_last_where(clip => clip.kind != :modifier) else return index
+  @clips[..last].find_last_where(clip => clip.kind != :modifier) else last
 }
 
 // The sets of events that are worth checking, for the clip at `index`. `before` is the form just

@@ -57,6 +57,18 @@ test "a tick that got into an account stays" {
   expect left == "Admin Add account Admin"
 }
 
+test "steps that were all taken back go, though the macro is long and has few sweeps" {
+  left = survivors((edit script) => {
+    script.hold(:character('a'), 2800)
+    for part in List.filled(40, Part.more) + List.filled(40, Part.fewer) + [Part.add] {
+      script.click(part.middle())
+      script.wait(600)
+    }
+  })
+
+  expect left == "⇥ a Add account"
+}
+
 test "hovering goes, and the moves of a drag stay" {
   var script = Script()
   script.glide(Part.storage.middle())
