@@ -22,6 +22,17 @@ test "a typo goes, with the Backspaces that mended it" {
   expect left == "⇥ t h e"
 }
 
+test "a typo goes, though it was only mended after more typing" {
+  left = survivors((edit script) => {
+    script.write("hexllo")
+    script.press(:left, times: 3)
+    script.press(:backspace)
+    script.press(:end)
+  })
+
+  expect left == "⇥ h e l l o"
+}
+
 test "a word goes, with the held Backspace that erased it" {
   left = survivors((edit script) => {
     script.write("a word")
