@@ -33,6 +33,32 @@ test "a typo goes, though it was only mended after more typing" {
   expect left == "⇥ h e l l o"
 }
 
+type Route = arrows_back | arrows_forward | click | another_box
+
+test "a typo leaves nothing behind, wherever it is and however she gets back to it" {
+  (at, typo, is_erased_forward) = (each(0..=5), each("x", "xy", "X"), each(false, true))
+  caret = if is_erased_forward { at } else { at + typo.size }
+  route = each(Route.arrows_back, Route.arrows_forward, Route.click, Route.another_box)
+  left = survivors((edit script) => {
+    script.write("hello"[..at] + typo + "hello"[at..])
+    if route == :another_box { script.press(:tab) }
+    match route {
+      :arrows_back => script.press(:left, times: 5 + typo.size - caret)
+      :arrows_forward => {
+        script.press(:home)
+        script.press(:right, times: caret)
+      }
+      :click | :another_box => script.click(Part.name.point_at(10 + 10 * caret))
+    }
+
+    script.press(if is_erased_forward { :delete } else { :backspace }, times: typo.size)
+    script.press(:end)
+  })
+
+  expect left.words().list().filter(label => label.size == 1).join("") == "hello"
+  expect not left.contains("⌫") and not left.contains("⌦")
+}
+
 test "a word goes, with the held Backspace that erased it" {
   left = survivors((edit script) => {
     script.write("a word")
