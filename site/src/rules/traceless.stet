@@ -96,6 +96,8 @@ fn Survey.proposals(self, index: Size, before: Form) -> List<Set<Size>> {
     groups.push([clip, again])
   }
 
+  if typo_and_mending([clip] + later) is some(group) { groups.push(group) }
+
   groups
     .filter(group => not group.any(member => member.is_pinned))
     .map(group => @positions_of(group))
@@ -114,6 +116,22 @@ fn Survey.detour(self, clips: [Clip], before: Form) -> List<Clip>? {
 
   none
 }
+
+// The next run of Backspaces or Deletes, with as many of the first few clips as it has strokes. She
+// may have typed on, and then gone back to mend them.
+fn typo_and_mending(clips: [Clip]) -> List<Clip>? {
+  start = try clips.find_where(erases)
+  rest = clips[start..]
+  mending = rest[..rest.find_where(clip => not erases(clip)) else rest.size]
+  typo = clips[..min(start, mending.sum(clip => clip.repeats + 1))]
+  if typo.is_empty() or typo.any(clip => clip.input.typed() is none) {
+    none
+  } else {
+    typo + mending
+  }
+}
+
+fn erases(clip: Clip) -> Bool { clip.control is :key(:named(:backspace | :delete)) }
 
 fn has_same_target(a: Clip, b: Clip) -> Bool {
   (a.point(), b.point()) is (some(first), some(second)) and part_at(first) == part_at(second)
