@@ -1,4 +1,4 @@
-import test_tabs { css, open_blank_tab, open_tab }
+import test_tabs { BrowserTab, css, open_blank_tab, open_tab }
 import ../pages { keys_in, name_in, select_range, selection_in, text_in }
 
 with test_tabs
@@ -21,6 +21,19 @@ test "an edit, its pins and its original outlast a reload, and so does an undo" 
   tab.click("Undo")
   tab.reload()
   expect text_in(tab, ".verdict") == "3 changes"
+}
+
+fn record(tab: BrowserTab, keys: Str) {
+  for key in "r tab {keys} escape".words() { tab.press(key) }
+}
+
+test "an edit in a tab that was left open doesn't erase a recording from another" {
+  (older, newer) = (open_tab("/"), open_tab("/"))
+  record(newer, "a b")
+  newer.close()
+  for key in ["j", "delete"] { older.press(key) }
+  older.reload()
+  expect keys_in(older, "edit").starts_with("⇥a")
 }
 
 fn saved_with(events: Str) -> Text {
