@@ -36,6 +36,40 @@ test "an edit in a tab that was left open doesn't erase a recording from another
   expect keys_in(older, "edit").starts_with("⇥a")
 }
 
+type Step = record | cut | undo | open_sample
+
+fn take_step(tab: BrowserTab, step: Step) {
+  match step {
+    :record => record(tab, "x y")
+    :cut => for key in ["j", "delete"] { tab.press(key) }
+    :undo => tab.press("ctrl+z")
+    :open_sample => tab.click("Open the sample")
+  }
+}
+
+test "two tabs show the same edit, and either can undo what the other did" {
+  (first, second) = (open_tab("/"), open_tab("/"))
+  record(first, "a b")
+  second.press("j")
+  take_step(first, each(Step.record, Step.cut, Step.undo, Step.open_sample))
+  expect keys_in(second, "edit") == keys_in(first, "edit")
+
+  // What was selected belongs to the macro that has gone.
+  expect second.is_disabled("Cut")
+  take_step(second, :undo)
+  expect keys_in(second, "edit") == "⇥ab" and keys_in(first, "edit") == "⇥ab"
+}
+
+test "two tabs can record at once, and neither recording is lost" {
+  (first, second) = (open_tab("/"), open_tab("/"))
+  for key in ["r", "tab", "a"] { first.press(key) }
+  record(second, "b")
+  for key in ["c", "escape"] { first.press(key) }
+  expect keys_in(first, "edit") == "⇥ac" and keys_in(second, "edit") == "⇥ac"
+  take_step(first, :undo)
+  expect keys_in(first, "edit") == "⇥b"
+}
+
 fn saved_with(events: Str) -> Text {
   macro = `{"length":100,"events":[` + events + `]}`
   `{"original":` + macro + `,"edited":` + macro + `}`
