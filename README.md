@@ -99,7 +99,7 @@ and its clipboard.
   was recorded, since keyboard layouts differ.
 - A macro can have 3,000 events and last ten minutes. Near that limit, tidying can take a few
   seconds after each edit, and its search stops after four sweeps. A smaller macro gets more.
-- With two tabs open, the last one to make an edit is the one that's saved.
+- All tabs show the same macro. A change in one is a step that the others can undo.
 
 ## The code
 

@@ -13,6 +13,13 @@ pub type Turns = Int where 2 <= it <= 50, "Loop from 2 to 50 times."
 // This refers to the edit as it is now, so every change to the edit clears it.
 pub var selection: Selection? = none
 
+// The edit can also be changed from another tab.
+task deselect_after_change {
+  restart on project.edited
+
+  deselect()
+}
+
 pub live selected_clips = @selection?.clips(project.edited) else []
 pub live is_pinned = not @selected_clips.is_empty() and @selected_clips.all(clip => clip.is_pinned)
 

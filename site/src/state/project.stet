@@ -10,8 +10,8 @@ import ../rules/sample { sample }
 import ../rules/tighten { Pace }
 import ../rules/traceless { clean }
 
-// Each tab works on its own copy, and the last one to change anything is the one that's kept.
-live slot = storage.slot("macro", Document.of(sample()).saved())
+live slot =
+  storage.slot("macro", Document.of(sample()).saved(), on.outside_change: follow_other_tab())
 
 var document = @slot.value.restored() else Document.of(sample())
 var history = History<Document>.new(max_steps: 200)
@@ -42,6 +42,12 @@ pub fn change(macro: Macro) {
 fn replace_document(next: Document) {
   @history.change(edit @document, it => it = next)
   save()
+}
+
+// Another tab's change is a step here too, so this tab neither saves over it nor loses what it had.
+fn follow_other_tab() {
+  theirs = @slot.found?.restored() else return
+  @history.change(edit @document, it => it = theirs)
 }
 
 pub fn undo() {
