@@ -36,6 +36,15 @@ test "an edit in a tab that was left open doesn't erase a recording from another
   expect keys_in(older, "edit").starts_with("⇥a")
 }
 
+test "a look at the sample doesn't erase her recording" {
+  tab = open_tab("/")
+  record(tab, "a b")
+  tab.click("Open the sample")
+  tab.reload()
+  tab.click("Open your recording")
+  expect keys_in(tab, "edit") == "⇥ab"
+}
+
 type Step = record | cut | undo | open_sample
 
 fn take_step(tab: BrowserTab, step: Step) {
