@@ -56,6 +56,24 @@ fn take_step(tab: BrowserTab, step: Step) {
   }
 }
 
+test "however she gets to the sample, her recording and its edits outlast a reload" {
+  tab = open_tab("/")
+  expect tab.count("Open your recording") == 0
+  record(tab, "a b")
+  take_step(tab, :cut)
+  (steps, edit_left) = each<(List<Step>, Str)>(
+    ([:open_sample], "⇥a"),
+    ([:open_sample, :cut, :cut], "⇥a"),
+    ([:undo, :undo], "⇥ab"),
+    ([:open_sample, :record, :open_sample], "⇥xy"),
+  )
+  for step in steps { take_step(tab, step) }
+  tab.reload()
+  tab.click("Open your recording")
+  expect keys_in(tab, "edit") == edit_left
+  expect tab.is_enabled("Discard all edits") == (edit_left == "⇥a")
+}
+
 test "two tabs show the same edit, and either can undo what the other did" {
   (first, second) = (open_tab("/"), open_tab("/"))
   record(first, "a b")
