@@ -21,8 +21,8 @@ experimental.
 5. Under the timeline are the tidied events, to copy or download as JSON, and the final form beside
    the original's.
 
-`?` lists the shortcuts. The recording and your edit are kept in the browser. The undo history and
-the settings last until a reload.
+`?` lists the shortcuts. Your latest recording and its edit are kept in the browser, even while the
+sample is open. The undo history and the settings last until a reload.
 
 ## The rules
 

@@ -1,6 +1,7 @@
 // The selection, and the edits that act on it.
 import widgets/toasts
 import ../rules/clips { Clip, clips_of }
+import ../rules/document { Document }
 import ../rules/limits { is_within_limits, most_events }
 import ../rules/macro { Macro }
 import ../rules/selection { Selection }
@@ -24,10 +25,10 @@ pub live selected_clips = @selection?.clips(project.edited) else []
 pub live is_pinned = not @selected_clips.is_empty() and @selected_clips.all(clip => clip.is_pinned)
 
 // Replaces the recording, in a step that can be undone.
-pub fn open(macro: Macro) {
-  project.open(macro)
+pub fn open(document: Document) {
+  project.replace_document(document)
   deselect()
-  player.seek(:edited, macro.length)
+  player.seek(:edited, document.edited.length)
 }
 
 pub fn deselect() {

@@ -13,6 +13,10 @@ import ../rules/traceless { clean }
 live slot =
   storage.slot("macro", Document.of(sample()).saved(), on.outside_change: follow_other_tab())
 
+// Her own recording, as it was when the sample last took its place.
+live aside = storage.slot("set-aside", Document.of(Macro.empty()).saved())
+pub live set_aside = @aside.found?.restored()
+
 var document = @slot.value.restored() else Document.of(sample())
 var history = History<Document>.new(max_steps: 200)
 
@@ -33,13 +37,11 @@ pub live tidied = @cleaned.tidied(if @removes_idle { @pace } else { none })
 pub live comparison = compare(final_form(@original), final_form(@tidied))
 pub live differences = @comparison.count(row => row.differs)
 
-pub fn open(recording: Macro) { replace_document(Document.of(recording)) }
-
 pub fn change(macro: Macro) {
   replace_document(Document { original: @original, edited: macro })
 }
 
-fn replace_document(next: Document) {
+pub fn replace_document(next: Document) {
   @history.change(edit @document, it => it = next)
   save()
 }
@@ -58,7 +60,16 @@ pub fn redo() {
   if @history.redo(edit @document) { save() }
 }
 
-fn save() { @slot.set(@document.saved()) }
+fn save() {
+  if @is_sample and @slot.found?.restored() is some(last) and last.original != sample() {
+    @aside.set(last.saved())
+
+    // Storage that has no room for a second copy may still have room for the sample.
+    if @aside.has_failed { return }
+  }
+
+  @slot.set(@document.saved())
+}
 
 pub fn set_removes_traceless(is_on: Bool) { @removes_traceless = is_on }
 

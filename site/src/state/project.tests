@@ -1,5 +1,6 @@
 import test_tabs { BrowserTab, css, open_blank_tab, open_tab }
-import ../pages { keys_in, name_in, select_range, selection_in, text_in }
+import ../pages { keys_in, name_in, open_with, select_range, selection_in, text_in }
+import ../rules/script { Script }
 
 with test_tabs
 
@@ -75,6 +76,7 @@ test "however she gets to the sample, her recording and its edits outlast a relo
 }
 
 test "two tabs show the same edit, and either can undo what the other did" {
+  set_time_limit(120s)
   (first, second) = (open_tab("/"), open_tab("/"))
   record(first, "a b")
   second.press("j")

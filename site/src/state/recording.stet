@@ -1,5 +1,6 @@
 // A recording that's under way.
 import widgets/toasts
+import ../rules/document { Document }
 import ../rules/events { Millis, Point }
 import ../rules/layout
 import ../rules/limits
@@ -37,7 +38,7 @@ pub fn stop(stamp: F64) {
   @is_on = false
   macro = @recorder.macro(time_of(stamp))
   if macro.events.any(event => event.action.pressed() is not none) {
-    editor.open(macro)
+    editor.open(Document.of(macro))
   } else {
     toasts.show("Nothing was pressed, so the last recording is still here.")
   }

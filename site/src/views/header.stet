@@ -1,4 +1,5 @@
 import icons { Icon }
+import ../rules/document { Document }
 import ../rules/sample { sample }
 import ../state/commands
 import ../state/editor
@@ -25,7 +26,9 @@ pub view Header() {
         <Icon name={icons.keyboard}/>
       </button>
       if not project.is_sample {
-        <button class="ghost" on.click={editor.open(sample())}>"Open the sample"</button>
+        <button class="ghost" on.click={editor.open(Document.of(sample()))}>"Open the sample"</button>
+      } else if project.set_aside is some(document) {
+        <button class="ghost" on.click={editor.open(document)}>"Open your recording"</button>
       }
       <button class="record" on.click={recording.start(event.time_stamp)}>
         <span class="lamp"></span>"Record your own"
