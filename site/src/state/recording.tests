@@ -112,6 +112,13 @@ test "an empty recording replaces nothing, and a real one can be undone" {
   expect keys_in(tab, "edit") == "⇥k"
 }
 
+test "the browser asks before a reload throws away a recording that's under way" {
+  tab = start_recording()
+  press_all(tab, "tab k")
+  tab.reload()
+  expect tab.browser_messages() == ["Leave site?"]
+}
+
 test "the form can't be changed unless it's recording" {
   tab = open_tab("/")
   before = tab.name_of(css("#form"))
