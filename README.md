@@ -22,7 +22,8 @@ experimental.
    the original's.
 
 `?` lists the shortcuts. Your latest recording and its edit are kept in the browser, even while the
-sample is open. The undo history and the settings last until a reload.
+sample is open. The undo history and the settings last until a reload. A recording is only saved
+once it stops, so the browser asks before you leave one that's under way.
 
 ## The rules
 

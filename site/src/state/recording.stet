@@ -1,4 +1,5 @@
 // A recording that's under way.
+import router
 import widgets/toasts
 import ../rules/document { Document }
 import ../rules/events { Millis, Point }
@@ -22,6 +23,8 @@ var pointer_id: Int? = none
 
 pub live scene = scene_after(@recorder.events())
 
+live has_press = @recorder.events().any(event => event.action.pressed() is not none)
+
 // A clip grows for as long as it's held. Otherwise the draft needn't follow the clock.
 live draft_end = if @scene.held.is_empty() { 0 } else { @elapsed }
 pub live draft = @recorder.macro(@draft_end)
@@ -36,9 +39,8 @@ pub fn start(stamp: F64) {
 pub fn stop(stamp: F64) {
   if not @is_on { return }
   @is_on = false
-  macro = @recorder.macro(time_of(stamp))
-  if macro.events.any(event => event.action.pressed() is not none) {
-    editor.open(Document.of(macro))
+  if @has_press {
+    editor.open(Document.of(@recorder.macro(time_of(stamp))))
   } else {
     toasts.show("Nothing was pressed, so the last recording is still here.")
   }
@@ -58,6 +60,13 @@ task keep_time {
     @elapsed = time_of(stamp)
     stop_if_full(stamp)
   }
+}
+
+// A recording isn't saved until it stops.
+task ask_before_losing {
+  run while @is_on and @has_press
+
+  await router.ask_before_leaving("Leave, and lose the recording?")
 }
 
 // A key that's let go in another window is never reported.

@@ -119,6 +119,17 @@ test "the browser asks before a reload throws away a recording that's under way"
   expect tab.browser_messages() == ["Leave site?"]
 }
 
+test "it only asks while there's a press that isn't saved" {
+  tab = start_recording()
+  aim(tab, Part.name.middle())
+  is_clicked = each(false, true)
+  if is_clicked { click_at(tab, Part.name.middle()) }
+  is_stopped = each(false, true)
+  if is_stopped { tab.press("escape") }
+  tab.reload()
+  expect tab.browser_messages().size == if is_clicked and not is_stopped { 1 } else { 0 }
+}
+
 test "the form can't be changed unless it's recording" {
   tab = open_tab("/")
   before = tab.name_of(css("#form"))
