@@ -1,5 +1,7 @@
-import test_tabs { css, open_tab, wait }
-import ../pages { name_in, scrub, selection_in, text_in }
+import test_tabs { becomes_true, css, open_tab, wait }
+import ../pages { name_in, open_with, scrub, selection_in, text_in }
+import ../rules/layout { Part }
+import ../rules/script { Script }
 
 with test_tabs
 
@@ -58,6 +60,21 @@ test "a finding leads to its place in the edit" {
   tab = open_tab("/")
   tab.click("at 2.30 s")
   expect name_in(tab) == "Ada Kig"
+}
+
+test "a long list of findings can be scrolled from the keyboard" {
+  var script = Script()
+  for _ in 0..20 {
+    script.click(Part.more.middle())
+    script.wait(900)
+  }
+
+  tab = open_with(script.macro())
+  (list, last) = (css(".findings"), css(".findings li:last-child"))
+  expect not tab.bounding_box(last).overlaps(tab.bounding_box(list))
+  tab.press_in("Play tidied", "tab")
+  tab.press("end")
+  expect becomes_true(2s, () => tab.bounding_box(last).overlaps(tab.bounding_box(list)))
 }
 
 test "a ribbon joins a clip to the same clip below" {
