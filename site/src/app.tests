@@ -43,6 +43,27 @@ test "the sample can be looped up to the limit" {
   expect text_in(tab, ".accounts h2") == "Test accounts 48"
 }
 
+test "Tab stops in every part of the page that scrolls" {
+  var script = Script()
+  for _ in 0..30 {
+    script.click(Part.add.middle())
+    script.wait(900)
+  }
+
+  tab = open_with(script.macro())
+  tab.click("Zoom in")
+  tab.focus("Record your own")
+  var unreached: List<Text> = [
+    ".accounts ol", ".findings", "#frame", ".output table", ".comparison table",
+  ]
+  for _ in 0..40 {
+    tab.press("tab")
+    unreached.retain(part => tab.count(css("{part}:focus-within, {part}:is(:focus > *)")) == 0)
+  }
+
+  expect unreached == []
+}
+
 test "the page fits a phone" {
   tab = open_blank_tab()
   tab.resize(360, 740)

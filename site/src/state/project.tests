@@ -1,6 +1,5 @@
 import test_tabs { BrowserTab, css, open_blank_tab, open_tab }
 import ../pages { keys_in, name_in, open_with, select_range, selection_in, text_in }
-import ../rules/script { Script }
 
 with test_tabs
 
