@@ -25,7 +25,6 @@ dd span { color: var(--muted-foreground); }
   list-style: none;
   font-size: 0.93rem;
   scrollbar-width: thin;
-  outline: none;
 }
 
 .findings li { display: flex; align-items: center; gap: 0.6rem; min-height: 1.95rem; margin: 0; }

@@ -101,7 +101,7 @@ view Findings() {
   live hovers = hovers_removed(project.cleaned)
   live pauses = if project.removes_idle { waits(project.tidied, project.pace) } else { [] }
 
-  <ul class="findings" aria-label="What the tidying did" tabindex="-1">
+  <ul class="findings" aria-label="What the tidying did" tabindex="0">
     for removal in @removed {
       <li>
         <Icon name={icons.eraser}/>
