@@ -88,6 +88,15 @@ test "two tabs show the same edit, and either can undo what the other did" {
   expect keys_in(second, "edit") == "⇥ab" and keys_in(first, "edit") == "⇥ab"
 }
 
+test "a tab that was frozen catches up with what it didn't hear" {
+  (frozen, elsewhere) = (open_tab("/"), open_tab("/", browser: "other"))
+  record(elsewhere, "a b")
+  frozen.hide()
+  frozen.store(:local, "macro", elsewhere.stored(:local, "macro"), is_heard: false)
+  frozen.show()
+  expect keys_in(frozen, "edit") == "⇥ab"
+}
+
 test "two tabs can record at once, and neither recording is lost" {
   (first, second) = (open_tab("/"), open_tab("/"))
   for key in ["r", "tab", "a"] { first.press(key) }
