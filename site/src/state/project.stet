@@ -52,6 +52,15 @@ fn follow_other_tab() {
   @history.change(edit @document, it => it = theirs)
 }
 
+// A tab that's frozen, or kept for the Back button, hears of no changes.
+task catch_up_on_return {
+  loop {
+    await Window.wait_for(["focus", "pageshow", "visibilitychange"])
+    @slot.read_again()
+    @aside.read_again()
+  }
+}
+
 pub fn undo() {
   if @history.undo(edit @document) { save() }
 }

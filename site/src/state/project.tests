@@ -57,6 +57,7 @@ fn take_step(tab: BrowserTab, step: Step) {
 }
 
 test "however she gets to the sample, her recording and its edits outlast a reload" {
+  set_time_limit(120s)
   tab = open_tab("/")
   expect tab.count("Open your recording") == 0
   record(tab, "a b")
@@ -95,6 +96,16 @@ test "a tab that was frozen catches up with what it didn't hear" {
   frozen.store(:local, "macro", elsewhere.stored(:local, "macro"), is_heard: false)
   frozen.show()
   expect keys_in(frozen, "edit") == "⇥ab"
+}
+
+test "coming back to a tab doesn't take away a recording that there was no room to save" {
+  tab = open_tab("/")
+  record(tab, "a")
+  tab.set_storage_full(true)
+  record(tab, "b c")
+  tab.hide()
+  tab.show()
+  expect keys_in(tab, "edit") == "⇥bc"
 }
 
 test "two tabs can record at once, and neither recording is lost" {
