@@ -9,6 +9,26 @@ experimental.
     stet prove --thorough && stet test --thorough --scripts    # the page's tests need Chromium
     stet release        # writes the site to site/dist
 
+## Open questions
+
+The spec doesn't settle these. Each says what the page does today, and then what it could do.
+
+1. **Should a pin protect the form as it was at that moment?** Type "draft", press a pinned Ctrl+S,
+   and type over it. The cleanup drops "draft", so the tidied macro saves an empty form. It could
+   also require an identical form at each pinned press, and would then remove less.
+2. **How wide is a double click where the macro will be replayed?** Two slow clicks that are 5 pixels
+   apart are tightened to 120 ms, and two on one spot may be left as close as 501 ms. The practice
+   form takes both for two clicks, but a desktop that allows more wouldn't. The limits could be
+   settings, or have a wider margin.
+3. **Should an edit warn before it parts a double click?** Cutting its first half leaves a single
+   click, and so do the later turns of a loop that begins between the two. The line over the
+   timeline could say so, or the selection could snap to both.
+4. **Is an interrupted press a click?** If a touch is canceled, the window loses the focus or the
+   recording stops while Add account is down, it's released there and adds the account. The
+   recorder could release it off the button.
+5. **Is one recording enough?** A new one replaces the last, and after a reload Undo can't bring that
+   back. The page could keep a list, or open a downloaded file.
+
 ## Using it
 
 1. The page opens on a messy sample. Press **Record your own**, use the form, and press Esc.
@@ -17,7 +37,7 @@ experimental.
 3. Click a clip or drag across a range. Then **Cut** it, **Keep only this**, or **Loop** it. The
    line over the timeline says what a cut would do to any hold that it crosses.
 4. The **Tidied** strip follows by itself, without the idle time or the actions that left no trace.
-   **Keep** or **Pin** protects an action that matters outside the form, such as Ctrl+S.
+   **Keep** or **Pin** keeps an action that matters outside the form, such as Ctrl+S.
 5. Under the timeline are the tidied events, to copy or download as JSON, and the final form beside
    the original's.
 
@@ -66,7 +86,9 @@ proved that no removal escapes that check, so the tidied macro ends with the sam
 and has every pinned clip whole. It's also proved that it has only your edit's events, in their
 order and none twice ([cleaned.stet](site/src/rules/cleaned.stet)). Identical covers the fields, the
 accounts, the focus, the selection and the form's clipboard. The search for removals is only tested,
-and can miss some. So is that it takes other clips whole or not at all.
+and can miss some, such as a typo that's mended more than 60 clips later, or only some of a held
+key's repeats. That it takes other clips whole or not at all is only tested too. The number of its
+sweeps is proved to be limited, but not its time.
 
 **The verdict is "Identical" just when the two final forms are.** It's proved that the comparison
 finds a difference if there is one, in any part of the form, and otherwise finds none
@@ -74,7 +96,8 @@ finds a difference if there is one, in any part of the form, and otherwise finds
 
 It's also proved that pinning changes nothing but the pins, and that what's saved of an edit within
 the limits gives back the same edit ([document.stet](site/src/rules/document.stet)). Its trip
-through JSON and the browser's storage is only tested.
+through JSON and the browser's storage is only tested, and so is which recording is saved, and how
+tabs share it.
 
 The proofs stop at the rules, and most say nothing of a call that panics or never ends. Cutting a
 clip checks at run time that it's a clip of that macro. These are only tested:
@@ -100,6 +123,7 @@ and its clipboard.
   was recorded, since keyboard layouts differ.
 - A macro can have 3,000 events and last ten minutes. Near that limit, tidying can take a few
   seconds after each edit, and its search stops after four sweeps. A smaller macro gets more.
+- A browser that's killed can lose its last minute of saves, and a phone may not ask before a reload.
 - All tabs show the same macro. A change in one is a step that the others can undo.
 
 ## The code
