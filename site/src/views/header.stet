@@ -26,7 +26,9 @@ pub view Header() {
         <Icon name={icons.keyboard}/>
       </button>
       if not project.is_sample {
-        <button class="ghost" on.click={editor.open(Document.of(sample()))}>"Open the sample"</button>
+        <button class="ghost" on.click={editor.open(Document.of(sample()))}>
+          "Open the sample"
+        </button>
       } else if project.set_aside is some(document) {
         <button class="ghost" on.click={editor.open(document)}>"Open your recording"</button>
       }
