@@ -9,7 +9,11 @@ fn survivors(perform: fn(edit Script)) -> Text {
   var script = Script()
   script.press(:tab)
   perform(edit script)
-  clips_of(clean(script.macro()).macro).map(clip => clip.label()).join(" ")
+  labels_after_cleaning(script.macro())
+}
+
+fn labels_after_cleaning(macro: Macro) -> Text {
+  clips_of(clean(macro).macro).map(clip => clip.label()).join(" ")
 }
 
 test "a typo goes, with the Backspaces that mended it" {
@@ -147,4 +151,20 @@ test "a clip goes whole or stays whole, and a pinned one stays" (
       }
     }
   }
+}
+
+test "a pinned Ctrl+S saves the text that it did, though that's typed over" {
+  var script = Script()
+  script.click(Part.name.middle())
+  script.write("drx")
+  script.press(:backspace)
+  script.write("aft")
+  script.chord(:control, :character('s'))
+  script.chord(:control, :character('a'))
+  script.write("final")
+  recorded = script.macro()
+  save = recorded.events.find_where(event => event.action == :key_down(:character('s')))
+  pinned = set_pinned(recorded, [save else panic("S was pressed")], true)
+  expect labels_after_cleaning(pinned) == "Name d r a f t Ctrl s Ctrl a f i n a l"
+  expect labels_after_cleaning(recorded) == "Name f i n a l"
 }

@@ -1,5 +1,5 @@
 import test_tabs { becomes_true, css, open_tab, wait }
-import ../pages { name_in, open_with, scrub, selection_in, text_in }
+import ../pages { keys_in, name_in, open_with, scrub, selection_in, text_in }
 import ../rules/layout { Part }
 import ../rules/script { Script }
 
@@ -54,6 +54,30 @@ test "switching versions keeps the moment" {
   expect selection_in(tab) == "Ada" and tab.count(css(".tidied-strip .playhead")) == 1
   tab.click(css(".transport button", text: "Your edit"))
   expect text_in(tab, ".clock") == "12.70 s of 14.80 s"
+}
+
+test "a pin protects the form as it was at that press, whether Pin or Keep made it" {
+  var script = Script()
+  script.click(Part.name.middle())
+  script.write("drx")
+  script.press(:backspace)
+  script.write("aft")
+  script.wait(2000)
+  script.chord(:control, :character('s'))
+  script.wait(2000)
+  script.chord(:control, :character('a'))
+  script.write("final")
+  tab = open_with(script.macro())
+  expect keys_in(tab, "tidied") == "final" and text_in(tab, ".verdict") == "Identical"
+  if each("Pin", "Keep") == "Pin" {
+    tab.click(css(".edit-strip .clip", text: "s"))
+    tab.click("Pin")
+  } else {
+    tab.click("Keep Ctrl+s at 3.20 s")
+  }
+
+  expect keys_in(tab, "tidied") == "draftsafinal" and text_in(tab, ".verdict") == "Identical"
+  expect text_in(tab, ".tidied-strip .caption") == "Ctrl|Ctrl|Name"
 }
 
 test "a finding leads to its place in the edit" {
