@@ -1,6 +1,6 @@
 // The check that every automatic cleanup has to pass. The search in traceless.stet only proposes.
 import ./events { Control, Event }
-import ./form { final_form }
+import ./form { final_form, form_after }
 import ./macro { Macro }
 import ./meaning { inputs, meaning_at }
 import ./tighten { Pace, tighten }
@@ -13,8 +13,9 @@ pub type Cleaned {
   // For each event of `source`, whether it has to stay.
   is_protected: List<Bool>,
 }
-  // The form ends up identical.
+  // The form ends up identical, and is identical just before each pinned press.
   claim final_form(@macro) == final_form(@source)
+  claim agrees_at_pins(@macro.events, @source.events, @kept)
   // What's left is in its old order, has the modifiers that it had, and no click has become a
   // double click.
   claim is_picked_from(@macro.events, @source.events, @kept)
@@ -33,12 +34,20 @@ pub spec fn is_picked_from(events: [Event], source: [Event], kept: [Size]) -> Bo
   }
 }
 
+spec fn agrees_at_pins(events: [Event], source: [Event], kept: [Size]) -> Bool {
+  kept.size == events.size and every i in 0..kept.size {
+    kept[i] < source.size
+      and if source[kept[i]].is_pinned_press() {
+        form_after(inputs(events)[..i]) == form_after(inputs(source)[..kept[i]])
+      }
+  }
+}
+
 // The event is a pinned press, or its release, or a repeat or a move between the two.
 pub spec fn is_in_pinned_clip(events: [Event], index: Int) -> Bool {
   require 0 <= index < events.size
 
-  events[index].is_pinned and events[index].action.pressed() is not none
-    or is_held_by_pin(events[..index], events[index].action.control())
+  events[index].is_pinned_press() or is_held_by_pin(events[..index], events[index].action.control())
 }
 
 // The control has had a pinned press, and no release since.
@@ -115,6 +124,7 @@ fn means_the_same(events: [Event], source: [Event], kept: [Size]) -> Bool {
 // The macro that the page hands over. With no pace, its pauses are left as they are.
 pub fn Cleaned.tidied(self, pace: Pace?) -> Macro {
   claim final_form(result) == final_form(@source)
+  claim agrees_at_pins(result.events, @source.events, @kept)
   claim is_picked_from(result.events, @source.events, @kept)
 
   tight = tighten(@macro, pace else return @macro)

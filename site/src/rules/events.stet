@@ -46,6 +46,8 @@ pub type Millis = Size
 // The cleanup leaves a press alone if it's pinned.
 pub data Event is Json { at: Millis, action: Action, is_pinned: Bool = false }
 
+pub fn Event.is_pinned_press(self) -> Bool { @is_pinned and @action.pressed() is not none }
+
 pub fn Action.pressed(self) -> Control? {
   match self {
     :key_down(key) => :key(key)

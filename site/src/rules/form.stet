@@ -43,11 +43,25 @@ spec fn ends_pressed(played: [Input]) -> Bool {
   }
 }
 
+pub spec fn form_after(played: [Input]) -> Form {
+  last = played.last() else return Form {}
+  form_after(played[..played.size - 1]).after(last)
+}
+
+// A spec can't call `apply` itself, since that edits the form.
+fn Form.after(self, input: Input) -> Form {
+  var form = copy self
+  form.apply(input)
+  form
+}
+
 pub fn replay(played: [Input]) -> Form {
+  claim result == form_after(played)
   claim is_at_rest(result) or ends_pressed(played)
 
   var form = Form {}
   for index, input in played {
+    invariant form == form_after(played[..index])
     invariant hides_no_selection(form) and (form.grabbed is none or ends_pressed(played[..index]))
 
     form.apply(input)

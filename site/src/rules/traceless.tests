@@ -1,6 +1,7 @@
 import ./form { final_form }
 import ./helpers { Recordings }
 import ./layout { Part }
+import ./scene { scene_after }
 import ./script { Script }
 import ./splice { set_pinned }
 
@@ -151,6 +152,21 @@ test "a clip goes whole or stays whole, and a pinned one stays" (
       }
     }
   }
+}
+
+// The form that scrubbing shows just before each pinned press.
+fn forms_at_pins(macro: Macro) -> List<Form> {
+  clips_of(macro)
+    .filter(clip => clip.is_pinned)
+    .map(clip => scene_after(macro.events[..clip.first]).form)
+}
+
+test "each pinned press meets the form that it did" (recordings: Recordings, pins: [u8]) {
+  recorded = recordings.each_macro()
+  presses = clips_of(recorded).map(clip => clip.first)
+  if presses.is_empty() { return }
+  pinned = set_pinned(recorded, pins.map(pin => presses[Int(pin) % presses.size]), true)
+  expect forms_at_pins(clean(pinned).tidied(60)) == forms_at_pins(pinned)
 }
 
 test "a pinned Ctrl+S saves the text that it did, though that's typed over" {
