@@ -13,9 +13,6 @@ experimental.
 
 The spec doesn't settle these. Each says what the page does today, and then what it could do.
 
-1. **Should a pin protect the form as it was at that moment?** Type "draft", press a pinned Ctrl+S,
-   and type over it. The cleanup drops "draft", so the tidied macro saves an empty form. It could
-   also require an identical form at each pinned press, and would then remove less.
 2. **How wide is a double click where the macro will be replayed?** Two slow clicks that are 5 pixels
    apart are tightened to 120 ms, and two on one spot may be left as close as 501 ms. The practice
    form takes both for two clicks, but a desktop that allows more wouldn't. The limits could be
@@ -37,7 +34,8 @@ The spec doesn't settle these. Each says what the page does today, and then what
 3. Click a clip or drag across a range. Then **Cut** it, **Keep only this**, or **Loop** it. The
    line over the timeline says what a cut would do to any hold that it crosses.
 4. The **Tidied** strip follows by itself, without the idle time or the actions that left no trace.
-   **Keep** or **Pin** keeps an action that matters outside the form, such as Ctrl+S.
+   **Keep** or **Pin** keeps an action that matters outside the form, such as Ctrl+S, and the form
+   as it was at that press.
 5. Under the timeline are the tidied events, to copy or download as JSON, and the final form beside
    the original's.
 
@@ -79,11 +77,12 @@ event comes later than it did, and that between events only a click waits longer
 double click here is two presses in a row within 500 ms and 4 of the form's pixels. A desktop that
 allows longer may disagree.
 
-**An automatic cleanup is kept only if the form ends up identical.** Every removal is checked, each
-time, by replaying the macro without it. It's refused if the form would differ, if anything that's
-left would have other modifiers or another click count, or if it would touch a pinned clip. It's
-proved that no removal escapes that check, so the tidied macro ends with the same form as your edit,
-and has every pinned clip whole. It's also proved that it has only your edit's events, in their
+**An automatic cleanup is kept only if the form is identical at every pinned press, and at the
+end.** Every removal is checked, each time, by replaying the macro without it. It's refused if the
+form would differ at one of those moments, if anything that's left would have other modifiers or
+another click count, or if it would touch a pinned clip. It's proved that no removal escapes that
+check, so the tidied macro has the same form as your edit just before each pinned press and at the
+end, and has every pinned clip whole. It's also proved that it has only your edit's events, in their
 order and none twice ([cleaned.stet](site/src/rules/cleaned.stet)). Identical covers the fields, the
 accounts, the focus, the selection and the form's clipboard. The search for removals is only tested,
 and can miss some, such as a typo that's mended more than 60 clips later, or only some of a held

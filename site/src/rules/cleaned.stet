@@ -1,8 +1,8 @@
 // The check that every automatic cleanup has to pass. The search in traceless.stet only proposes.
 import ./events { Control, Event }
-import ./form { final_form, form_after }
+import ./form { Form, final_form, form_after }
 import ./macro { Macro }
-import ./meaning { inputs, meaning_at }
+import ./meaning { Input, inputs, meaning_at }
 import ./tighten { Pace, tighten }
 
 // `macro` is `source` without some events, and `kept` says where in `source` each of the rest was.
@@ -14,7 +14,7 @@ pub type Cleaned {
   is_protected: List<Bool>,
 }
   // The form ends up identical, and is identical just before each pinned press.
-  claim final_form(@macro) == final_form(@source)
+  claim form_after(inputs(@macro.events)) == form_after(inputs(@source.events))
   claim agrees_at_pins(@macro.events, @source.events, @kept)
   // What's left is in its old order, has the modifiers that it had, and no click has become a
   // double click.
@@ -100,8 +100,13 @@ pub fn Cleaned.try_removing(edit self, positions: Set<Size>) -> ignorable Bool {
   staying = List.filled_by(@kept.size, i => Size(i)).filter(i => not positions.has(i))
   smaller = Macro.of(staying.map(i => @macro.events[i]), @macro.length)
   if not means_the_same(smaller.events, @macro.events, staying) { return false }
-  if final_form(smaller) != final_form(@macro) { return false }
-  (@macro, @kept) = (smaller, staying.map(i => @kept[i]))
+  kept = staying.map(i => @kept[i])
+  pins = kept.map(position => @source.events[position].is_pinned_press())
+  if not has_same_forms(inputs(smaller.events), inputs(@macro.events), staying, pins) {
+    return false
+  }
+
+  (@macro, @kept) = (smaller, kept)
   true
 }
 
@@ -119,6 +124,56 @@ fn means_the_same(events: [Event], source: [Event], kept: [Size]) -> Bool {
   }
 
   true
+}
+
+// `played` is the inputs at the `kept` positions of `source`. This says whether the two give the
+// same form at the end, and just before each input that `pins` marks.
+fn has_same_forms(played: [Input], source: [Input], kept: [Size], pins: [Bool]) -> Bool {
+  proved require played.size == kept.size == pins.size
+  proved require every i in 0..kept.size {
+    kept[i] < source.size and played[i] == source[kept[i]] and (i == 0 or kept[i - 1] < kept[i])
+  }
+
+  claim if result { form_after(played) == form_after(source) }
+  claim if result {
+    every i in 0..kept.size {
+      if pins[i] { form_after(played[..i]) == form_after(source[..kept[i]]) }
+    }
+  }
+
+  // A form with many accounts is slow to compare, and the two can only part where inputs are
+  // skipped.
+  var form = Form {}, source_form = Form {}, next: Size = 0, may_differ = false
+  for i, position in kept {
+    invariant next == if i == 0 { 0 } else { kept[i - 1] + 1 }
+    invariant form == form_after(played[..i]) and source_form == form_after(source[..next])
+    invariant may_differ or form == source_form
+
+    play(edit source_form, source, next, position)
+    if next < position { may_differ = true }
+    if pins[i] and may_differ {
+      if form != source_form { return false }
+      may_differ = false
+    }
+
+    form.apply(played[i])
+    source_form.apply(played[i])
+    next = position + 1
+  }
+
+  play(edit source_form, source, next, source.size)
+  form == source_form
+}
+
+fn play(edit form: Form, played: [Input], from: Size, to: Size) {
+  proved require from <= to <= played.size and form == form_after(played[..from])
+  claim form == form_after(played[..to])
+
+  for index in from..to {
+    invariant form == form_after(played[..index])
+
+    form.apply(played[index])
+  }
 }
 
 // The macro that the page hands over. With no pace, its pauses are left as they are.

@@ -67,3 +67,17 @@ test "no part of a pinned clip can be removed, but the next press of its key can
     expect unpinned.try_removing(positions)
   }
 }
+
+test "a typo stays if any pinned press comes before it's mended" {
+  var script = Script()
+  script.press(:tab)
+  script.chord(:control, :character('s'))
+  script.write("x")
+  script.chord(:control, :character('s'))
+  script.press(:backspace)
+  script.chord(:control, :character('s'))
+  (pins, is_free) =
+    each<(List<Size>, Bool)>(([3, 15], true), ([9], false), ([8], false), ([3, 9, 15], false))
+  var cleaned = Cleaned(set_pinned(script.macro(), pins, true))
+  expect cleaned.try_removing(Set.of([6, 7, 12, 13])) == is_free
+}

@@ -86,11 +86,15 @@ fn Survey.proposals(self, index: Size, before: Form) -> List<Set<Size>> {
     return if is_idle { [@positions_of([clip])] } else { [] }
   }
 
+  // The form has to be right again by the next pinned press, so a correction comes before that.
+  pin = @clips[index..].first_where(other => other.is_pinned)
+  end = pin?.first else @meanings.size
+  goal = if pin is none { @end } else { @form_at(end, before, clip.first) }
   later = @clips[index + 1..min(index + longest_detour, @clips.size)].filter(
-    other => other.kind != :modifier
+    other => other.kind != :modifier and other.first < end
   )
   var groups: List<List<Clip>> = [[clip]]
-  if @detour([clip] + later, before) is some(group) { groups.insert(0, group) }
+  if @detour([clip] + later, before, end) is some(group) { groups.insert(0, group) }
   if later.first() is some(second) { groups.push([clip, second]) }
   if later.first_where(other => has_same_target(clip, other)) is some(again) {
     groups.push([clip, again])
@@ -99,18 +103,24 @@ fn Survey.proposals(self, index: Size, before: Form) -> List<Set<Size>> {
   if typo_and_mending([clip] + later) is some(group) { groups.push(group) }
 
   groups
-    .filter(group => not group.any(member => member.is_pinned))
     .map(group => @positions_of(group))
-    .filter(positions => @ends_the_same(before, clip.first, positions))
+    .filter(positions => @reaches(goal, before, clip.first, end, positions))
+}
+
+// The form just before event `end`, given that it was `before` at event `from`.
+fn Survey.form_at(self, end: Size, before: Form, from: Size) -> Form {
+  var form = copy before
+  for input in @meanings[from..end] { form.apply(input) }
+  form
 }
 
 // The first few of these clips, if they bring the form back to how it was, like a typo and its
-// Backspaces.
-fn Survey.detour(self, clips: [Clip], before: Form) -> List<Clip>? {
+// Backspaces. The last of them runs on to event `end`.
+fn Survey.detour(self, clips: [Clip], before: Form, end: Size) -> List<Clip>? {
   var form = copy before
   for index, clip in clips {
-    end = clips.get(index + 1)?.first else @meanings.size
-    for input in @meanings[clip.first..end] { form.apply(input) }
+    next = clips.get(index + 1)?.first else end
+    for input in @meanings[clip.first..next] { form.apply(input) }
     if form == before { return clips[..index + 1] }
   }
 
@@ -149,18 +159,25 @@ fn Survey.positions_of(self, clips: [Clip]) -> Set<Size> {
 }
 
 // A quick trial that rules out most guesses, starting from the form as it was at event `from`.
-fn Survey.ends_the_same(self, before: Form, from: Size, skipped: Set<Size>) -> Bool {
+fn Survey.reaches(
+  self,
+  goal: Form,
+  before: Form,
+  from: Size,
+  end: Size,
+  skipped: Set<Size>,
+) -> Bool {
   var form = copy before
-  for index in from..@meanings.size {
+  for index in from..end {
     if skipped.has(index) { continue }
     count = form.accounts.size
     form.apply(@meanings[index])
 
     // Nothing changes an account once it's added.
-    if form.accounts.size > count and form.accounts.get(count) != @end.accounts.get(count) {
+    if form.accounts.size > count and form.accounts.get(count) != goal.accounts.get(count) {
       return false
     }
   }
 
-  form == @end
+  form == goal
 }

@@ -1,3 +1,4 @@
+import ./events { NamedKey }
 import ./form { final_form }
 import ./helpers { Recordings }
 import ./layout { Part }
@@ -183,4 +184,47 @@ test "a pinned Ctrl+S saves the text that it did, though that's typed over" {
   pinned = set_pinned(recorded, [save else panic("S was pressed")], true)
   expect labels_after_cleaning(pinned) == "Name d r a f t Ctrl s Ctrl a f i n a l"
   expect labels_after_cleaning(recorded) == "Name f i n a l"
+}
+
+type Fumble = typo | late_typo | typed_over | there_and_back
+
+// Each of these types "ab" in an empty box.
+fn fumble(edit script: Script, kind: Fumble) {
+  match kind {
+    :typo => {
+      script.write("axx")
+      script.press(:backspace, times: 2)
+      script.write("b")
+    }
+    :late_typo => {
+      script.write("axb")
+      script.press(:left)
+      script.press(:backspace)
+      script.press(:end)
+    }
+    :typed_over => {
+      script.write("xx")
+      script.chord(:control, :character('a'))
+      script.write("ab")
+    }
+    :there_and_back => {
+      script.write("a")
+      script.press(:left)
+      script.press(:right)
+      script.write("b")
+    }
+  }
+}
+
+test "a fumble goes from either side of a pin, even if the pinned key erases too" {
+  (kind, key) = (each(Fumble.all), each(NamedKey.delete, NamedKey.enter))
+  var script = Script()
+  script.press(:tab)
+  fumble(edit script, kind)
+  pin = script.macro().events.size
+  script.press(key)
+  script.press(:tab)
+  fumble(edit script, kind)
+  expect labels_after_cleaning(set_pinned(script.macro(), [pin], true))
+    == "⇥ a b {key.symbol} ⇥ a b"
 }

@@ -29,7 +29,7 @@ pub view Toolbar() {
       <LoopTool/>
       <button
         disabled={editor.selected_clips.is_empty()}
-        data-tip="The cleanup leaves pinned clips alone."
+        data-tip="The cleanup keeps a pinned clip, and the form as it is when that’s pressed."
         on.click={editor.toggle_pin()}
       >
         <Icon name={icons.pin}/>
