@@ -166,6 +166,14 @@ fn Place.point(self) -> Point {
   }
 }
 
+// Clicks at these times and places, each held for 80 ms.
+pub fn clicks_at(presses: [(Int, Point)]) -> List<Event> {
+  presses.flat_map(((at, point)) => [
+    Event { at, action: :button_down(point) },
+    Event { at: at + 80, action: :button_up(point) },
+  ])
+}
+
 pub fn times_of(macro: Macro) -> List<Int> { macro.events.map(event => Int(event.at)) }
 
 pub fn clicks_in(macro: Macro) -> List<Clicks> {

@@ -1,6 +1,9 @@
 import test_tabs { becomes_true, css, open_tab, wait }
 import ../pages { keys_in, name_in, open_with, scrub, selection_in, text_in }
+import ../rules/events { Point }
+import ../rules/helpers { clicks_at }
 import ../rules/layout { Part }
+import ../rules/macro { Macro }
 import ../rules/script { Script }
 
 with test_tabs
@@ -45,6 +48,25 @@ test "at the fastest pace, the two clicks still add two seats and the double cli
   expect text_in(tab, ".clock") == "1.22 s of 1.22 s"
   expect text_in(tab, ".accounts li > *")
     == "Ada King|qa@ex.devz · 3 seats · 50 GB|Bea King|qa@ex.devz · 3 seats · 50 GB"
+}
+
+test "two clicks that are nearly on one spot are kept apart, and the page shows the wait" {
+  (first_x, second_x, second_at, second_row, shown_wait) = each<(Int, Int, Int, Str, Str?)>(
+    (184, 200, 3000, "610|pointerdown|200, 132|1st click", "0.49 s"),
+    (184, 201, 3000, "180|pointerdown|201, 132|1st click", none),
+    (190, 195, 1300, "360|pointerdown|195, 132|1st click", "0.24 s"),
+    (190, 193, 1300, "180|pointerdown|193, 132|2nd click", none),
+  )
+  events =
+    clicks_at([(1000, Point { x: first_x, y: 132 }), (second_at, Point { x: second_x, y: 132 })])
+  tab = open_with(Macro.of(events, 4000))
+  expect text_in(tab, ".output tbody td").starts_with("60|pointerdown|{first_x}, 132|1st click|")
+  expect tab.texts(css(".output tbody td"))[8..12].join("|") == second_row
+  expect text_in(tab, ".guarded")
+    == (shown_wait.map(time => "Waits {time} to avoid a double click on More seats") else "")
+  expect tab.count(css(".wait")) == tab.count(css(".guarded"))
+  tab.click(css(".transport button", text: "Tidied"))
+  expect text_in(tab, ".seats") == "3"
 }
 
 test "switching versions keeps the moment" {
