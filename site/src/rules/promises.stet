@@ -28,6 +28,24 @@ pub proof fn clicks_keep_their_meaning(macro: Macro, pace: Pace, first: Size, se
   last_click_is(tighten(macro, pace).events[..second], first)
 }
 
+spec fn are_near(first: Event, second: Event) -> Bool {
+  (:button_down(a), :button_down(b)) = (first.action, second.action) else return false
+  -16 <= a.x - b.x <= 16 and -16 <= a.y - b.y <= 16
+}
+
+// Two separate clicks within 16 pixels are never brought nearer than 550 ms, or than they were if
+// that's less.
+pub proof fn near_clicks_stay_apart(macro: Macro, pace: Pace, first: Size, second: Size) {
+  require are_next_clicks(macro.events, first, second)
+  require are_near(macro.events[first], macro.events[second])
+  require not is_double_click(macro.events[first], macro.events[second])
+  claim tighten(macro, pace).events[second].at - tighten(macro, pace).events[first].at
+    >= min(550, macro.events[second].at - macro.events[first].at)
+
+  last_click_is(macro.events[..second], first)
+  last_click_is(tighten(macro, pace).events[..second], first)
+}
+
 // At every event, the same modifier keys are down after tightening as before.
 pub proof fn modifiers_stay_down(macro: Macro, pace: Pace, count: Size, modifier: Modifier) {
   require count <= macro.events.size

@@ -33,6 +33,9 @@ pub fn tighten(macro: Macro, pace: Pace) -> Macro {
     meaning_at(result.events, i) == meaning_at(macro.events, i)
   }
 
+  // Each click waits for as long as it has to, which promises.stet spells out.
+  claim every i in 0..macro.events.size { has_waited(result.events, macro.events, i) }
+
   // Nothing happens later than it did, and only a click waits for longer than the pace.
   claim every i in 0..macro.events.size { result.events[i].at <= macro.events[i].at }
   claim every i in 1..macro.events.size {
@@ -50,6 +53,7 @@ pub fn tighten(macro: Macro, pace: Pace) -> Macro {
     invariant time == (events.last()?.at else 0) and time <= recorded_time
     invariant are_in_step(recorded, recorded_time, tightened, time)
     invariant every i in 0..index { meaning_at(events, i) == meaning_at(macro.events, i) }
+    invariant every i in 0..index { has_waited(events, macro.events, i) }
 
     time += min(event.at - recorded_time, longest_pause(event.action, pace))
     time = max(time, earliest_time(event, recorded, tightened))
@@ -62,6 +66,16 @@ pub fn tighten(macro: Macro, pace: Pace) -> Macro {
   }
 
   macro.retimed(events)
+}
+
+spec fn has_waited(tightened: [Event], recorded: [Event], index: Int) -> Bool {
+  require 0 <= index < min(tightened.size, recorded.size)
+
+  tightened[index].at >= earliest_time(
+    recorded[index],
+    context_after(recorded[..index]),
+    context_after(tightened[..index]),
+  )
 }
 
 // The two contexts differ only in that the last click came sooner, and no longer ago.
