@@ -13,10 +13,6 @@ experimental.
 
 The spec doesn't settle these. Each says what the page does today, and then what it could do.
 
-2. **How wide is a double click where the macro will be replayed?** Two slow clicks that are 5 pixels
-   apart are tightened to 120 ms, and two on one spot may be left as close as 501 ms. The practice
-   form takes both for two clicks, but a desktop that allows more wouldn't. The limits could be
-   settings, or have a wider margin.
 3. **Should an edit warn before it parts a double click?** Cutting its first half leaves a single
    click, and so do the later turns of a loop that begins between the two. The line over the
    timeline could say so, or the selection could snap to both.
@@ -74,8 +70,12 @@ other than the modifiers. These are only tested, on generated recordings and exa
 proved for every macro and pace, and so is that a double click stays one. It's also proved that no
 event comes later than it did, and that between events only a click waits longer than the pace
 ([tighten.stet](site/src/rules/tighten.stet), [promises.stet](site/src/rules/promises.stet)). A
-double click here is two presses in a row within 500 ms and 4 of the form's pixels. A desktop that
-allows longer may disagree.
+double click here is two presses in a row within 500 ms and 4 of the form's pixels.
+
+**Tightening never brings two separate clicks within 16 pixels nearer than 550 ms,** or than they
+were if that's less, since a desktop may be more lenient than the form. This is proved of any two
+presses of the button in a row, with the pixels counted both across and down
+([promises.stet](site/src/rules/promises.stet)). That other clicks don't wait is only tested.
 
 **An automatic cleanup is kept only if the form is identical at every pinned press, and at the
 end.** Every removal is checked, each time, by replaying the macro without it. It's refused if the
@@ -117,6 +117,8 @@ and its clipboard.
 - "Loop" repeats a range in the macro itself. "Play range" only replays it on the screen.
 - Keeping or looping one tap or click leaves out the next press, even if the two overlap. A
   modifier, a drag or a key that repeats brings along whatever is pressed during it.
+- A desktop that allows a double click more than 500 ms or 16 pixels is beyond what the page
+  promises. The 16 pixels are tightening's alone: your edits and the cleanup go by the form's 4.
 - A held key's repeats are events of their own, so tightening a hold never changes what it types.
 - Cutting Shift changes the case of the letters a to z. Any other key types what it typed when it
   was recorded, since keyboard layouts differ.

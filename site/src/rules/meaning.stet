@@ -68,9 +68,12 @@ pub fn Input.typed(self) -> Char? {
   if held.make_shortcut() { none } else { held.cased(character) }
 }
 
-pub fn is_same_spot(a: Point, b: Point) -> Bool {
-  (Int(a.x) - b.x).abs() <= double_click_pixels and (Int(a.y) - b.y).abs() <= double_click_pixels
+// Both across and down.
+pub fn is_within(a: Point, b: Point, pixels: Int) -> Bool {
+  (Int(a.x) - b.x).abs() <= pixels and (Int(a.y) - b.y).abs() <= pixels
 }
+
+pub fn is_same_spot(a: Point, b: Point) -> Bool { is_within(a, b, double_click_pixels) }
 
 // All that earlier events contribute to the meaning of the next one.
 pub data Context { modifiers: Modifiers = Modifiers {}, last_click: Click? = none }

@@ -1,13 +1,16 @@
 // Takes the waiting out of a macro, and changes nothing but its times.
 import ./events { Action, Event, Millis }
 import ./macro { Macro, has_same_actions, is_in_order }
-import ./meaning { Context, context_after, double_click_time, inputs, is_same_spot, meaning_at }
+import ./meaning { Context, context_after, double_click_time, inputs, is_within, meaning_at }
 
 // The longest pause that's left between two events, in milliseconds.
 pub type Pace = Int where 10 <= it <= 300
 
-// Two separate clicks on one spot are kept this far apart, which allows for a late timer.
+// Two separate clicks are kept this far apart, which allows for a late timer.
 pub const apart_time = double_click_time + 50
+
+// A desktop may be more lenient than the form, and join two clicks that are this near.
+const near_pixels = 16
 
 // A drag is made of many small moves, which would crawl if each had a whole pause.
 fn longest_pause(action: Action, pace: Pace) -> Millis {
@@ -19,9 +22,9 @@ fn longest_pause(action: Action, pace: Pace) -> Millis {
 fn earliest_time(event: Event, recorded: Context, tightened: Context) -> Millis {
   :button_down(point) = event.action else return 0
   (some(was), some(now)) = (recorded.last_click, tightened.last_click) else return 0
-  gap = Int(event.at) - was.at
-  if gap <= double_click_time or not is_same_spot(was.point, point) { return 0 }
-  now.at + min(gap, apart_time)
+  is_separate = recorded.clicks(event.at, point) == :single
+  if not is_separate or not is_within(was.point, point, near_pixels) { return 0 }
+  now.at + min(Int(event.at) - was.at, apart_time)
 }
 
 pub fn tighten(macro: Macro, pace: Pace) -> Macro {

@@ -33,7 +33,16 @@ test "clicks that were only just separate aren't pushed further apart" {
 
 test "a double click, and clicks in two places, don't wait" {
   expect times_of(tighten(two_clicks(350, spot), 20)) == [0, 20, 40, 60]
-  expect times_of(tighten(two_clicks(2000, Point { x: 105, y: 100 }), 20)) == [0, 20, 40, 60]
+  expect times_of(tighten(two_clicks(2000, Point { x: 117, y: 100 }), 20)) == [0, 20, 40, 60]
+}
+
+test "separate clicks wait just if they're within 16 pixels, both across and down" {
+  offsets = [-17, -16, -5, 0, 5, 16, 17]
+  (across, down, gap) = (each(offsets), each(offsets), each(150, 500, 501, 549, 550, 551))
+  is_double = across == 0 and down == 0 and gap <= 500
+  is_near = across.abs() != 17 and down.abs() != 17
+  tight = tighten(two_clicks(gap - 150, Point { x: 100 + across, y: 100 + down }), 20)
+  expect tight.events[2].at == if is_near and not is_double { min(gap, 550) } else { 40 }
 }
 
 test "keys typed between two clicks count toward keeping them apart" {
