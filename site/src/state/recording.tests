@@ -1,5 +1,5 @@
 import test_tabs { BrowserTab, css, open_blank_tab, open_tab, wait }
-import ../pages { keys_in, name_in, selection_in, text_in }
+import ../pages { has_focus, keys_in, name_in, selection_in, text_in }
 import ../rules/layout { Part }
 
 with test_tabs
@@ -97,6 +97,50 @@ test "a second finger is ignored, and a touch that's interrupted is released" {
   expect text_in(tab, ".held kbd") == "Button"
   tab.cancel_touch()
   expect tab.is_visible("Nothing held") and text_in(tab, ".live-strip .caption") == "Storage"
+}
+
+// What the two final forms have in one row of the comparison.
+fn final_values(tab: BrowserTab, part: Str) -> Text {
+  row = tab.texts(css(".comparison tbody td")).chunks(3).first_where(cells => cells[0] == part)
+  row.map(cells => cells[1..].join("|")) else "no row"
+}
+
+test "a button that's down when the recording stops, or the window loses the focus, doesn't act" {
+  set_time_limit(120s)
+  tab = start_recording()
+  press_all(tab, "tab a")
+  part = each(Part.add, Part.admin, Part.more, Part.storage)
+  aim(tab, part.middle())
+  tab.pointer_down()
+  expect text_in(tab, ".live-strip .tone-click") == part.label
+  if each(false, true) {
+    tab.hide()
+    tab.show()
+    expect tab.is_visible("Nothing held") and text_in(tab, ".accounts h2") == "Test accounts 0"
+  }
+
+  tab.press("escape")
+  tab.pointer_up()
+  expect final_values(tab, "Account 1") == "no row" and final_values(tab, "Admin") == "no|no"
+  expect final_values(tab, "Seats") == "1|1"
+  expect final_values(tab, "Storage")
+    == if part == :storage { "50 GB|50 GB" } else { "10 GB|10 GB" }
+  expect final_values(tab, "Focus") == "{part.label}|{part.label}"
+  expect text_in(tab, ".output header p") == "3 presses and 3 releases"
+}
+
+test "a touch that's canceled on a button doesn't act" {
+  tab = open_blank_tab()
+  tab.add_touch_screen()
+  tab.visit("/")
+  tab.click("Record your own")
+  scale = tab.bounding_box(css("#form")).width / 420.0
+  tab.finger_down(css("#form"), 335.0 * scale, 232.0 * scale)
+  tab.cancel_touch()
+  expect has_focus(tab, "add") and text_in(tab, ".accounts h2") == "Test accounts 0"
+  tab.press("escape")
+  expect final_values(tab, "Account 1") == "no row"
+  expect text_in(tab, ".output header p") == "1 press and 1 release"
 }
 
 test "an empty recording replaces nothing, and a real one can be undone" {
