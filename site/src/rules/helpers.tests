@@ -159,7 +159,7 @@ table character_of(letter: Letter) -> Char {
   :capital  => 'A'
 }
 
-fn Place.point(self) -> Point {
+pub fn Place.point(self) -> Point {
   match self {
     :on(part, percent) => part.point_at((part.width - 1) * percent / 100)
     :background => Point { x: 3, y: 3 }

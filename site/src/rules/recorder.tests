@@ -1,7 +1,11 @@
 import ./clips { clips_of }
-import ./form { final_form }
+import ./form { Form, final_form }
+import ./helpers { Percent, Place }
 import ./layout { Part }
 import ./meaning { inputs }
+import ./scene { scene_after }
+import ./splice { Span, keep_only }
+import ./traceless { clean }
 
 const shift = Modifiers { shift: true }
 const meta = Modifiers { meta: true }
@@ -98,6 +102,49 @@ test "a full recording is still within the limit" {
   }
 
   expect most_events - 30 < recorder.macro(0).events.size <= most_events
+}
+
+// A second press, with no release before it, shows that the release went unreported.
+type Interruption = stop | leave | press_again
+
+test "an interruption lets go of the form, and changes nothing else in it" (
+  percent: Percent,
+  moves: List<Place>,
+  comes_back: Bool,
+  modifiers: Modifiers,
+) {
+  start = Place.on(each(Part.all), percent).point()
+  path = moves.map(place => place.point()) + if comes_back { [start] } else { [] }
+  var recorder = Recorder()
+
+  // This leaves text to select, and seats to take away.
+  down(edit recorder, 0, "Tab", "Tab")
+  down(edit recorder, 0, "a", "KeyA")
+  recorder.button_down(PointerReport { at: 0, point: Part.more.middle() })
+  recorder.button_up(PointerReport { at: 0, point: Part.more.middle() })
+
+  recorder.button_down(PointerReport { at: 1000, point: start, modifiers })
+  for point in path {
+    recorder.pointer_move(PointerReport { at: 1000, point, modifiers })
+  }
+
+  var expected = Form { ..scene_after(recorder.events()).form, grabbed: none }
+  match each(Interruption.all) {
+    :stop => {}
+    :leave => recorder.release_all(2000)
+    :press_again => {
+      background = Place.background.point()
+      recorder.button_down(PointerReport { at: 2000, point: background })
+      expected.apply(:press(background, Modifiers {}, :single))
+    }
+  }
+
+  macro = recorder.macro(3000)
+  expect final_form(macro) == expected and final_form(clean(macro).tidied(60)) == expected
+
+  // Nor does it act if an edit ends in the middle of the hold.
+  trimmed = final_form(keep_only(macro, Span { from: 0, to: 1500 }))
+  expect trimmed.account() == expected.account() and trimmed.accounts.is_empty()
 }
 
 // Two of these keys have the same name, as on a keyboard with a number pad.
