@@ -16,9 +16,6 @@ The spec doesn't settle these. Each says what the page does today, and then what
 3. **Should an edit warn before it parts a double click?** Cutting its first half leaves a single
    click, and so do the later turns of a loop that begins between the two. The line over the
    timeline could say so, or the selection could snap to both.
-4. **Is an interrupted press a click?** If a touch is canceled, the window loses the focus or the
-   recording stops while Add account is down, it's released there and adds the account. The
-   recorder could release it off the button.
 5. **Is one recording enough?** A new one replaces the last, and after a reload Undo can't bring that
    back. The page could keep a list, or open a downloaded file.
 
@@ -41,12 +38,19 @@ once it stops, so the browser asks before you leave one that's under way.
 
 ## The rules
 
-**Every press has exactly one release, wherever you cut.** This is proved of every macro that the
-page can make, whether by recording, cutting, looping, tidying or loading: each key's presses and
-releases take turns, as do the button's, a key only repeats while it's down, and nothing is down at
-the end ([macro.stet](site/src/rules/macro.stet)). The same is proved of the event list, going by
-the names that it gives the keys ([listing.stet](site/src/rules/listing.stet)). Writing that list as
-JSON text, and its places, characters, modifiers and click counts, are only tested.
+**Every press has exactly one release, wherever you cut and however the recording is interrupted.**
+This is proved of every macro that the page can make, whether by recording, cutting, looping,
+tidying or loading: each key's presses and releases take turns, as do the button's, a key only
+repeats while it's down, and nothing is down at the end ([macro.stet](site/src/rules/macro.stet)).
+The same is proved of the event list, going by the names that it gives the keys
+([listing.stet](site/src/rules/listing.stet)). Writing that list as JSON text, and its places,
+characters, modifiers and click counts, are only tested.
+
+**An interrupted press isn't a click.** If the recording stops, the window loses the focus, a touch
+is canceled or a release goes unreported while Add account, Admin, More seats or Fewer seats is
+down, that button doesn't act. The press moves the focus and is released just off the button, so it
+shows as a drag. An interrupted drag in a box or on the slider stays where it had got to. This is
+only tested.
 
 **An edit keeps the presses that it should, and makes no new double click.** It's proved that a cut
 leaves just the presses outside the range, "Keep only this" just those inside it, and a loop those

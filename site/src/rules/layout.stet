@@ -36,5 +36,10 @@ pub fn Part.point_at(self, offset: Int) -> Point {
   Point { x: @left + offset, y: @top + part_height / 2 }
 }
 
+// A point on the background, in the gap between the part and the row above.
+pub fn Part.just_above(self) -> Point { Point { ..@middle(), y: @top - 8 } }
+
+expect Part.all.all(part => part_at(part.just_above()) is none)
+
 // How far a point is from where the part's text or track starts.
 pub fn Part.offset_of(self, point: Point) -> Int { point.x - @left - inset }

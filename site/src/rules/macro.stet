@@ -1,6 +1,7 @@
 // A Macro is a list of events in which every press has exactly one release. Only this file can make
 // one, so no recording, cut or loop can leave a key held.
 import ./events { Action, Control, Event, Key, Millis, Modifier, Point }
+import ./layout { part_at }
 import ./meaning { Modifiers }
 
 // How many more times the control has been pressed than released.
@@ -153,12 +154,20 @@ pub fn Builder.add(edit self, action: Action, is_pinned: Bool = false) {
   @pointer = action.point() else @pointer
 }
 
-// The button is released wherever the pointer last was.
+// Ends a hold that wasn't let go, so the release does nothing to the form.
 pub fn Builder.release(edit self, control: Control) {
   @add(match control {
     :key(key) => :key_up(key)
-    :button => :button_up(@pointer)
+    :button => :button_up(@harmless_point())
   })
+}
+
+// Where the pointer last was, unless it's still on one of the form's buttons that it pressed. A
+// release there would be a click, so it slides off, as a person would to call one off.
+fn Builder.harmless_point(self) -> Point {
+  press = @events.last_where(event => event.action is :button_down(_))
+  part = part_at(press?.action.point() else return @pointer) else return @pointer
+  if part.is_button() and part_at(@pointer) == part { part.just_above() } else { @pointer }
 }
 
 pub spec fn presses_non_modifier(action: Action) -> Bool {

@@ -91,6 +91,14 @@ pub fn Recorder.macro(self, at: Millis) -> Macro {
   builder.finish()
 }
 
+// The clips so far, to draw. A press that's still down isn't yet shown as sliding off.
+pub fn Recorder.draft(self, at: Millis) -> Macro {
+  var builder = copy @builder
+  builder.wait_until(at)
+  if @last_pointer is some(last) { builder.add(:button_up(last.point)) }
+  builder.finish()
+}
+
 // Modifiers are taken from the flags on every report, and not from their own keys. That covers the
 // two Shift keys, and one that was pressed or released in another window.
 fn Recorder.catch_up(edit self, at: Millis, modifiers: Modifiers) {

@@ -27,7 +27,7 @@ live has_press = @recorder.events().any(event => event.action.pressed() is not n
 
 // A clip grows for as long as it's held. Otherwise the draft needn't follow the clock.
 live draft_end = if @scene.held.is_empty() { 0 } else { @elapsed }
-pub live draft = @recorder.macro(@draft_end)
+pub live draft = @recorder.draft(@draft_end)
 
 pub fn start(stamp: F64) {
   editor.deselect()
