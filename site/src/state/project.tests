@@ -1,5 +1,7 @@
-import test_tabs { BrowserTab, css, open_blank_tab, open_tab }
+import json
+import test_tabs { BrowserTab, css, open_blank_tab, open_tab, role, wait }
 import ../pages { keys_in, name_in, open_with, select_range, selection_in, text_in }
+import ../rules/listing { Entry }
 
 with test_tabs
 
@@ -106,6 +108,32 @@ test "coming back to a tab doesn't take away a recording that there was no room 
   tab.hide()
   tab.show()
   expect keys_in(tab, "edit") == "⇥bc"
+}
+
+fn warns(tab: BrowserTab) -> Bool {
+  tab.texts(role(:alert)).any(text => {
+    text.contains("Your latest change isn’t saved") and text.contains("Download still works")
+  })
+}
+
+test "a save that fails has a warning, until one succeeds" {
+  tab = open_tab("/")
+  record(tab, "a")
+  expect not warns(tab)
+  tab.set_storage_full(true)
+  record(tab, "b c")
+  expect warns(tab)
+  wait(1m)
+  expect warns(tab) and tab.count(role(:alert)) == 1
+  tab.click("Download")
+  [file] = tab.downloads() else panic("one download was expected")
+  expect json.decode<List<Entry>>(file.body).map(entry => entry.key else "")
+    == ["Tab", "Tab", "b", "b", "c", "c"]
+  tab.set_storage_full(false)
+  take_step(tab, :cut)
+  expect tab.count(role(:alert)) == 0
+  tab.reload()
+  expect keys_in(tab, "edit") == "⇥b"
 }
 
 test "two tabs can record at once, and neither recording is lost" {
