@@ -136,6 +136,43 @@ test "a save that fails has a warning, until one succeeds" {
   expect keys_in(tab, "edit") == "⇥b"
 }
 
+test "whichever step can't be saved, the warning shows just while a reload would lose it" {
+  set_time_limit(120s)
+  tab = open_tab("/")
+  record(tab, "a b c")
+  take_step(tab, :cut)
+  (unsaved, saved) = each<(Step, Step)>(
+    (:record, :open_sample),
+    (:cut, :undo),
+    (:undo, :record),
+    (:open_sample, :undo),
+    (:open_sample, :cut),
+  )
+  tab.set_storage_full(true)
+  take_step(tab, unsaved)
+  tab.hide()
+  tab.show()
+  expect warns(tab) and tab.count(role(:alert)) == 1
+  tab.set_storage_full(false)
+  expect warns(tab)
+  take_step(tab, saved)
+  expect tab.count(role(:alert)) == 0
+  shown = keys_in(tab, "edit")
+  tab.reload()
+  expect keys_in(tab, "edit") == shown
+}
+
+test "the warning goes when the tab takes what another has saved" {
+  (tab, elsewhere) = (open_tab("/"), open_tab("/", browser: "other"))
+  tab.set_storage_full(true)
+  record(tab, "a")
+  expect warns(tab)
+  tab.set_storage_full(false)
+  record(elsewhere, "b")
+  tab.store(:local, "macro", elsewhere.stored(:local, "macro"))
+  expect keys_in(tab, "edit") == "⇥b" and not warns(tab)
+}
+
 test "two tabs can record at once, and neither recording is lost" {
   (first, second) = (open_tab("/"), open_tab("/"))
   for key in ["r", "tab", "a"] { first.press(key) }
