@@ -34,7 +34,8 @@ The spec doesn't settle these. Each says what the page does today, and then what
 
 `?` lists the shortcuts. Your latest recording and its edit are kept in the browser, even while the
 sample is open. The undo history and the settings last until a reload. A recording is only saved
-once it stops, so the browser asks before you leave one that's under way.
+once it stops, so the browser asks before you leave one that's under way. If a save fails, a
+warning says so until one succeeds, and Download still works.
 
 ## The rules
 
@@ -129,7 +130,8 @@ and its clipboard.
 - A macro can have 3,000 events and last ten minutes. Near that limit, tidying can take a few
   seconds after each edit, and its search stops after four sweeps. A smaller macro gets more.
 - A browser that's killed can lose its last minute of saves, and a phone may not ask before a reload.
-- All tabs show the same macro. A change in one is a step that the others can undo.
+- All tabs show the same macro. A change in one is a step that the others can undo. A tab that
+  couldn't save its macro keeps it, with the warning, until it next saves.
 
 ## The code
 

@@ -1,9 +1,10 @@
 import widgets/toasts
 import widgets/tooltips
 import ./state/commands
+import ./state/project
 import ./state/recording
 import ./views/comparison { Comparison }
-import ./views/header { Header }
+import ./views/header { Header, UnsavedWarning }
 import ./views/help { Help }
 import ./views/output { Output }
 import ./views/stage { Stage }
@@ -13,6 +14,7 @@ import ./views/timeline { LiveTimeline, Timeline }
 view Page() {
   <div class="app dark" on.keydown={commands.key_down(event)} on.keyup={recording.key_up(event)}>
     <Header/>
+    if project.is_unsaved { <UnsavedWarning/> }
     <main>
       <Stage/>
       if recording.is_on {

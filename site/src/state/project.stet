@@ -10,15 +10,22 @@ import ../rules/sample { sample }
 import ../rules/tighten { Pace }
 import ../rules/traceless { clean }
 
-live slot =
-  storage.slot("macro", Document.of(sample()).saved(), on.outside_change: follow_other_tab())
+live slot = storage.slot(
+  "macro",
+  Document.of(sample()).saved(),
+  shows_notice: false,
+  on.outside_change: follow_other_tab(),
+)
 
 // Her own recording, as it was when the sample last took its place.
-live aside = storage.slot("set-aside", Document.of(Macro.empty()).saved())
+live aside = storage.slot("set-aside", Document.of(Macro.empty()).saved(), shows_notice: false)
 pub live set_aside = @aside.found?.restored()
 
 var document = @slot.value.restored() else Document.of(sample())
 var history = History<Document>.new(max_steps: 200)
+
+// The latest save failed, so a reload would lose the document as it is now.
+pub var is_unsaved = false
 
 pub live original = @document.original
 pub live edited = @document.edited
@@ -50,6 +57,7 @@ pub fn replace_document(next: Document) {
 fn follow_other_tab() {
   theirs = @slot.found?.restored() else return
   @history.change(edit @document, it => it = theirs)
+  @is_unsaved = false
 }
 
 // A tab that's frozen, or kept for the Back button, hears of no changes.
@@ -70,6 +78,7 @@ pub fn redo() {
 }
 
 fn save() {
+  @is_unsaved = true
   if @is_sample and @slot.found?.restored() is some(last) and last.original != sample() {
     @aside.set(last.saved())
 
@@ -78,6 +87,7 @@ fn save() {
   }
 
   @slot.set(@document.saved())
+  @is_unsaved = @slot.has_failed
 }
 
 pub fn set_removes_traceless(is_on: Bool) { @removes_traceless = is_on }

@@ -162,15 +162,18 @@ test "whichever step can't be saved, the warning shows just while a reload would
   expect keys_in(tab, "edit") == shown
 }
 
-test "the warning goes when the tab takes what another has saved" {
+test "another tab's save only ends the warning if this tab then shows what it saved" {
+  set_time_limit(120s)
   (tab, elsewhere) = (open_tab("/"), open_tab("/", browser: "other"))
-  tab.set_storage_full(true)
   record(tab, "a")
+  tab.set_storage_full(true)
+  (step, shown) = each<(Step, Str)>((:open_sample, "⇥b"), (:record, "⇥xy"))
+  take_step(tab, step)
   expect warns(tab)
   tab.set_storage_full(false)
   record(elsewhere, "b")
   tab.store(:local, "macro", elsewhere.stored(:local, "macro"))
-  expect keys_in(tab, "edit") == "⇥b" and not warns(tab)
+  expect keys_in(tab, "edit") == shown and warns(tab) == (shown != "⇥b")
 }
 
 test "two tabs can record at once, and neither recording is lost" {

@@ -9,3 +9,6 @@ hgroup p { margin: 0; color: var(--muted-foreground); }
 .record:hover { background: #b92836; }
 .lamp { width: 0.7rem; height: 0.7rem; border-radius: 50%; background: white; }
 .lamp.square { border-radius: 2px; }
+
+/* It stays in sight, since she may have scrolled down to edit. */
+.unsaved { position: sticky; top: 0.5rem; z-index: 5; max-width: none; margin: 0 0 0.75rem; }

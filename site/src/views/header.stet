@@ -38,3 +38,10 @@ pub view Header() {
     }
   </header>
 }
+
+pub view UnsavedWarning() {
+  <p class="unsaved alert warning" role="alert">
+    <Icon name={icons.triangle_alert}/>
+    "Your latest change isn’t saved. The browser’s storage may be full. Download still works."
+  </p>
+}
