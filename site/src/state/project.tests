@@ -1,7 +1,9 @@
 import json
 import test_tabs { BrowserTab, css, open_blank_tab, open_tab, role, wait }
 import ../pages { keys_in, name_in, open_with, select_range, selection_in, text_in }
+import ../rules/layout { Part }
 import ../rules/listing { Entry }
+import ../rules/script { Script }
 
 with test_tabs
 
@@ -174,6 +176,32 @@ test "another tab's save only ends the warning if this tab then shows what it sa
   record(elsewhere, "b")
   tab.store(:local, "macro", elsewhere.stored(:local, "macro"))
   expect keys_in(tab, "edit") == shown and warns(tab) == (shown != "⇥b")
+}
+
+// Chromium gives a site this many characters, for its keys and values together.
+const quota = 5 * 1024 * 1024
+
+test "the sample doesn't take her recording's place if there's no room to set that aside" {
+  set_time_limit(120s)
+  var script = Script()
+  script.click(Part.name.middle())
+  for _ in 0..40 {
+    script.write("ab")
+    script.press(:backspace, times: 2)
+  }
+
+  script.write("Zed")
+  tab = open_with(script.macro())
+
+  // The sample is smaller than her recording, so it would fit in its place.
+  saved = tab.stored(:local, "macro") else ""
+  expect json.encode(Document.of(sample()).saved()).size < saved.size
+  tab.store(:local, "filler", "x".repeat(quota - saved.size - 2000))
+  tab.click("Open the sample")
+  expect name_in(tab) == "Bea King" and tab.stored(:local, "set-aside") is none
+  is_warned = warns(tab)
+  tab.reload()
+  expect name_in(tab) == "Zed" and is_warned
 }
 
 test "two tabs can record at once, and neither recording is lost" {
