@@ -1,7 +1,10 @@
 import test_tabs { BrowserTab, css, open_tab, wait }
 import ../pages { keys_in, name_in, open_with, scrub, select_range, status_of, text_in }
-import ../rules/events { Event }
+import ../rules/events { Event, Key, Point }
+import ../rules/helpers { clicks_at }
+import ../rules/layout { Part }
 import ../rules/macro { Macro }
+import ../rules/script { Script }
 
 with test_tabs
 
@@ -64,6 +67,36 @@ test "the page says what a cut through a hold will do, and does it" {
   expect tab.is_visible("Nothing held")
   scrub(tab, 2000)
   expect name_in(tab) == "Aa Ki"
+}
+
+// She types "ab cd", double clicks "cd" with presses at 4.0 s and 4.2 s, and types "x" over it.
+fn replacing_a_word() -> Macro {
+  var script = Script()
+  script.click(Part.name.middle())
+  script.write("ab cd")
+  (word, x) = (Point { x: 145, y: 36 }, Key.character('x'))
+  typing = [Event { at: 5000, action: :key_down(x) }, Event { at: 5080, action: :key_up(x) }]
+  Macro.of(script.macro().events + clicks_at([(4000, word), (4200, word)]) + typing, 5500)
+}
+
+test "the page says when a selection parts a double click" {
+  tab = open_with(replacing_a_word())
+  note = "The selection parts the double click on Name."
+  select_range(tab, 3950, 4150)
+  expect status_of(tab) == "3.95 s to 4.15 s, with 1 press. {note}"
+  select_range(tab, 4150, 5200)
+  expect status_of(tab) == "4.15 s to 5.20 s, with 2 presses. {note}"
+  select_range(tab, 3950, 4400)
+  expect status_of(tab) == "3.95 s to 4.40 s, with 2 presses."
+  select_range(tab, 4040, 4240)
+  expect status_of(tab).starts_with("4.04 s to 4.24 s, with 1 press. {note} If you cut it: ")
+  tab.click(css(`.edit-strip .clip[data-tip="Double click on Name"]`))
+  expect status_of(tab) == "Double click on Name at 4.20 s. {note}"
+
+  // It's only a warning.
+  tab.click("Cut")
+  scrub(tab, 5500)
+  expect name_in(tab) == "ab cxd"
 }
 
 test "a modifier whose press is cut still applies" {
