@@ -44,8 +44,14 @@ pub fn Selection.title(self, macro: Macro) -> Text {
   }
 }
 
+// What she should know before she edits the selection, in whole sentences.
+pub fn Selection.warnings(self, macro: Macro) -> List<Text> {
+  seams = @seam_notes(macro)
+  if seams.is_empty() { [] } else { ["If you cut it: {seams.join("; ")}."] }
+}
+
 // What a cut would do to each hold that has just one of its ends selected.
-pub fn Selection.seam_notes(self, macro: Macro) -> List<Text> {
+fn Selection.seam_notes(self, macro: Macro) -> List<Text> {
   :range(span) = self else return []
   crossing = clips_of(macro).filter(clip => span.has(clip.from) != span.has(clip.to))
   crossing.filter_map(clip => {

@@ -1,4 +1,6 @@
-import ./helpers { Recordings }
+import ./helpers { Recordings, clicks_in }
+import ./layout { Part, part_at }
+import ./script { Script }
 import ./splice { keep_only, loop_span }
 
 fn presses_of(macro: Macro) -> List<Clip> { clips_of(macro).filter(clip => clip.kind != :modifier) }
@@ -18,4 +20,64 @@ test "keeping or looping one tap or click plays no later press" (
   span = Selection.clip(tap).span(macro)
   expect presses_of(keep_only(macro, span)).size == count
   expect presses_of(loop_span(macro, span, 3)).size == presses.size + 2 * count
+}
+
+fn parting_warning(selection: Selection, macro: Macro) -> Text {
+  selection.warnings(macro).filter(warning => warning.contains(" parts ")).join("")
+}
+
+// The targets of the presses that join the press before, where just one of the two is selected.
+fn parted_targets(macro: Macro, is_selected: fn(Clip) -> Bool) -> List<Text> {
+  clicks = clips_of(macro).filter(clip => clip.control == :button)
+  var targets = List<Text>()
+  for index in 1..clicks.size {
+    (first, second) = (clicks[index - 1], clicks[index])
+    (some(a), some(b)) = (first.point(), second.point()) else panic("a click has a place")
+    is_near = (Int(a.x) - b.x).abs() <= 4 and (Int(a.y) - b.y).abs() <= 4
+    if is_near and second.from - first.from <= 500 and is_selected(first) != is_selected(second) {
+      targets.push(part_at(b)?.label else "the background")
+    }
+  }
+
+  targets
+}
+
+fn expect_warning(warning: Str, targets: [Text]) {
+  expect warning.is_empty() == targets.is_empty()
+  expect targets.all(target => warning.contains("click on {target}"))
+}
+
+test "a selection has a warning just if it parts a double click, and otherwise no edit does" (
+  recordings: Recordings,
+  a: u8,
+  b: u8,
+) {
+  macro = recordings.each_macro()
+  clips = clips_of(macro)
+  if clips.is_empty() { return }
+  (one, another) = (clips[Int(a) % clips.size], clips[Int(b) % clips.size])
+  expect_warning(parting_warning(:clip(one), macro), parted_targets(macro, clip => clip == one))
+
+  span = Span { from: min(one.from, another.to), to: max(one.from, another.to) }
+  warning = parting_warning(:range(span), macro)
+  expect_warning(warning, parted_targets(macro, clip => span.has(clip.from)))
+  if warning.is_empty() {
+    (kept, left) = (clicks_in(keep_only(macro, span)), clicks_in(cut(macro, span)))
+    expect (kept + left).sorted_by(clicks => Int(clicks))
+      == clicks_in(macro).sorted_by(clicks => Int(clicks))
+  }
+}
+
+test "the warning names each click that's parted, once" {
+  var script = Script()
+  script.click(Part.name.middle(), times: 3)
+  script.click(Part.more.middle(), times: 2)
+  for (from, to, parted) in [
+    (140, 160, "the triple click on Name"),
+    (0, 160, "the triple click on Name"),
+    (140, 460, "the triple click on Name and the double click on More seats"),
+  ] {
+    expect parting_warning(:range(Span { from, to }), script.macro())
+      == "The selection parts {parted}."
+  }
 }

@@ -103,9 +103,8 @@ view LoopTool() {
 view Status() {
   <p class="selection-status" role="status">
     if editor.selection is some(selection) {
-      notes = selection.seam_notes(project.edited)
       <b>"{selection.title(project.edited)}."</b>
-      if not notes.is_empty() { <span>" If you cut it: {notes.join("; ")}."</span> }
+      for index, warning in selection.warnings(project.edited) key index { <span>" {warning}"</span> }
     } else if project.edited.events.is_empty() {
       "There’s nothing here. Record a chore, or undo."
     } else {
