@@ -13,9 +13,6 @@ experimental.
 
 The spec doesn't settle these. Each says what the page does today, and then what it could do.
 
-3. **Should an edit warn before it parts a double click?** Cutting its first half leaves a single
-   click, and so do the later turns of a loop that begins between the two. The line over the
-   timeline could say so, or the selection could snap to both.
 5. **Is one recording enough?** A new one replaces the last, and after a reload Undo can't bring that
    back. The page could keep a list, or open a downloaded file.
 
@@ -25,7 +22,8 @@ The spec doesn't settle these. Each says what the page does today, and then what
 2. Key holds, clicks and drags appear as clips in **Your edit**. Drag along the ruler to see the
    form's text, selection and focus at any moment.
 3. Click a clip or drag across a range. Then **Cut** it, **Keep only this**, or **Loop** it. The
-   line over the timeline says what a cut would do to any hold that it crosses.
+   line over the timeline says what a cut would do to any hold that it crosses, and whether the
+   selection has only some of the presses of a double or triple click.
 4. The **Tidied** strip follows by itself, without the idle time or the actions that left no trace.
    **Keep** or **Pin** keeps an action that matters outside the form, such as Ctrl+S, and the form
    as it was at that press.

@@ -124,7 +124,8 @@ pub fn Clip.label(self) -> Text {
   }
 }
 
-fn Clip.target(self) -> Text {
+// What the button went down on.
+pub fn Clip.target(self) -> Text {
   @point().map(point => part_at(point)?.label else "the background") else ""
 }
 

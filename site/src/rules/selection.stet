@@ -46,8 +46,34 @@ pub fn Selection.title(self, macro: Macro) -> Text {
 
 // What she should know before she edits the selection, in whole sentences.
 pub fn Selection.warnings(self, macro: Macro) -> List<Text> {
-  seams = @seam_notes(macro)
-  if seams.is_empty() { [] } else { ["If you cut it: {seams.join("; ")}."] }
+  (parted, seams) = (@parted_clicks(macro), @seam_notes(macro))
+  var warnings = List<Text>()
+  if not parted.is_empty() { warnings.push("The selection parts {parted.join(" and ")}.") }
+  if not seams.is_empty() { warnings.push("If you cut it: {seams.join("; ")}.") }
+  warnings
+}
+
+// The double and triple clicks that have some of their presses selected, but not all.
+fn Selection.parted_clicks(self, macro: Macro) -> List<Text> {
+  selected = Set.of(@clips(macro).map(clip => clip.first))
+  joined_clicks(macro)
+    .filter(run => 0 < run.count(clip => selected.has(clip.first)) < run.size)
+    .map(run => {
+      kind = if run.size == 2 { "double" } else { "triple" }
+      "the {kind} click on {run[run.size - 1].target()}"
+    })
+}
+
+// The button's clips, in runs of a first click and those that add to it.
+fn joined_clicks(macro: Macro) -> List<List<Clip>> {
+  var runs = List<List<Clip>>()
+  for clip in clips_of(macro) {
+    :press(_, _, clicks) = clip.input else continue
+    if clicks == :single { runs.push([]) }
+    runs[runs.size - 1].push(clip)
+  }
+
+  runs
 }
 
 // What a cut would do to each hold that has just one of its ends selected.

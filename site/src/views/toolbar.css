@@ -22,3 +22,7 @@
 @media (max-width: 1000px) {
   .selection-status { height: 2lh; }
 }
+
+@media (max-width: 480px) {
+  .selection-status { height: 3lh; }
+}

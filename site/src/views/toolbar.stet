@@ -104,7 +104,9 @@ view Status() {
   <p class="selection-status" role="status">
     if editor.selection is some(selection) {
       <b>"{selection.title(project.edited)}."</b>
-      for index, warning in selection.warnings(project.edited) key index { <span>" {warning}"</span> }
+      for index, warning in selection.warnings(project.edited) key index {
+        <span>" {warning}"</span>
+      }
     } else if project.edited.events.is_empty() {
       "There’s nothing here. Record a chore, or undo."
     } else {
