@@ -11,6 +11,13 @@ pub fn open_with(macro: Macro) -> BrowserTab {
   tab
 }
 
+pub fn open_sample_at(width: Int) -> BrowserTab {
+  tab = open_blank_tab()
+  tab.resize(width, 900)
+  tab.visit("/")
+  tab
+}
+
 pub fn text_in(tab: BrowserTab, selector: Str) -> Text { tab.texts(css(selector)).join("|") }
 
 // The characters that match, in one of the form's boxes. A space reads back as no text.

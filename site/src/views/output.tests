@@ -1,6 +1,6 @@
 import json
-import test_tabs { css, open_tab }
-import ../pages { select_range, text_in }
+import test_tabs { BrowserTab, css, open_tab }
+import ../pages { open_sample_at, select_range, text_in }
 
 with test_tabs
 
@@ -14,6 +14,18 @@ test "the table lists the tidied events" {
     "240|keydown|a|“A” with Shift",
     "300|keyup|a|",
   ]
+}
+
+fn expect_whole_table(tab: BrowserTab) {
+  expect not tab.overflows_horizontally(css(".output :is(th, td), .output :is(th, td) *"))
+  (table, panel) = (tab.bounding_box(css(".output table")), tab.bounding_box(css(".output header")))
+  expect table.width < panel.width + 1.0
+}
+
+test "the table shows an event's name and meaning whole, with no scrolling sideways" {
+  tab = open_sample_at(each(1360, 390))
+  expect tab.texts(css(".output tbody td"))[..4] == ["60", "pointerdown", "250, 36", "1st click"]
+  expect_whole_table(tab)
 }
 
 test "the download is the tidied macro, after the latest cut" {

@@ -1,5 +1,5 @@
-import test_tabs { css, open_blank_tab, open_tab, wait }
-import ../pages { name_in, scrub, text_in }
+import test_tabs { BrowserTab, css, open_blank_tab, open_tab, wait }
+import ../pages { name_in, open_sample_at, scrub, text_in }
 
 with test_tabs
 
@@ -60,6 +60,22 @@ test "the ruler's marks and the playhead are at their times" {
   drag = tab.bounding_box(css(".edit-strip .tone-drag .clip"))
   expect (tab.bounding_box(css(".edit-strip .ruler span", text: "10 s")).x - drag.x).abs() < 1.0
   expect (tab.bounding_box(css(".playhead")).x - drag.x).abs() < 2.0
+}
+
+fn expect_labels_apart(tab: BrowserTab, strip: Str) {
+  labels = tab.bounding_boxes(css(".{strip}-strip .ruler span"))
+  expect labels.size >= 2
+  for index in 1..labels.size {
+    expect labels[index - 1].x + labels[index - 1].width + 4.0 < labels[index].x
+  }
+}
+
+test "a ruler's labels are apart, even if the window has been narrowed" {
+  (opened, shown) = each((1360, 1360), (390, 390), (1360, 390))
+  tab = open_sample_at(opened)
+  tab.resize(shown, 900)
+  wait(100ms)
+  for strip in ["edit", "tidied"] { expect_labels_apart(tab, strip) }
 }
 
 test "the tidied strip scrubs the tidied macro, and marks the wait between the two clicks" {
