@@ -48,6 +48,9 @@ pub fn place(clips: [Clip], lane: Lane) -> List<Placed> {
 
 // Round times for a ruler, of which there are at most `most`.
 pub fn ticks(length: Millis, most: Size) -> List<Int> {
+  require most > 0
+  claim result.size <= most
+
   steps = [10, 20, 50, 100, 200, 500, 1000, 2000, 5000, 10_000, 20_000]
   step = steps.first_where(each => each * most >= length) else 60_000
   List.filled_by(length.ceil_div(step), i => i * step)

@@ -1,6 +1,8 @@
 import json
 import test_tabs { BrowserTab, css, open_tab }
-import ../pages { open_sample_at, select_range, text_in }
+import ../pages { open_sample_at, open_with, select_range, text_in }
+import ../rules/events { Action, Event, Key, Modifier, Point }
+import ../rules/macro { Macro }
 
 with test_tabs
 
@@ -26,6 +28,23 @@ test "the table shows an event's name and meaning whole, with no scrolling sidew
   tab = open_sample_at(each(1360, 390))
   expect tab.texts(css(".output tbody td"))[..4] == ["60", "pointerdown", "250, 36", "1st click"]
   expect_whole_table(tab)
+}
+
+test "the longest time, name, key, place and meaning all fit, at any width" {
+  set_time_limit(120s)
+  (arrow, corner) = (Key.named(:right), Point { x: 420, y: 268 })
+  actions: List<Action> = Modifier.all.map(modifier => Action.key_down(:modifier(modifier))) + [
+    :key_down(arrow), :key_repeat(arrow), :key_down(:named(:backspace)), :key_down(:named(:down)),
+    :button_down(corner), :pointer_move(corner),
+  ]
+  tab = open_with(Macro.of(actions.map(action => Event { at: 588_888, action }), 590_000))
+  tab.click("Remove idle time")
+  tab.click("Remove actions that left no trace")
+  for width in [1360, 1010, 700, 490, 390, 360] {
+    tab.resize(width, 900)
+    expect tab.is_visible("1st click with Control+Alt+Shift+Meta")
+    expect_whole_table(tab)
+  }
 }
 
 test "the download is the tidied macro, after the latest cut" {

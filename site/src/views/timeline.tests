@@ -1,5 +1,6 @@
 import test_tabs { BrowserTab, css, open_blank_tab, open_tab, wait }
-import ../pages { name_in, open_sample_at, scrub, text_in }
+import ../pages { name_in, open_sample_at, open_with, scrub, text_in }
+import ../rules/macro { Macro }
 
 with test_tabs
 
@@ -76,6 +77,20 @@ test "a ruler's labels are apart, even if the window has been narrowed" {
   tab.resize(shown, 900)
   wait(100ms)
   for strip in ["edit", "tidied"] { expect_labels_apart(tab, strip) }
+}
+
+test "a ruler's labels are apart at any width and zoom, however long the macro is" {
+  set_time_limit(120s)
+  tab = open_with(Macro.of([], each(800, 16_000, 320_000, 600_000)))
+  for _ in 0..2 {
+    for width in [1360, 700, 640, 390, 320] {
+      tab.resize(width, 900)
+      wait(100ms)
+      expect_labels_apart(tab, "edit")
+    }
+
+    tab.click("Zoom in")
+  }
 }
 
 test "the tidied strip scrubs the tidied macro, and marks the wait between the two clicks" {
