@@ -51,8 +51,8 @@ pub fn ticks(length: Millis, most: Size) -> List<Int> {
   require most > 0
   claim result.size <= most
 
-  steps = [10, 20, 50, 100, 200, 500, 1000, 2000, 5000, 10_000, 20_000]
-  step = steps.first_where(each => each * most >= length) else 60_000
+  steps = [10, 20, 50, 100, 200, 500, 1000, 2000, 5000, 10_000, 20_000, 60_000, 180_000]
+  step = steps.first_where(each => each * most >= length) else length.ceil_div(most)
   List.filled_by(length.ceil_div(step), i => i * step)
 }
 

@@ -3,10 +3,20 @@ import page
 
 const closest = 32
 
-pub var is_narrow = Window.size().0 < 640
+var window_width = Window.size().0
+
+task follow_window {
+  loop {
+    await Window.wait_for(["resize"])
+    @window_width = Window.size().0
+  }
+}
+
+// How many of a ruler's labels fit across the frame, with room between them.
+pub live labels_per_frame = (@window_width / 80).clamp(1, 16)
 
 // The timeline is this many times as wide as its frame. A phone starts close enough to read it.
-pub var zoom = if @is_narrow { 4 } else { 1 }
+pub var zoom = if @window_width < 640 { 4 } else { 1 }
 
 pub live can_zoom_in = @zoom < closest
 pub live can_zoom_out = @zoom > 1

@@ -25,7 +25,7 @@ pub view Scrubber(scale: Scale, on.scrub: Int, children: view(), ...div) {
 }
 
 pub view Ruler(scale: Scale, magnified: Int) {
-  live most = (if zoom.is_narrow { 4 } else { 16 }) * magnified
+  live most = zoom.labels_per_frame * magnified
 
   <div class="ruler" aria-hidden="true">
     for time in ticks(scale.length, @most) {
