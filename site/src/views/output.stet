@@ -52,9 +52,9 @@ pub view Output() {
 view EventTable(entries: [Entry]) {
   live columns = [
     data_table.column("at", "Time (ms)", sortable: false, width: 96, numeric: true),
-    data_table.column("kind", "Event", sortable: false, width: 124),
-    data_table.column("target", "Key or place", sortable: false),
-    data_table.column("meaning", "Meaning", sortable: false),
+    data_table.column("kind", "Event", sortable: false, width: 160),
+    data_table.column("target", "Key or place", sortable: false, width: 120),
+    data_table.column("meaning", "Meaning", sortable: false, cell_class: "wrap"),
   ]
   live table =
     data_table.table(lines_of(entries), line => "{line.number}", @columns, is_paged: false)

@@ -1,8 +1,9 @@
 import json
-import test_tabs { BrowserTab, css, open_tab }
+import test_tabs { BrowserTab, becomes_true, css, open_tab }
 import ../pages { open_sample_at, open_with, select_range, text_in }
 import ../rules/events { Action, Event, Key, Modifier, Point }
 import ../rules/macro { Macro }
+import ../rules/script { Script }
 
 with test_tabs
 
@@ -19,6 +20,7 @@ test "the table lists the tidied events" {
 }
 
 fn expect_whole_table(tab: BrowserTab) {
+  expect not tab.overflows_horizontally(css(".output .data-table"))
   expect not tab.overflows_horizontally(css(".output :is(th, td), .output :is(th, td) *"))
   (table, panel) = (tab.bounding_box(css(".output table")), tab.bounding_box(css(".output header")))
   expect table.width < panel.width + 1.0
@@ -45,6 +47,21 @@ test "the longest time, name, key, place and meaning all fit, at any width" {
     expect tab.is_visible("1st click with Control+Alt+Shift+Meta")
     expect_whole_table(tab)
   }
+}
+
+test "a long table whose meanings wrap can be scrolled to its last row" {
+  var script = Script()
+  for _ in 0..100 { script.chord(:control, :named(:enter)) }
+  script.chord(:shift, :named(:tab))
+  tab = open_with(script.macro())
+  tab.resize(360, 900)
+  tab.click("Remove actions that left no trace")
+  (box, last) = (css(".output .data-table"), css(".output td", text: "Shift"))
+  tab.press_in(box, "end")
+  expect becomes_true(5s, () => {
+    tab.count(last) >= 2
+      and tab.bounding_boxes(last).all(cell => cell.overlaps(tab.bounding_box(box)))
+  })
 }
 
 test "the download is the tidied macro, after the latest cut" {
