@@ -9,13 +9,6 @@ experimental.
     stet prove --thorough && stet test --thorough --scripts    # the page's tests need Chromium
     stet release        # writes the site to site/dist
 
-## Open questions
-
-The spec doesn't settle these. Each says what the page does today, and then what it could do.
-
-5. **Is one recording enough?** A new one replaces the last, and after a reload Undo can't bring that
-   back. The page could keep a list, or open a downloaded file.
-
 ## Using it
 
 1. The page opens on a messy sample. Press **Record your own**, use the form, and press Esc.
@@ -67,7 +60,9 @@ other than the modifiers. These are only tested, on generated recordings and exa
   at its recorded place and with its recorded modifiers, so one that slid off still does nothing. A
   drag in a box or on the slider ends where it has got to.
 - A pause is put in where two clicks would have joined, and nowhere else. So a double click stays
-  one, unless you cut half of it, or loop a range that begins or ends between its presses.
+  one, unless you cut half of it, or loop a range that begins or ends between its presses. The line
+  over the timeline warns of that, going by the presses that are selected. A selected clip is just
+  its own press.
 
 **Tightening never turns two clicks into a double click, or changes which modifiers apply.** This is
 proved for every macro and pace, and so is that a double click stays one. It's also proved that no
@@ -98,8 +93,9 @@ finds a difference if there is one, in any part of the form, and otherwise finds
 
 It's also proved that pinning changes nothing but the pins, and that what's saved of an edit within
 the limits gives back the same edit ([document.stet](site/src/rules/document.stet)). Its trip
-through JSON and the browser's storage is only tested, and so is which recording is saved, and how
-tabs share it.
+through JSON and the browser's storage is only tested, and so is which recording is saved, how tabs
+share it, and the warning that a save failed. Opening the sample never erases your recording: if
+there's no room to set it aside, the sample is what goes unsaved. That's only tested too.
 
 The proofs stop at the rules, and most say nothing of a call that panics or never ends. Cutting a
 clip checks at run time that it's a clip of that macro. These are only tested:
@@ -122,6 +118,9 @@ and its clipboard.
   modifier, a drag or a key that repeats brings along whatever is pressed during it.
 - A desktop that allows a double click more than 500 ms or 16 pixels is beyond what the page
   promises. The 16 pixels are tightening's alone: your edits and the cleanup go by the form's 4.
+- The moves of a drag whose press is cut may stay, as hovering.
+- The page keeps one recording. A new one replaces the last, and after a reload Undo can't bring
+  that back.
 - A held key's repeats are events of their own, so tightening a hold never changes what it types.
 - Cutting Shift changes the case of the letters a to z. Any other key types what it typed when it
   was recorded, since keyboard layouts differ.
