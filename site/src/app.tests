@@ -3,6 +3,7 @@ import ./pages { keys_in, open_with, select_range, text_in }
 import ./rules/layout { Part }
 import ./rules/macro { Macro }
 import ./rules/script { Script }
+import ./rules/splice { set_pinned }
 
 with test_tabs
 
@@ -32,6 +33,22 @@ test "the longest run of quick clicks is tidied" {
   script.click(Part.admin.middle(), times: 1490)
   tab = open_with(script.macro())
   expect text_in(tab, ".tidied-strip .caption") == "Admin|Admin ×2"
+}
+
+// Each removal has to be checked at the pins, where the form has more and more accounts.
+test "the longest recording is tidied around hundreds of pins" {
+  set_time_limit(120s)
+  var script = Script()
+  script.press(:tab)
+  for _ in 0..495 {
+    script.write("x")
+    script.press(:backspace)
+    script.press(:enter)
+  }
+
+  enters = List.filled_by(495, turn => Size(6 + 6 * turn))
+  tab = open_with(set_pinned(script.macro(), enters, true))
+  expect keys_in(tab, "tidied") == "⇥" + "↵".repeat(495) and text_in(tab, ".verdict") == "Identical"
 }
 
 test "the sample can be looped up to the limit" {
