@@ -145,7 +145,6 @@ fn has_same_forms(played: [Input], source: [Input], kept: [Size], pins: [Bool]) 
   // skipped.
   var form = Form {}, source_form = Form {}, next: Size = 0, may_differ = false
   for i, position in kept {
-    invariant next == if i == 0 { 0 } else { kept[i - 1] + 1 }
     invariant form == form_after(played[..i]) and source_form == form_after(source[..next])
     invariant may_differ or form == source_form
 

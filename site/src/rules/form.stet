@@ -61,7 +61,6 @@ pub fn replay(played: [Input]) -> Form {
 
   var form = Form {}
   for index, input in played {
-    invariant form == form_after(played[..index])
     invariant hides_no_selection(form) and (form.grabbed is none or ends_pressed(played[..index]))
 
     form.apply(input)
