@@ -28,6 +28,31 @@ sample is open. The undo history and the settings last until a reload. A recordi
 once it stops, so the browser asks before you leave one that's under way. If a save fails, a
 warning says so until one succeeds, and Download still works.
 
+## Looping with values
+
+**Loop with values** plays the selection once for each row of a list. On the sample, select 0 s to
+11.5 s and paste this:
+
+    Name,Email
+    Al Ng,al@x
+    Cy Wu,cy@x
+
+The dialog shows Al Ng with 3 seats and Cy Wu with 5. It warns that Seats differs, since each turn
+starts with the form that the last one left. For twenty numbered accounts, use the lone row
+`QA {n},qa{n}@x`, and the dialog asks how many turns.
+
+- The heading is Name, Email or both, in any order and case, and 1 to 50 rows follow. Cells are
+  split at tabs if the heading has one, and otherwise at commas, with no quoting. With one column,
+  the whole line is the cell. Blank lines, and spaces around a cell, are dropped.
+- In each turn your typing in the listed boxes goes, pinned or not: characters, Backspace, Delete,
+  cuts and pastes. So do hovering, and modifiers that were held only for that typing. Where it began,
+  the turn presses Ctrl+A and types the value, or Backspace for an empty one, with 30 ms between
+  events. The result is ordinary clips, and one Undo takes it back.
+- The dialog refuses for the first of these: a heading that's unknown, repeated or names a box that
+  the selection doesn't type in; no rows or too many; a row with the wrong number of cells, a
+  control character or a value of over 28 characters; a macro that would pass its limits; a turn
+  that would add the wrong number of accounts, or have the wrong value in a box.
+
 ## The rules
 
 **Every press has exactly one release, wherever you cut and however the recording is interrupted.**
@@ -63,6 +88,12 @@ other than the modifiers. These are only tested, on generated recordings and exa
   one, unless you cut half of it, or loop a range that begins or ends between its presses. The line
   over the timeline warns of that, going by the presses that are selected. A selected clip is just
   its own press.
+
+**Each turn of a loop with values adds as many accounts as the selection did, with just its row's
+values,** and ends with those in the listed boxes. Otherwise the loop is refused.
+
+**A loop with values keeps every other press, with its modifiers and its pin, and makes no new
+double click.**
 
 **Tightening never turns two clicks into a double click, or changes which modifiers apply.** This is
 proved for every macro and pace, and so is that a double click stays one. It's also proved that no
@@ -114,6 +145,17 @@ and its clipboard.
   lets recording, scrubbing and the cleanup's check run the very same form. It has its own clipboard,
   takes no dead keys or input methods, and doesn't bring up a phone's keyboard.
 - "Loop" repeats a range in the macro itself. "Play range" only replays it on the screen.
+- "Loop with values" plays the same stretch as Loop would, so a selected Shift clip brings along
+  what's typed during it. The list lasts until a reload.
+- A click on Add account counts for the turn, or the selection, that has its press, wherever it's
+  released.
+- A modifier that's held only for the typing goes whole, even if it reaches outside the selection.
+  One that's also held for something else is let go for the new keys, and then pressed again. Any
+  other key that's still down is let go early only if the turn has to press it.
+- The time that your typing took stays in your edit, as idle time. If the typing began between the
+  presses of a double click, the new keys may part them.
+- A line of only spaces or tabs is blank, even before the heading. A value's length is counted in
+  code points, as the form's boxes count it.
 - Keeping or looping one tap or click leaves out the next press, even if the two overlap. A
   modifier, a drag or a key that repeats brings along whatever is pressed during it.
 - A desktop that allows a double click more than 500 ms or 16 pixels is beyond what the page
