@@ -6,10 +6,9 @@ import ../rules/limits { is_within_limits, most_events }
 import ../rules/macro { Macro }
 import ../rules/selection { Selection }
 import ../rules/splice { Span, keep_only, loop_span, set_pinned }
+import ../rules/value_list { Turns }
 import ./player
 import ./project
-
-pub type Turns = Int where 2 <= it <= 50, "Loop from 2 to 50 times."
 
 // This refers to the edit as it is now, so every change to the edit clears it.
 pub var selection: Selection? = none

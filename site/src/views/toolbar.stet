@@ -1,6 +1,7 @@
 // The timeline's buttons, and a line that says what's selected.
 import icons { Icon }
-import ../state/editor { Turns }
+import ../rules/value_list { Turns }
+import ../state/editor
 import ../state/player
 import ../state/project
 import ../state/zoom
