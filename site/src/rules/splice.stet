@@ -12,6 +12,7 @@ import ./presses {
 import ./promises {
   are_next_clicks, is_double_click, meaning_has_the_double_click, modifiers_apply_while_down,
 }
+import ./retype { type_over }
 import ./tighten { apart_time }
 
 part proofs/splice
@@ -53,6 +54,26 @@ pub fn loop_span(macro: Macro, span: Span, times: Size) -> Macro {
   )
 }
 
+// A value that a turn types at this time, just before the event at `position`.
+pub data Retyping { position: Size, at: Millis, value: List<Char> }
+
+// `seams` has the number of events before the first turn, and then at the end of each turn.
+pub data Looped { macro: Macro, seams: List<Size> }
+
+// Plays the span once for each turn, without its hovering and with that turn's values.
+pub fn loop_retyping(macro: Macro, span: Span, turns: [List<Retyping>]) -> Looped {
+  var splicer = Splicer { source: macro, skipped: none, meanings: inputs(macro.events) }
+  splicer.play_span(Span { from: 0, to: span.from })
+  var seams: List<Size> = [splicer.builder.events.size]
+  for turn in turns {
+    splicer.play_turn(span, turn)
+    seams.push(splicer.builder.events.size)
+  }
+
+  splicer.play_span(rest_of(macro, span.to))
+  Looped { macro: splicer.finish(), seams }
+}
+
 // Takes out one clip, and leaves whatever overlaps it.
 pub fn remove_clip(macro: Macro, clip: Clip) -> Macro {
   require clip.is_in(macro)
@@ -91,12 +112,7 @@ fn splice(source: Macro, spans: [Span], skipped: Clip? = none) -> Macro {
     splicer.play_span(span)
   }
 
-  // The end is a seam too.
-  splicer.jump_to(source.events.size)
-  spec built = splicer.builder.events
-  edited = splicer.builder.finish()
-  proof same_presses(built, edited.events)
-  edited
+  splicer.finish()
 }
 
 spec fn positions_in(source: Macro, spans: [Span]) -> [Int] {
@@ -132,19 +148,51 @@ fn Splicer.play_span(edit self, span: Span) {
   (first, end) = (@source.count_before(span.from), @source.count_before(span.to))
   proof filter_is_range(@source.events, @source.events.size, span, first, end)
   @jump_to(first)
+  @play_on(end, span, keeps_hovering: true)
+}
 
+fn Splicer.play_turn(edit self, span: Span, retypings: [Retyping]) {
+  @jump_to(@source.count_before(span.from))
+  var time = span.from
+  for retyping in retypings {
+    @play_on(retyping.position, Span { from: time, to: retyping.at }, keeps_hovering: false)
+    type_over(edit @builder, retyping.value)
+    time = retyping.at
+  }
+
+  @play_on(@source.count_before(span.to), Span { from: time, to: span.to }, keeps_hovering: false)
+}
+
+// Plays the events from here up to position `end`, over the span of time that they're in.
+fn Splicer.play_on(edit self, end: Size, span: Span, keeps_hovering: Bool) {
+  first = @position
   var time = span.from
   for index in first..end {
     invariant identical(@source, old @source) and @skipped == old @skipped
     invariant @position == index and @played == old @played + range_list(first, index)
 
-    at = @source.events[index].at
-    @builder.wait(at - time)
-    time = at
-    @play_next()
+    event = @source.events[index]
+    @builder.wait(event.at - time)
+    time = event.at
+    is_hovering = event.action is :pointer_move(_) and not @builder.held.has(:button)
+    if keeps_hovering or not is_hovering {
+      @play_next()
+    } else {
+      @position += 1
+      @played = proof_only(@played + [Int(index)])
+    }
   }
 
   @builder.wait(span.to - time)
+}
+
+fn Splicer.finish(take self) -> Macro {
+  // The end is a seam too.
+  @jump_to(@source.events.size)
+  spec built = @builder.events
+  edited = @builder.finish()
+  proof same_presses(built, edited.events)
+  edited
 }
 
 // A hold goes on across a seam only if it's the same hold on both sides. Otherwise the halves of

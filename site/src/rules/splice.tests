@@ -1,7 +1,7 @@
-import ./clips { clips_of }
+import ./clips { clips_of, hover_positions }
 import ./events { Action, Key, Point }
 import ./form { Form, final_form }
-import ./helpers { Percent, Recordings, clicks_in, macro_of }
+import ./helpers { Percent, Recordings, clicks_in, macro_of, times_of }
 import ./layout { Part }
 import ./script { Script }
 
@@ -126,6 +126,35 @@ test "a pin goes wherever its press does" {
 test "a pinned modifier is still pinned when it's pressed at the cut" {
   edited = cut(set_pinned(shouting(), [0], true), Span { from: 0, to: 50 })
   expect clips_of(edited).filter(clip => clip.is_pinned).map(clip => clip.name()) == ["Shift"]
+}
+
+test "the rest of a turn waits for the value that it types, and so does what follows" {
+  turns = ['x', 'y'].map(letter => [Retyping { position: 5, at: 380, value: [letter] }].list())
+  looped = loop_retyping(shouting(), Span { from: 360, to: 580 }, turns)
+  expect outline(looped.macro)[3..] == [
+    "Ctrl 410-500", "Ctrl+a 440-470", "“x” 530-560", "Shift 590-790", "“C” 640-740",
+    "Shift 820-840", "Ctrl 870-960", "Ctrl+a 900-930", "“y” 990-1020", "Shift 1050-1250",
+    "“C” 1100-1200", "“d” 1300-1400",
+  ]
+  expect looped.seams == [5, 16, 28] and looped.macro.length == 750 + 220 + 2 * 240
+}
+
+test "a turn's click waits only if the new keys haven't already parted it from the last" {
+  var script = Script()
+  script.click(Part.name.middle())
+  for (value, second) in [(['a'].repeat(1), 550), (['a'].repeat(5), 570)] {
+    turn: List<Retyping> = [Retyping { position: 2, at: 120, value }]
+    looped = loop_retyping(script.macro(), Span { from: 0, to: 150 }, [turn, turn]).macro
+    expect clips_of(looped).filter(clip => clip.kind == :click).map(clip => clip.from)
+      == [0, second]
+  }
+}
+
+test "hovering before and after the turns stays" {
+  var script = Script()
+  for part in [Part.name, Part.email, Part.add] { script.glide(part.middle()) }
+  looped = loop_retyping(script.macro(), Span { from: 110, to: 810 }, [[], []]).macro
+  expect times_of(looped) == [50, 100, 1550, 1600]
 }
 
 fn span_of(macro: Macro, a: Percent, b: Percent) -> Span {
@@ -300,6 +329,27 @@ test "an edit has the repeats, moves, releases and times of a plain model" (
   expect_model(cut(macro, span), modeled(macro, [head, tail]))
   expect_model(keep_only(macro, span), modeled(macro, [span]))
   expect_model(loop_span(macro, span, 3), modeled(macro, [head, span, span, span, tail]))
+}
+
+fn without_hovering(macro: Macro) -> List<Event> {
+  hovering = hover_positions(macro)
+  List
+    .filled_by(macro.events.size, i => Size(i))
+    .filter(i => not hovering.has(i))
+    .map(i => macro.events[i])
+}
+
+test "turns that type nothing are a plain loop, with no hovering of their own" (
+  recordings: Recordings,
+  a: u8,
+  b: u8,
+) {
+  macro = recordings.each_macro()
+  span = span_at_events(macro, a, b)
+  if span.length() == 0 { return }
+  (looped, plain) = (loop_retyping(macro, span, [[], [], []]), loop_span(macro, span, 3))
+  expect without_hovering(looped.macro) == without_hovering(plain)
+  expect hover_positions(looped.macro).all(i => not looped.seams[0] <= i < looped.seams[3])
 }
 
 // What each of these clicks or drags would do to the seats, the tick and the accounts.
