@@ -2,6 +2,7 @@ import ./events { Action, Event, Key, Modifier, NamedKey, Point }
 import ./layout { Part }
 import ./macro { Macro }
 import ./meaning { Clicks, inputs }
+import ./script { Script }
 
 // Two messy recordings, for a test to generate. The moves crowd onto a few keys and spots, so that
 // they often coincide, and the deeds reach every key and part that the form knows.
@@ -179,4 +180,15 @@ pub fn times_of(macro: Macro) -> List<Int> { macro.events.map(event => Int(event
 pub fn clicks_in(macro: Macro) -> List<Clicks> {
   inputs(macro.events)
     .filter_map(input => if input is :press(_, _, clicks) { clicks } else { none })
+}
+
+// She clicks Name, or else presses Tab, and then types "Ada", Tab, "a@x" and Enter.
+pub fn typing_an_account(clicks_name: Bool = true) -> Macro {
+  var script = Script()
+  if clicks_name { script.click(Point { x: 300, y: 36 }) } else { script.press(:tab) }
+  script.write("Ada")
+  script.press(:tab)
+  script.write("a@x")
+  script.press(:enter)
+  script.macro()
 }

@@ -1,0 +1,48 @@
+// Loops a selection with other values on each turn, or says why it can't.
+import ./form { Account }
+import ./limits { is_within_limits }
+import ./macro { Macro }
+import ./splice { Looped, Retyping, Span, loop_retyping }
+import ./template { Template }
+import ./turns { check_turns, count_added }
+import ./value_list { Field, Row, Turns, ValueList }
+
+pub data NotTypedIn { field: Field }
+
+// This many of the first turns would fit.
+pub data PastLimits { fitting: Int }
+
+// `accounts` are those that the turns add.
+pub data ValueLoop { looped: Looped, rows: List<Row>, accounts: List<Account> }
+
+pub fn loop_with_values(source: Macro, span: Span, list: ValueList, turns: Turns?) -> ValueLoop {
+  fields = list.fields()
+  template = Template(source, span, fields)
+  for field in fields {
+    if not template.blanks.any(blank => blank.field == field) { fail NotTypedIn { field } }
+  }
+
+  rows = list.rows(turns)
+  looped = fill_in(template, span, rows)
+  if not is_within_limits(looped.macro) {
+    counts = List.filled_by(rows.size - 1, index => index + 1)
+    fail PastLimits {
+      fitting: counts.partition_point(count => {
+        is_within_limits(fill_in(template, span, rows[..count]).macro)
+      }),
+    }
+  }
+
+  accounts = check_turns(looped, rows, count_added(source, span))
+  ValueLoop { looped, rows, accounts }
+}
+
+fn fill_in(template: Template, span: Span, rows: [Row]) -> Looped {
+  turns = rows.map(row => {
+    template.blanks.map(blank => {
+      Retyping { position: blank.position, at: blank.at, value: row[blank.field].chars.list() }
+    })
+  })
+
+  loop_retyping(template.macro, span, turns)
+}
