@@ -1,9 +1,9 @@
 import ./clips { Clip, clips_of }
-import ./events { Event, Point }
+import ./events { Control, Key, Point }
 import ./form { final_form, replay }
-import ./helpers { typing_an_account }
+import ./helpers { Percent, Recordings, typing_an_account }
 import ./layout { Part }
-import ./meaning { inputs }
+import ./meaning { Modifiers, inputs }
 import ./script { Script }
 import ./splice { set_pinned }
 import ./traceless { clean }
@@ -145,4 +145,158 @@ test "a click on Add account counts for the turn that presses it, wherever it's 
   made = looped(script.macro(), "Name / Bo / Cy", span: Span { from: 650, to: 1400 })
   expect people(made.accounts) == ["Bo|", "Cy|"]
   expect people(final_form(made.tidied()).accounts) == ["Al|", "Bo|", "Cy|"]
+}
+
+// A plain model of the presses, which goes by clips and by the ticket's words.
+data Stroke { control: Control, point: Point?, held: Modifiers, is_pinned: Bool = false }
+
+fn stroke_of(clip: Clip) -> Stroke {
+  Stroke {
+    control: clip.control,
+    point: clip.point(),
+    held: clip.input.modifiers(),
+    is_pinned: clip.is_pinned,
+  }
+}
+
+fn presses_of(macro: Macro) -> List<Clip> { clips_of(macro).filter(clip => clip.kind != :modifier) }
+
+fn box_typed_in(macro: Macro, clip: Clip) -> Field? {
+  held = clip.input.modifiers()
+  types = match clip.control {
+    :key(:named(:backspace | :delete)) => true
+    :key(:character(key)) =>
+      "xXvV".chars.has(key) or not (held.meta or held.control and not held.alt)
+    else => false
+  }
+
+  match replay(inputs(macro.events)[..clip.first]).focus {
+    some(:name) if types => :name
+    some(:email) if types => :email
+    else => none
+  }
+}
+
+fn strokes_for(value: Str) -> List<Stroke> {
+  var keys: List<(Key, Modifiers)> = [(:character('a'), Modifiers { control: true })]
+  if value == "" { keys.push((:named(:backspace), Modifiers {})) }
+  for character in value.chars {
+    small = character.lower_ascii()
+    keys.push((:character(small), Modifiers { shift: small != character }))
+  }
+
+  keys.map(((key, held)) => Stroke { control: :key(key), point: none, held })
+}
+
+// Each stroke comes with the clip that it's a copy of, if it isn't new.
+fn modeled(macro: Macro, span: Span, rows: [Row]) -> List<(Stroke, Clip?)> {
+  presses = presses_of(macro)
+  var strokes = List<(Stroke, Clip?)>()
+  for clip in presses.filter(clip => clip.from < span.from) {
+    strokes.push((stroke_of(clip), clip))
+  }
+
+  for row in rows {
+    var filled = Set<Field>()
+    for clip in presses.filter(clip => span.has(clip.from)) {
+      if box_typed_in(macro, clip) is some(field) and row.get(field) is some(value) {
+        if filled.has(field) { continue }
+        for stroke in strokes_for(value) { strokes.push((stroke, none)) }
+        filled.add(field)
+      } else {
+        strokes.push((stroke_of(clip), clip))
+      }
+    }
+  }
+
+  for clip in presses.filter(clip => clip.from >= span.to) { strokes.push((stroke_of(clip), clip)) }
+  strokes
+}
+
+// The values use the keys that the generated recordings hold down.
+const lists: List<Text> = ["Name\nAc\nx v", "Email\né@\nA", "Email,Name\na,\n,Va"]
+
+// A generated recording, with some of it pinned, and a selection that has all or part of it.
+data Chore { recordings: Recordings, pins: List<u8>, from: Percent, to: Percent }
+
+fn Chore.each_selection(self) -> (Macro, Span) {
+  recorded = @recordings.each_macro()
+  clips = clips_of(recorded)
+  pins = if clips.is_empty() { [] } else { @pins.map(pin => clips[Int(pin) % clips.size].first) }
+  (a, b) = (recorded.length * @from / 100, recorded.length * @to / 100)
+  span = each(Span { from: 0, to: recorded.length }, Span { from: min(a, b), to: max(a, b) })
+  (set_pinned(recorded, pins, true), span)
+}
+
+test "the turns have the presses of a plain model, and no new double click" (chore: Chore) {
+  (macro, span) = chore.each_selection()
+  recorded_clicks = presses_of(macro).filter(clip => clip.control == :button)
+  for list in lists.map(text => ValueList(text)) {
+    rows = list.rows(none)
+    found = presses_of(fill_in(Template(macro, span, list.fields()), span, rows).macro)
+    model = modeled(macro, span, rows)
+    expect found.map(stroke_of) == model.map(((stroke, _)) => stroke)
+
+    var last_click: Clip? = none
+    for index, clip in found {
+      (:press(_, _, clicks), some(origin)) = (clip.input, model[index].1) else continue
+      if clicks != :single {
+        expect origin.input is :press(_, _, :double | :triple)
+        expect last_click == recorded_clicks.last_where(other => other.first < origin.first)
+      }
+
+      last_click = origin
+    }
+  }
+}
+
+// The accounts that are added by the keys at these positions, and by the clicks that begin there.
+fn added_between(macro: Macro, from: Size, to: Size) -> List<Account> {
+  (played, clips) = (inputs(macro.events), clips_of(macro))
+  var accounts = List<Account>()
+  for index in 0..played.size {
+    click = clips.first_where(clip => clip.control == :button and clip.last == index)
+    if from <= (click?.first else index) < to {
+      accounts.extend(replay(played[..index + 1]).accounts[replay(played[..index]).accounts.size..])
+    }
+  }
+
+  accounts
+}
+
+fn has_row(account: Account, row: Row) -> Bool {
+  account.name == (row.get(:name) else account.name)
+    and account.email == (row.get(:email) else account.email)
+}
+
+test "a loop is refused just when a turn would go wrong, and at the first such turn" (
+  chore: Chore,
+) {
+  (macro, span) = chore.each_selection()
+  typed_in = presses_of(macro)
+    .filter(clip => span.has(clip.from))
+    .filter_map(clip => box_typed_in(macro, clip))
+  count = added_between(macro, macro.count_before(span.from), macro.count_before(span.to)).size
+  for list in lists.map(text => ValueList(text)) {
+    if list.fields().first_where(field => not typed_in.has(field)) is some(field) {
+      expect loop_with_values(macro, span, list, none) fails NotTypedIn { field }
+      continue
+    }
+
+    rows = list.rows(none)
+    made = fill_in(Template(macro, span, list.fields()), span, rows)
+    added = [0, 1].map(turn => added_between(made.macro, made.seams[turn], made.seams[turn + 1]))
+    wrong = [0, 1].first_where(turn => {
+      end = replay(inputs(made.macro.events)[..made.seams[turn + 1]]).account()
+      added[turn].size != count or not (added[turn] + [end]).all(it => has_row(it, rows[turn]))
+    })
+
+    accounts = loop_with_values(macro, span, list, none).accounts catch TurnFault(fault) {
+      :wrong_count(turn, _, _) | :wrong_value(turn, _, _, _, _) = fault
+      expect wrong == turn - 1
+      continue
+    }
+
+    expect wrong is none and accounts == added[0] + added[1]
+  }
 }
