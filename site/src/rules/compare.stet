@@ -4,7 +4,7 @@ import ./form { Account, Form, final_form, is_at_rest }
 import ./layout { Part }
 import ./macro { Macro }
 import ./text_box { text_of }
-import ./words { account_details, account_name }
+import ./words { account_details, account_name, quoted }
 
 pub data Row { part: Text, original: Text, tidied: Text, differs: Bool }
 pub Row is fields.Fields
@@ -92,10 +92,6 @@ fn Reading.text(self) -> Text {
     :selection(anchor, caret, selected) => "{quoted(text_of(selected))}, from {anchor} to {caret}"
     :no_selection => "none"
   }
-}
-
-fn quoted(text: Str) -> Text {
-  if text.is_empty() { "empty" } else { "“{text}”" }
 }
 
 fn account_text(account: Account?) -> Text {

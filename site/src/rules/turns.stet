@@ -61,6 +61,8 @@ pub fn check_turns(looped: Looped, rows: [Row], count: Size) -> List<Account> {
 fn check_row(account: Account, row: Row, turn: Int, stage: Stage) {
   for field, expected in row {
     found = if field == :name { account.name } else { account.email }
-    if found != expected { fail TurnFault.wrong_value(turn, stage, field, found, expected) }
+    if found != expected {
+      fail TurnFault.wrong_value(turn, stage, field, found, expected)
+    }
   }
 }

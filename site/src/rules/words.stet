@@ -19,6 +19,10 @@ pub fn key_name(key: Key) -> Text {
   }
 }
 
+pub fn quoted(text: Str) -> Text {
+  if text.is_empty() { "empty" } else { "“{text}”" }
+}
+
 pub fn account_details(account: Account) -> Text {
   email = if account.email.is_empty() { "no email" } else { account.email }
   role = if account.is_admin { " · admin" } else { "" }

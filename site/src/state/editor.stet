@@ -2,7 +2,7 @@
 import widgets/toasts
 import ../rules/clips { Clip, clips_of }
 import ../rules/document { Document }
-import ../rules/limits { is_within_limits, most_events }
+import ../rules/limits { is_within_limits, limits_text }
 import ../rules/macro { Macro }
 import ../rules/selection { Selection }
 import ../rules/splice { Span, keep_only, loop_span, set_pinned }
@@ -123,8 +123,7 @@ pub fn revert() { change(project.original, playhead: project.original.length) }
 
 fn change(take edited: Macro, playhead: Int = 0) {
   if not is_within_limits(edited) {
-    limit = "A macro can have {most_events.with_commas()} events, and last ten minutes."
-    toasts.show("That’s too long. {limit}", kind: :warning)
+    toasts.show("That’s too long. {limits_text}", kind: :warning)
     return
   }
 
