@@ -1,6 +1,7 @@
 import widgets/toasts
 import widgets/tooltips
 import ./state/commands
+import ./state/editor
 import ./state/project
 import ./state/recording
 import ./views/comparison { Comparison }
@@ -10,6 +11,7 @@ import ./views/output { Output }
 import ./views/stage { Stage }
 import ./views/summary { RecordingTips, Summary }
 import ./views/timeline { LiveTimeline, Timeline }
+import ./views/values { ValuesDialog }
 
 view Page() {
   <div class="app dark" on.keydown={commands.key_down(event)} on.keyup={recording.key_up(event)}>
@@ -27,6 +29,9 @@ view Page() {
       }
     </main>
     if commands.shows_help { <Help/> }
+    if editor.asks_for_values and editor.selection is some(selection) {
+      <ValuesDialog span={selection.span(project.edited)}/>
+    }
     <tooltips.Tooltips/>
     <toasts.ToastList/>
   </div>

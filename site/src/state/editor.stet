@@ -13,6 +13,9 @@ import ./project
 // This refers to the edit as it is now, so every change to the edit clears it.
 pub var selection: Selection? = none
 
+// The dialog for a loop with values is open. It's about the selection, and closes with that.
+pub var asks_for_values = false
+
 // The edit can also be changed from another tab.
 task deselect_after_change {
   restart on project.edited
@@ -32,6 +35,7 @@ pub fn open(document: Document) {
 
 pub fn deselect() {
   @selection = none
+  @asks_for_values = false
   player.stop_looping()
 }
 
@@ -98,7 +102,13 @@ pub fn trim() {
 
 pub fn loop_selection(turns: Turns) {
   span = @selection?.span(project.edited) else return
-  looped = loop_span(project.edited, span, turns)
+  put_loop(loop_span(project.edited, span, turns), span)
+}
+
+pub fn ask_for_values(is_asking: Bool) { @asks_for_values = is_asking }
+
+// `looped` is the edit with turns in place of the span. The playhead goes to the end of those.
+pub fn put_loop(looped: Macro, span: Span) {
   change(looped, playhead: Int(span.to) + looped.length - project.edited.length)
 }
 

@@ -28,6 +28,9 @@ pub view Toolbar() {
         <Icon name={icons.crop}/>"Keep only this"
       </button>
       <LoopTool/>
+      <button disabled={editor.selected_clips.is_empty()} on.click={editor.ask_for_values(true)}>
+        <Icon name={icons.list_ordered}/>"Loop with values"
+      </button>
       <button
         disabled={editor.selected_clips.is_empty()}
         data-tip="The cleanup keeps a pinned clip, and the form as it is when that’s pressed."
