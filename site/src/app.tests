@@ -1,4 +1,4 @@
-import test_tabs { css, open_blank_tab, open_tab }
+import test_tabs { BrowserTab, css, open_blank_tab, open_tab }
 import ./pages { keys_in, open_with, select_range, text_in }
 import ./rules/layout { Part }
 import ./rules/macro { Macro }
@@ -58,6 +58,39 @@ test "the sample can be looped up to the limit" {
   tab.type("Times to play the loop", "24")
   tab.click("Loop")
   expect text_in(tab, ".accounts h2") == "Test accounts 48"
+}
+
+// She clicks Name and types "a", and the rest is up to the test.
+fn naming() -> Script {
+  var script = Script()
+  script.click(Part.name.middle())
+  script.write("a")
+  script
+}
+
+fn fifty_turns_of(macro: Macro) -> BrowserTab {
+  tab = open_with(macro)
+  select_range(tab, 0, macro.length)
+  tab.click("Loop with values")
+  tab.paste(css("textarea"), "Name" + "\nq\{n}".repeat(50))
+  tab
+}
+
+test "a loop with values can reach the limit, with over a thousand accounts" {
+  set_time_limit(120s)
+  var script = naming()
+  script.press(:enter, times: 24)
+  tab = fifty_turns_of(script.macro())
+  expect text_in(tab, ".outcome p") == "50 turns would add 1,200 accounts."
+  tab.click("Make the loop")
+  expect text_in(tab, ".accounts h2") == "Test accounts 1200"
+}
+
+test "fifty turns of the longest recording are refused" {
+  set_time_limit(120s)
+  var script = naming()
+  script.press(:enter, times: 1490)
+  expect text_in(fifty_turns_of(script.macro()), ".outcome p").contains(": 1 turn would fit.")
 }
 
 test "Tab stops in every part of the page that scrolls" {
