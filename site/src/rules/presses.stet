@@ -13,7 +13,11 @@ pub spec data Press { action: Action, modifiers: Modifiers, is_pinned: Bool }
 // each with its own key or place, its modifiers and its pin. A `removed` clip counts as never
 // having been pressed.
 pub spec fn plays(edited: [Event], source: [Event], positions: [Int], removed: Clip?) -> Bool {
-  presses_in(edited) == positions.flat_map(position => press_at(source, position, removed))
+  presses_in(edited) == presses_at(source, positions, removed)
+}
+
+pub spec fn presses_at(events: [Event], positions: [Int], removed: Clip?) -> [Press] {
+  positions.flat_map(position => press_at(events, position, removed))
 }
 
 // Two clicks make a double click in `edited` only if the very same two made one in `source`.

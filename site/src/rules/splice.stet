@@ -6,13 +6,13 @@ import ./layout { part_at }
 import ./macro { Builder, Macro, adds_no_press, depth, is_down, presses_non_modifier }
 import ./meaning { Context, Input, Modifiers, context_after, inputs, meaning_at }
 import ./presses {
-  between, clicks_at, clicks_among, is_held, joins_no_clicks, plays, press_at, presses_in,
-  were_joined,
+  Press, between, clicks_at, clicks_among, is_held, joins_no_clicks, plays, press_at, presses_at,
+  presses_in, were_joined,
 }
 import ./promises {
   are_next_clicks, is_double_click, meaning_has_the_double_click, modifiers_apply_while_down,
 }
-import ./retype { type_over }
+import ./retype { presses_for, type_over }
 import ./tighten { apart_time }
 
 part proofs/splice
@@ -62,16 +62,45 @@ pub data Looped { macro: Macro, seams: List<Size> }
 
 // Plays the span once for each turn, without its hovering and with that turn's values.
 pub fn loop_retyping(macro: Macro, span: Span, turns: [List<Retyping>]) -> Looped {
+  spec head = between(macro, 0, span.from)
+  spec tail = between(macro, span.to, macro.length)
+  spec kept = head + between(macro, span.from, span.to).repeat(turns.size) + tail
+  claim presses_in(result.macro.events)
+    == presses_at(macro.events, head, none)
+      + turns.flat_map(turn => turn_presses(macro, span, turn))
+      + presses_at(macro.events, tail, none)
+  claim joins_no_clicks(result.macro.events, macro.events, kept, none)
+
   var splicer = Splicer { source: macro, skipped: none, meanings: inputs(macro.events) }
   splicer.play_span(Span { from: 0, to: span.from })
   var seams: List<Size> = [splicer.builder.events.size]
-  for turn in turns {
+  for index, turn in turns {
+    invariant identical(splicer.source, macro) and splicer.skipped is none
+    invariant splicer.played == head + between(macro, span.from, span.to).repeat(index)
+    invariant presses_in(splicer.builder.events)
+      == presses_at(macro.events, head, none)
+        + turns[..index].flat_map(turn => turn_presses(macro, span, turn))
+
     splicer.play_turn(span, turn)
     seams.push(splicer.builder.events.size)
   }
 
   splicer.play_span(rest_of(macro, span.to))
+  prove between(macro, span.to, max(span.to, macro.length)) == tail
+  prove splicer.played == kept
   Looped { macro: splicer.finish(), seams }
+}
+
+spec fn turn_presses(macro: Macro, span: Span, retypings: [Retyping]) -> [Press] {
+  retyped(macro.events, macro.count_before(span.from), macro.count_before(span.to), retypings)
+}
+
+// The presses from position `first` up to `end`, with the keys for each value where it belongs.
+spec fn retyped(events: [Event], first: Int, end: Int, retypings: [Retyping]) -> [Press] {
+  last = retypings.last() else return presses_at(events, range_list(first, end), none)
+  retyped(events, first, last.position, retypings[..retypings.size - 1])
+    + presses_for(last.value)
+    + presses_at(events, range_list(last.position, end), none)
 }
 
 // Takes out one clip, and leaves whatever overlaps it.
@@ -108,6 +137,7 @@ fn splice(source: Macro, spans: [Span], skipped: Clip? = none) -> Macro {
   var splicer = Splicer { source, skipped, meanings: inputs(source.events) }
   for index, span in spans {
     invariant splicer.played == positions_in(source, spans[..index])
+    invariant plays(splicer.builder.events, source.events, splicer.played, skipped)
 
     splicer.play_span(span)
   }
@@ -133,7 +163,6 @@ type Splicer {
 }
   claim if @skipped is some(clip) { clip.is_in(@source) }
   claim is_in_step(@builder.events, @source.events, @position, @skipped)
-  claim plays(@builder.events, @source.events, @played, @skipped)
   claim joins_no_clicks(@builder.events, @source.events, @played, @skipped)
   claim @last_click == clicks_at(@source.events, @played, @skipped).last()
   claim remembers(@context, clicks_among(@builder.events))
@@ -143,6 +172,9 @@ type Splicer {
 fn Splicer.play_span(edit self, span: Span) {
   proved require @skipped is none or span.from == 0
   claim @played == old @played + between(@source, span.from, span.to)
+  claim presses_in(@builder.events)
+    == presses_in(old @builder.events)
+      + presses_at(@source.events, between(@source, span.from, span.to), @skipped)
 
   if span.length() == 0 { return }
   (first, end) = (@source.count_before(span.from), @source.count_before(span.to))
@@ -152,24 +184,48 @@ fn Splicer.play_span(edit self, span: Span) {
 }
 
 fn Splicer.play_turn(edit self, span: Span, retypings: [Retyping]) {
-  @jump_to(@source.count_before(span.from))
+  proved require @skipped is none
+  claim @played == old @played + between(@source, span.from, span.to)
+  claim presses_in(@builder.events)
+    == presses_in(old @builder.events) + turn_presses(@source, span, retypings)
+
+  (first, end) = (@source.count_before(span.from), @source.count_before(span.to))
+  proof filter_is_range(@source.events, @source.events.size, span, first, end)
+  @jump_to(first)
+
   var time = span.from
-  for retyping in retypings {
+  for index, retyping in retypings {
+    invariant identical(@source, old @source) and @skipped is none
+    invariant @position == (retypings[..index].last()?.position else first) and first <= @position
+    invariant @played == old @played + range_list(first, @position)
+    invariant presses_in(@builder.events)
+      == presses_in(old @builder.events)
+        + retyped(@source.events, first, @position, retypings[..index])
+
     @play_on(retyping.position, Span { from: time, to: retyping.at }, keeps_hovering: false)
     type_over(edit @builder, retyping.value)
     time = retyping.at
   }
 
-  @play_on(@source.count_before(span.to), Span { from: time, to: span.to }, keeps_hovering: false)
+  @play_on(end, Span { from: time, to: span.to }, keeps_hovering: false)
 }
 
 // Plays the events from here up to position `end`, over the span of time that they're in.
 fn Splicer.play_on(edit self, end: Size, span: Span, keeps_hovering: Bool) {
+  require @position <= end <= @source.events.size
+  claim @position == end and @played == old @played + range_list(old @position, end)
+  claim presses_in(@builder.events)
+    == presses_in(old @builder.events)
+      + presses_at(@source.events, range_list(old @position, end), @skipped)
+
   first = @position
   var time = span.from
   for index in first..end {
     invariant identical(@source, old @source) and @skipped == old @skipped
     invariant @position == index and @played == old @played + range_list(first, index)
+    invariant presses_in(@builder.events)
+      == presses_in(old @builder.events)
+        + presses_at(@source.events, range_list(first, index), @skipped)
 
     event = @source.events[index]
     @builder.wait(event.at - time)
@@ -187,6 +243,9 @@ fn Splicer.play_on(edit self, end: Size, span: Span, keeps_hovering: Bool) {
 }
 
 fn Splicer.finish(take self) -> Macro {
+  claim presses_in(result.events) == presses_in(@builder.events)
+  claim joins_no_clicks(result.events, @source.events, @played, @skipped)
+
   // The end is a seam too.
   @jump_to(@source.events.size)
   spec built = @builder.events
@@ -202,6 +261,7 @@ fn Splicer.jump_to(edit self, target: Size) {
   proved require target <= @source.events.size
   proved require @skipped is none or target == 0 or target == @source.events.size
   claim @position == target and @played == old @played
+  claim presses_in(@builder.events) == presses_in(old @builder.events)
 
   (from, to) = (min(@position, target), max(@position, target))
   jumped = @source.events[from..to]
@@ -285,6 +345,8 @@ fn modifiers_after(macro: Macro, count: Size) -> Modifiers {
 fn Splicer.play_next(edit self) {
   proved require @position < @source.events.size
   claim @position == old @position + 1 and @played == old @played + [Int(old @position)]
+  claim presses_in(@builder.events)
+    == presses_in(old @builder.events) + press_at(@source.events, old @position, @skipped)
 
   (index, event) = (@position, @source.events[@position])
   if not (@skipped?.has(index, event) else false) {

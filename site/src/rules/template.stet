@@ -1,10 +1,11 @@
 // Takes her typing out of a selection, and leaves a blank in each box for a turn to fill in.
-import ./events { Event, Key, Millis }
-import ./form { Form }
+import ./events { Control, Event, Key, Millis, Modifier }
+import ./form { Form, form_after }
 import ./layout { part_at }
-import ./macro { Builder, Macro }
-import ./meaning { Input, inputs }
-import ./splice { Span }
+import ./macro { Builder, Macro, depth, is_down, presses_non_modifier }
+import ./meaning { Input, inputs, meaning_at }
+import ./presses { clicks_among, press_at, presses_at, presses_in }
+import ./splice { Span, same_presses }
 import ./value_list { Field }
 
 // Her typing in this box began at this time, just before the template's event at `position`.
@@ -13,12 +14,44 @@ pub data Blank { field: Field, position: Size, at: Millis }
 // The blanks are in order, and a box that the selection doesn't type in has none.
 pub type Template { pub readonly macro: Macro, pub readonly blanks: List<Blank> }
 
+// The event is a selected press, which typed while one of these boxes had the focus.
+spec fn types_in(events: [Event], index: Int, span: Span, fields: [Field]) -> Bool {
+  0 <= index < events.size
+    and span.has(events[index].at)
+    and events[index].action is :key_down(_)
+    and is_typing(meaning_at(events, index))
+    and any field in fields { form_after(inputs(events)[..index]).focus == field.part }
+}
+
 pub fn Template.new(source: Macro, span: Span, fields: [Field]) -> Template {
+  // Just the typing goes. Every other press stays, in order, with its modifiers and its pin, and
+  // every click at its own time.
+  spec staying =
+    range_list(0, source.events.size).filter(i => not types_in(source.events, i, span, fields))
+  claim presses_in(result.macro.events) == presses_at(source.events, staying, none)
+  claim clicks_among(result.macro.events) == clicks_among(source.events)
+
   meanings = inputs(source.events)
   typing = mark_typing(source.events, meanings, span, fields)
   var builder = Builder(), blanks = List<Blank>()
   for index, event in source.events {
+    invariant builder.now == (source.events[..index].last()?.at else 0)
+    invariant every control in builder.held { is_down(source.events[..index], control) }
+    invariant every control: Control {
+      if control.is_modifier() and is_down(source.events[..index], control) {
+        builder.held.has(control) or is_unused(source.events, typing, index, control)
+      }
+    }
+
+    invariant presses_in(builder.events) == presses_at(
+      source.events,
+      range_list(0, index).filter(i => not types_in(source.events, i, span, fields)),
+      none,
+    )
+    invariant clicks_among(builder.events) == clicks_among(source.events[..index])
+
     builder.wait_until(event.at)
+    spec before = builder.events
 
     // The builder leaves out the release of a press that it wasn't given.
     if typing[index] is some(field) {
@@ -28,17 +61,58 @@ pub fn Template.new(source: Macro, span: Span, fields: [Field]) -> Template {
     } else if not is_held_only_for_typing(source.events, meanings, typing, index) {
       builder.add(event.action, is_pinned: event.is_pinned)
     }
+
+    spec is_kept = presses_non_modifier(event.action) and typing[index] is none
+    proof if is_kept {
+      prove depth(source.events[..index + 1], event.action.control()) <= 1
+      prove builder.events == before + [event]
+      prove every modifier: Modifier {
+        is_down(before, :key(:modifier(modifier)))
+          == is_down(source.events[..index], :key(:modifier(modifier)))
+      }
+
+      prove builder.events[..before.size] == before
+      prove press_at(builder.events, before.size, none) == press_at(source.events, index, none)
+    } else {
+      same_presses(before, builder.events)
+    }
+
+    prove presses_in(builder.events)
+      == presses_in(before)
+        + if types_in(source.events, index, span, fields) {
+          []
+        } else {
+          press_at(source.events, index, none)
+        }
   }
 
   builder.wait_until(source.length)
-  Template { macro: builder.finish(), blanks }
+  spec built = builder.events
+  macro = builder.finish()
+  proof same_presses(built, macro.events)
+  Template { macro, blanks }
 }
 
 // For each press or repeat that has to go, the box that it was typed in. A repeat goes by where its
 // key was pressed, and goes if either of the two is selected.
 fn mark_typing(events: [Event], meanings: [Input], span: Span, fields: [Field]) -> List<Field?> {
+  proved require meanings == inputs(events)
+  claim result.size == events.size
+  claim every i in 0..events.size {
+    if events[i].action is not :key_repeat(_) {
+      (result[i] is not none) == types_in(events, i, span, fields)
+    }
+  }
+
   var form = Form {}, marks = List<Field?>(), presses = Map<Key, (Millis, Field?)>()
   for index, event in events {
+    invariant form == form_after(meanings[..index]) and marks.size == index
+    invariant every i in 0..index {
+      if events[i].action is not :key_repeat(_) {
+        (marks[i] is not none) == types_in(events, i, span, fields)
+      }
+    }
+
     input = meanings[index]
     marks.push(match event.action {
       :key_down(key) => {
@@ -73,11 +147,20 @@ fn is_held_only_for_typing(
   typing: [Field?],
   press: Size,
 ) -> Bool {
+  proved require meanings == inputs(events) and press < events.size == typing.size
+  claim if result {
+    events[press].action.pressed() is some(control)
+      and control.is_modifier()
+      and is_unused(events, typing, press, control)
+  }
+
   control = events[press].action.pressed() else return false
   if not control.is_modifier() { return false }
 
   var has_typing = false
   for index in press..events.size {
+    invariant is_unused(events, typing, press, control) == is_unused(events, typing, index, control)
+
     if events[index].action.released() == control { break }
     if typing[index] is not none {
       has_typing = true
@@ -87,6 +170,15 @@ fn is_held_only_for_typing(
   }
 
   has_typing
+}
+
+// Nothing but typing and modifiers is pressed from here until the control is released.
+spec fn is_unused(events: [Event], typing: [Field?], from: Int, control: Control) -> Bool {
+  require 0 <= from and typing.size == events.size
+
+  if from >= events.size or events[from].action.released() == control { return true }
+  (typing[from] is not none or not presses_non_modifier(events[from].action))
+    and is_unused(events, typing, from + 1, control)
 }
 
 // One of the form's buttons goes by the modifiers that it's released with.

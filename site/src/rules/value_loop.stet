@@ -4,7 +4,7 @@ import ./limits { is_within_limits }
 import ./macro { Macro }
 import ./splice { Looped, Retyping, Span, loop_retyping }
 import ./template { Template }
-import ./turns { check_turns, count_added }
+import ./turns { added_in, check_turns, count_added, is_faithful }
 import ./value_list { Field, Row, Turns, ValueList }
 
 pub data NotTypedIn { field: Field }
@@ -16,6 +16,16 @@ pub data PastLimits { fitting: Int }
 pub data ValueLoop { looped: Looped, rows: List<Row>, accounts: List<Account> }
 
 pub fn loop_with_values(source: Macro, span: Span, list: ValueList, turns: Turns?) -> ValueLoop {
+  claim if succeeds {
+    is_within_limits(result.looped.macro) and result.rows == list.rows(turns)
+  }
+
+  claim if succeeds {
+    every turn, row in result.rows {
+      is_faithful(result.looped, turn, row, added_in(source, span))
+    }
+  }
+
   fields = list.fields()
   template = Template(source, span, fields)
   for field in fields {

@@ -27,7 +27,7 @@ spec fn are_meanings(meanings: [Input], events: [Event]) -> Bool {
     and every i in 0..events.size { meanings[i] == meaning_at(events, i) }
 }
 
-proof fn same_presses(before: [Event], after: [Event]) {
+pub proof fn same_presses(before: [Event], after: [Event]) {
   require adds_no_press(before, after)
   claim presses_in(after) == presses_in(before) and clicks_among(after) == clicks_among(before)
 
