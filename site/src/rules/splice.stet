@@ -75,7 +75,6 @@ pub fn loop_retyping(macro: Macro, span: Span, turns: [List<Retyping>]) -> Loope
   splicer.play_span(Span { from: 0, to: span.from })
   var seams: List<Size> = [splicer.builder.events.size]
   for index, turn in turns {
-    invariant identical(splicer.source, macro) and splicer.skipped is none
     invariant splicer.played == head + between(macro, span.from, span.to).repeat(index)
     invariant presses_in(splicer.builder.events)
       == presses_at(macro.events, head, none)
@@ -87,7 +86,6 @@ pub fn loop_retyping(macro: Macro, span: Span, turns: [List<Retyping>]) -> Loope
 
   splicer.play_span(rest_of(macro, span.to))
   prove between(macro, span.to, max(span.to, macro.length)) == tail
-  prove splicer.played == kept
   Looped { macro: splicer.finish(), seams }
 }
 

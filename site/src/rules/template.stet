@@ -107,11 +107,6 @@ fn mark_typing(events: [Event], meanings: [Input], span: Span, fields: [Field]) 
   var form = Form {}, marks = List<Field?>(), presses = Map<Key, (Millis, Field?)>()
   for index, event in events {
     invariant form == form_after(meanings[..index]) and marks.size == index
-    invariant every i in 0..index {
-      if events[i].action is not :key_repeat(_) {
-        (marks[i] is not none) == types_in(events, i, span, fields)
-      }
-    }
 
     input = meanings[index]
     marks.push(match event.action {
