@@ -4,7 +4,7 @@ import ./form { Form, form_after }
 import ./layout { part_at }
 import ./macro { Builder, Macro, depth, is_down, presses_non_modifier }
 import ./meaning { Input, inputs, meaning_at }
-import ./presses { clicks_among, press_at, presses_at, presses_in }
+import ./presses { Press, clicks_among, press_at, presses_in }
 import ./splice { Span, same_presses }
 import ./value_list { Field }
 
@@ -23,12 +23,16 @@ spec fn types_in(events: [Event], index: Int, span: Span, fields: [Field]) -> Bo
     and any field in fields { form_after(inputs(events)[..index]).focus == field.part }
 }
 
+// The presses among the first `count` events, apart from that typing.
+spec fn staying(events: [Event], count: Int, span: Span, fields: [Field]) -> [Press] {
+  range_list(0, count)
+    .flat_map(i => if types_in(events, i, span, fields) { [] } else { press_at(events, i, none) })
+}
+
 pub fn Template.new(source: Macro, span: Span, fields: [Field]) -> Template {
   // Just the typing goes. Every other press stays, in order, with its modifiers and its pin, and
   // every click at its own time.
-  spec staying =
-    range_list(0, source.events.size).filter(i => not types_in(source.events, i, span, fields))
-  claim presses_in(result.macro.events) == presses_at(source.events, staying, none)
+  claim presses_in(result.macro.events) == staying(source.events, source.events.size, span, fields)
   claim clicks_among(result.macro.events) == clicks_among(source.events)
 
   meanings = inputs(source.events)
@@ -43,11 +47,7 @@ pub fn Template.new(source: Macro, span: Span, fields: [Field]) -> Template {
       }
     }
 
-    invariant presses_in(builder.events) == presses_at(
-      source.events,
-      range_list(0, index).filter(i => not types_in(source.events, i, span, fields)),
-      none,
-    )
+    invariant presses_in(builder.events) == staying(source.events, index, span, fields)
     invariant clicks_among(builder.events) == clicks_among(source.events[..index])
 
     builder.wait_until(event.at)
@@ -62,28 +62,12 @@ pub fn Template.new(source: Macro, span: Span, fields: [Field]) -> Template {
       builder.add(event.action, is_pinned: event.is_pinned)
     }
 
-    spec is_kept = presses_non_modifier(event.action) and typing[index] is none
-    proof if is_kept {
+    proof if presses_non_modifier(event.action) and typing[index] is none {
       prove depth(source.events[..index + 1], event.action.control()) <= 1
-      prove builder.events == before + [event]
-      prove every modifier: Modifier {
-        is_down(before, :key(:modifier(modifier)))
-          == is_down(source.events[..index], :key(:modifier(modifier)))
-      }
-
-      prove builder.events[..before.size] == before
-      prove press_at(builder.events, before.size, none) == press_at(source.events, index, none)
+      copies_press(before, builder.events, source.events, index)
     } else {
       same_presses(before, builder.events)
     }
-
-    prove presses_in(builder.events)
-      == presses_in(before)
-        + if types_in(source.events, index, span, fields) {
-          []
-        } else {
-          press_at(source.events, index, none)
-        }
   }
 
   builder.wait_until(source.length)
@@ -91,6 +75,16 @@ pub fn Template.new(source: Macro, span: Span, fields: [Field]) -> Template {
   macro = builder.finish()
   proof same_presses(built, macro.events)
   Template { macro, blanks }
+}
+
+proof fn copies_press(before: [Event], after: [Event], source: [Event], index: Int) {
+  require 0 <= index < source.size, after == before + [source[index]]
+  require every modifier: Modifier {
+    is_down(before, :key(:modifier(modifier)))
+      == is_down(source[..index], :key(:modifier(modifier)))
+  }
+
+  claim presses_in(after) == presses_in(before) + press_at(source, index, none)
 }
 
 // For each press or repeat that has to go, the box that it was typed in. A repeat goes by where its
