@@ -233,9 +233,14 @@ test "the turns have the presses of a plain model, and no new double click" (cho
   recorded_clicks = presses_of(macro).filter(clip => clip.control == :button)
   for list in lists.map(text => ValueList(text)) {
     rows = list.rows(none)
-    found = presses_of(fill_in(Template(macro, span, list.fields()), span, rows).macro)
+    made = fill_in(Template(macro, span, list.fields()), span, rows)
+    found = presses_of(made.macro)
     model = modeled(macro, span, rows)
     expect found.map(stroke_of) == model.map(((stroke, _)) => stroke)
+
+    tail = presses_of(macro).count(clip => clip.from >= span.to)
+    expect made.seams.map(seam => Int(found.count(clip => clip.first < seam)))
+      == [0, 1, 2].map(turns => Int(modeled(macro, span, rows[..turns]).size - tail))
 
     var last_click: Clip? = none
     for index, clip in found {
