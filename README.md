@@ -45,9 +45,9 @@ starts with the form that the last one left. For twenty numbered accounts, use t
   split at tabs if the heading has one, and otherwise at commas, with no quoting. With one column,
   the whole line is the cell. Blank lines, and spaces around a cell, are dropped.
 - In each turn your typing in the listed boxes goes, pinned or not: characters, Backspace, Delete,
-  cuts and pastes. So do hovering, and modifiers that were held only for that typing. Where it began,
-  the turn presses Ctrl+A and types the value, or Backspace for an empty one, with 30 ms between
-  events. The result is ordinary clips, and one Undo takes it back.
+  cuts and pastes. So do hovering, and modifiers that were held only for that typing. Where the
+  typing began, the turn presses Ctrl+A and types the value, or Backspace for an empty one, with
+  30 ms between events. The result is ordinary clips, and one Undo takes it back.
 - The dialog refuses for the first of these: a heading that's unknown, repeated or names a box that
   the selection doesn't type in; no rows or too many; a row with the wrong number of cells, a
   control character or a value of over 28 characters; a macro that would pass its limits; a turn
@@ -90,10 +90,23 @@ other than the modifiers. These are only tested, on generated recordings and exa
   its own press.
 
 **Each turn of a loop with values adds as many accounts as the selection did, with just its row's
-values,** and ends with those in the listed boxes. Otherwise the loop is refused.
+values,** and ends with those in the listed boxes. Otherwise the loop is refused. This is checked
+each time, by replaying the new macro. It's proved that the check passes just when that's so of
+every turn ([turns.stet](site/src/rules/turns.stet)), and that no loop is offered unless it has
+passed and is within the limits ([value_loop.stet](site/src/rules/value_loop.stet)). These are only
+tested: reading the list, where one turn ends and the next begins, which turn a click counts for,
+the order and words of the refusals, how many turns would fit, and the warning.
 
 **A loop with values keeps every other press, with its modifiers and its pin, and makes no new
-double click.**
+double click.** This is proved of each of its two steps. The first takes out the selected typing in
+the listed boxes, and leaves every other press in order, and every click at its time
+([template.stet](site/src/rules/template.stet)). The second plays what's left, with the selection
+once for each turn. It adds only Ctrl+A and each value's keys, with none of your modifiers, and two
+clicks make a double click only if the same two did before
+([splice.stet](site/src/rules/splice.stet), [retype.stet](site/src/rules/retype.stet)). As with
+the other edits, that's about the button and the keys other than the modifiers. These are only
+tested: that the two steps fit together, which keys count as typing, where each value is typed, the
+times, and which modifiers, repeats and moves are left.
 
 **Tightening never turns two clicks into a double click, or changes which modifiers apply.** This is
 proved for every macro and pace, and so is that a double click stays one. It's also proved that no
@@ -186,4 +199,5 @@ shortcuts. It leaves out these parts:
   zoomed, and a drag selects.
 - widgets/range_slider always has a range, on a track of its own. Here a range is optional, and is
   drawn over the clips.
+- extra/data_table isn't used for the accounts in the dialog, which are a list, as beside the form.
 - extra/diff_view compares lines or prose, and the final forms are compared part by part.
