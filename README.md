@@ -53,6 +53,32 @@ starts with the form that the last one left. For twenty numbered accounts, use t
   control character or a value of over 28 characters; a macro that would pass its limits; a turn
   that would add the wrong number of accounts, or have the wrong value in a box.
 
+## Aiming clicks
+
+**Aim clicks at the middle** is the third switch for tidying. It starts off, and works whichever way
+the other two are set. While it's on, a click on one of the form's buttons goes to that button's
+middle in the tidied macro:
+
+| Button | Middle |
+|-|-|
+| Fewer seats | 116, 132 |
+| More seats | 196, 132 |
+| Admin | 150, 232 |
+| Add account | 335, 232 |
+
+- A click here is a press and its release on the same button, pinned or not, however far the pointer
+  wandered between them. The press, the release and the moves between them all go to the middle.
+  Hovering, a press that's released off its button, and anything in the boxes, on the slider or on
+  the background stay where they were.
+- Your edit keeps the recorded places, and there's nothing to undo. The list of what the tidying did
+  counts the tidied macro's clicks that had an event moved.
+- Two quick clicks on different spots of a button would make a double click at its middle. So a
+  pause is put in, as for an edit, and the second comes 550 ms after the first. That's so even if
+  idle time isn't being removed, and such pauses can take the tidied macro past ten minutes.
+- A double click stays one. If one of its presses can't be aimed, because it missed the button or
+  slid off, and aiming the other would part the two, then both stay where they were. The same goes
+  for a longer run of clicks.
+
 ## The rules
 
 **Every press has exactly one release, wherever you cut and however the recording is interrupted.**
