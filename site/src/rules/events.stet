@@ -71,6 +71,16 @@ pub fn Action.point(self) -> Point? {
   }
 }
 
+// A key's action has no place, so it stays as it is.
+pub fn Action.moved_to(self, point: Point) -> Action {
+  match self {
+    :button_down(_) => :button_down(point)
+    :pointer_move(_) => :pointer_move(point)
+    :button_up(_) => :button_up(point)
+    else => self
+  }
+}
+
 pub fn Control.is_modifier(self) -> Bool { self is :key(:modifier(_)) }
 
 // A letter's key is known by what it types without Shift, so that cutting Shift changes its case.
