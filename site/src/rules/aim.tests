@@ -1,5 +1,6 @@
 import ./events { Action, Key, Point }
 import ./form { final_form }
+import ./helpers { clicks_at, clicks_in, times_of }
 import ./macro { Builder }
 import ./splice { set_pinned }
 
@@ -67,4 +68,40 @@ fn pinned_shift_click(point: Point) -> Macro {
 test "an aimed click keeps its time, its pin and the keys that come during it" {
   aimed = aim(pinned_shift_click(at(181, 147)))
   expect aimed == pinned_shift_click(at(196, 132)) and final_form(aimed).seats == 11
+}
+
+test "two clicks that would join at the middle get a pause, and slower ones don't" {
+  (gap, aimed_gap) = each((80, 550), (300, 550), (500, 550), (501, 501), (2000, 2000))
+  aimed = aim(Macro.of(clicks_at([(1000, at(272, 218)), (1000 + gap, at(398, 246))]), 5000))
+  expect aimed.events == clicks_at([(1000, at(335, 232)), (1000 + aimed_gap, at(335, 232))])
+  expect aimed.length == 5000 + aimed_gap - gap
+}
+
+test "a pause delays all that follows, so a later double click stays one" {
+  presses = [(0, at(182, 118)), (200, at(210, 146)), (400, at(209, 145)), (600, at(182, 118))]
+  aimed = aim(Macro.of(clicks_at(presses), 1000))
+  expect places_in(aimed) == List.filled(8, at(196, 132))
+  expect times_of(aimed) == [0, 80, 550, 630, 750, 830, 1300, 1380]
+  expect clicks_in(aimed) == [:single, :single, :double, :single]
+}
+
+fn click(point: Point) -> List<Action> { [:button_down(point), :button_up(point)] }
+
+fn slide_off(point: Point) -> List<Action> { [:button_down(point), :button_up(at(3, 3))] }
+
+test "an aimed click doesn't join a press that slid off from the middle" {
+  (edge, near_middle) = (click(at(272, 218)), slide_off(at(337, 230)))
+  aimed = aim(doing(each(edge + near_middle, near_middle + edge)))
+  expect times_of(aimed) == [0, 100, 550, 650] and places_in(aimed).count(p => p.x == 335) == 2
+}
+
+test "a run of clicks stays where it was if one of its presses can't be aimed" {
+  (edge, stray) = (click(at(181, 120)), each(click(at(178, 120)), slide_off(at(182, 120))))
+  macro = doing(each(edge + stray, stray + edge, edge + edge + edge + stray + edge + edge))
+  expect aim(macro) == macro
+}
+
+test "half of a double click is aimed if that doesn't part it from the other" {
+  aimed = aim(doing(click(at(202, 132)) + slide_off(at(200, 132))))
+  expect aimed == doing(click(at(196, 132)) + slide_off(at(200, 132)))
 }
