@@ -1,3 +1,4 @@
+import ./cleaned { Cleaned }
 import ./events { Action, Key, Point }
 import ./form { final_form }
 import ./helpers { clicks_at, clicks_in, times_of }
@@ -104,4 +105,12 @@ test "a run of clicks stays where it was if one of its presses can't be aimed" {
 test "half of a double click is aimed if that doesn't part it from the other" {
   aimed = aim(doing(click(at(202, 132)) + slide_off(at(200, 132))))
   expect aimed == doing(click(at(196, 132)) + slide_off(at(200, 132)))
+}
+
+test "clicks on opposite corners are tightened as clicks on the middle are" {
+  (gap, tidied_gap) = each((300, 550), (520, 520), (2000, 550))
+  macro = Macro.of(clicks_at([(0, at(272, 218)), (gap, at(398, 246))]), 5000)
+  expect times_of(Cleaned(macro).tidied(20)) == [0, 20, 40, 60]
+  expect times_of(Cleaned(macro).tidied(20, aims_clicks: true))
+    == [0, 20, tidied_gap, tidied_gap + 20]
 }

@@ -1,4 +1,5 @@
 // The check that every automatic cleanup has to pass. The search in traceless.stet only proposes.
+import ./aim { aim }
 import ./events { Control, Event }
 import ./form { Form, final_form, form_after }
 import ./macro { Macro }
@@ -176,14 +177,16 @@ fn play(edit form: Form, played: [Input], from: Size, to: Size) {
 }
 
 // The macro that the page hands over. With no pace, its pauses are left as they are.
-pub fn Cleaned.tidied(self, pace: Pace?) -> Macro {
+pub fn Cleaned.tidied(self, pace: Pace?, aims_clicks: Bool = false) -> Macro {
   claim final_form(result) == final_form(@source)
   claim agrees_at_pins(result.events, @source.events, @kept)
-  claim is_picked_from(result.events, @source.events, @kept)
+  claim if not aims_clicks { is_picked_from(result.events, @source.events, @kept) }
 
-  tight = tighten(@macro, pace else return @macro)
+  // Aiming comes first, since tightening has to know which clicks end up near each other.
+  aimed = if aims_clicks { aim(@macro) } else { @macro }
+  tight = tighten(aimed, pace else return aimed)
 
   // The form sees only what the events mean, which tightening leaves alone.
-  prove inputs(tight.events) == inputs(@macro.events)
+  prove inputs(tight.events) == inputs(aimed.events)
   tight
 }

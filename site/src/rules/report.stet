@@ -76,6 +76,19 @@ pub fn hovers_removed(cleaned: Cleaned) -> Int {
   hover_positions(cleaned.source).size - hover_positions(cleaned.macro).size
 }
 
+// How many of the tidied macro's clicks have an event that isn't where it was recorded.
+pub fn clicks_aimed(cleaned: Cleaned, tidied: Macro) -> Int {
+  clips_of(tidied).count(clip => clip.control == :button and has_moved(clip, cleaned.macro, tidied))
+}
+
+fn has_moved(clip: Clip, before: Macro, after: Macro) -> Bool {
+  for index in clip.first..=clip.last {
+    if after.events[index].action != before.events[index].action { return true }
+  }
+
+  false
+}
+
 // A pause that tightening left before a click, so that it wouldn't join the one before.
 pub data Wait { key at: Size, span: Span, target: Text }
 

@@ -1,4 +1,6 @@
+import ./events { Point }
 import ./layout { Part }
+import ./macro { Builder }
 import ./sample { sample }
 import ./script { Script }
 import ./tighten { tighten }
@@ -24,6 +26,25 @@ test "a run ends at a long pause, and between the keys and the pointer" {
   script.click(Part.email.middle())
   expect removals(clean(script.macro())).map(removal => removal.text)
     == ["Ctrl+s, “x” held for 3 strokes", "“Hi”", "Click on Name"]
+}
+
+test "a click counts as aimed once, if any of its events was moved" {
+  (middle, edge) = (Part.add.middle(), Point { x: 272, y: 218 })
+  places = [each(middle, edge), each(middle, edge), each(middle, edge)]
+  var builder = Builder()
+  builder.add(:key_down(:modifier(:shift)))
+  builder.add(:button_down(places[0]))
+  builder.add(:pointer_move(places[1]))
+  builder.add(:button_up(places[2]))
+  cleaned = clean(builder.finish())
+  expect clicks_aimed(cleaned, cleaned.tidied(60, aims_clicks: true))
+    == if places.has(edge) { 1 } else { 0 }
+  expect clicks_aimed(cleaned, cleaned.tidied(60)) == 0
+}
+
+test "the sample's two clicks beside Admin's middle only count as aimed if they aren't removed" {
+  (cleaned, count) = each((clean(sample()), 0), (Cleaned(sample()), 2))
+  expect clicks_aimed(cleaned, cleaned.tidied(60, aims_clicks: true)) == count
 }
 
 test "the only wait in the tidied sample is between the two clicks on one button" {
