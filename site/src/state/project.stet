@@ -36,10 +36,11 @@ pub live can_redo = @history.can_redo()
 
 pub var removes_traceless = true
 pub var removes_idle = true
+pub var aims_clicks = false
 pub var pace: Pace = 60
 
 pub live cleaned = if @removes_traceless { clean(@edited) } else { Cleaned(@edited) }
-pub live tidied = @cleaned.tidied(if @removes_idle { @pace } else { none })
+pub live tidied = @cleaned.tidied(if @removes_idle { @pace } else { none }, aims_clicks: @aims_clicks)
 
 pub live comparison = compare(final_form(@original), final_form(@tidied))
 pub live differences = @comparison.count(row => row.differs)
@@ -93,5 +94,7 @@ fn save() {
 pub fn set_removes_traceless(is_on: Bool) { @removes_traceless = is_on }
 
 pub fn set_removes_idle(is_on: Bool) { @removes_idle = is_on }
+
+pub fn set_aims_clicks(is_on: Bool) { @aims_clicks = is_on }
 
 pub fn set_pace(milliseconds: Int) { @pace = Pace.of(milliseconds) else return }

@@ -10,6 +10,7 @@ dd span { color: var(--muted-foreground); }
 
 .settings { display: flex; flex-wrap: wrap; align-items: center; gap: 0.2rem 0.75rem; }
 .settings button { margin-inline-start: auto; }
+.whole-row { flex-basis: 100%; }
 .pace { display: flex; flex: 1 1 50%; align-items: center; gap: 0.5rem; }
 .pace input { flex: 1; width: 3rem; min-width: 0; }
 .pace span { min-width: 5.8rem; color: var(--muted-foreground); font-variant-numeric: tabular-nums; }

@@ -1,6 +1,6 @@
 // The settings for tidying, and what came of them.
 import icons { Icon }
-import ../rules/report { hovers_removed, removals, waits }
+import ../rules/report { clicks_aimed, hovers_removed, removals, waits }
 import ../rules/words { seconds }
 import ../state/editor
 import ../state/player
@@ -77,7 +77,7 @@ view Settings() {
       />
       <span>"over {project.pace} ms"</span>
     </div>
-    <label>
+    <label class="whole-row">
       <input
         type="checkbox"
         role="switch"
@@ -85,6 +85,15 @@ view Settings() {
         on.change={project.set_removes_traceless(checked)}
       />
       "Remove actions that left no trace"
+    </label>
+    <label>
+      <input
+        type="checkbox"
+        role="switch"
+        checked={project.aims_clicks}
+        on.change={project.set_aims_clicks(checked)}
+      />
+      "Aim clicks at the middle"
     </label>
     <button
       class="small end"
@@ -97,11 +106,18 @@ view Settings() {
 }
 
 view Findings() {
+  live aimed = clicks_aimed(project.cleaned, project.tidied)
   live removed = removals(project.cleaned)
   live hovers = hovers_removed(project.cleaned)
   live pauses = if project.removes_idle { waits(project.tidied, project.pace) } else { [] }
 
   <ul class="findings" aria-label="What the tidying did" tabindex="0">
+    if @aimed > 0 {
+      <li>
+        <Icon name={icons.crosshair}/>
+        <p>"{@aimed.with_noun("click", "clicks")} aimed at the middle"</p>
+      </li>
+    }
     for removal in @removed {
       <li>
         <Icon name={icons.eraser}/>
@@ -130,7 +146,7 @@ view Findings() {
         <p>"Waits {seconds(pause.span.length())} to avoid a double click on {pause.target}"</p>
       </li>
     }
-    if @removed.is_empty() and @hovers == 0 and @pauses.is_empty() {
+    if @aimed == 0 and @removed.is_empty() and @hovers == 0 and @pauses.is_empty() {
       <li class="muted">"No actions were removed."</li>
     }
   </ul>
