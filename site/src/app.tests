@@ -35,6 +35,29 @@ test "the longest run of quick clicks is tidied" {
   expect text_in(tab, ".tidied-strip .caption") == "Admin|Admin ×2"
 }
 
+fn aimed_clicks_in(script: Script) -> Text {
+  tab = open_with(set_pinned(script.macro(), List.filled_by(1500, i => Size(2 * i)), true))
+  tab.click("Aim clicks at the middle")
+  expect text_in(tab, ".verdict") == "Identical"
+  tab.texts(css(".findings p")).filter(line => line.contains("aimed")).join("")
+}
+
+test "the most clicks that there can be are aimed, each with a pause" {
+  set_time_limit(120s)
+  var script = Script()
+  for i in 0..1500 { script.click(Part.more.point_at(i % 2 * 31)) }
+  expect aimed_clicks_in(script) == "1,500 clicks aimed at the middle"
+}
+
+test "the longest run of quick clicks is held back by its last, which misses the button" {
+  set_time_limit(120s)
+  var script = Script()
+  script.click(Part.fewer.point_at(1))
+  script.click(Part.more.point_at(1), times: 1498)
+  script.click(Part.more.point_at(-1))
+  expect aimed_clicks_in(script) == "1 click aimed at the middle"
+}
+
 // Each removal has to be checked at the pins, where the form has more and more accounts.
 test "the longest recording is tidied around hundreds of pins" {
   set_time_limit(120s)

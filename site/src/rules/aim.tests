@@ -1,9 +1,14 @@
 import ./cleaned { Cleaned }
+import ./clips { Clip, clips_of }
 import ./events { Action, Key, Point }
 import ./form { final_form }
-import ./helpers { clicks_at, clicks_in, times_of }
+import ./helpers { Recordings, clicks_at, clicks_in, times_of }
 import ./macro { Builder }
+import ./report { clicks_aimed }
+import ./scene { scene_after }
 import ./splice { set_pinned }
+import ./tighten { Pace }
+import ./traceless { clean }
 
 fn at(x: Int, y: Int) -> Point { Point { x, y } }
 
@@ -113,4 +118,121 @@ test "clicks on opposite corners are tightened as clicks on the middle are" {
   expect times_of(Cleaned(macro).tidied(20)) == [0, 20, 40, 60]
   expect times_of(Cleaned(macro).tidied(20, aims_clicks: true))
     == [0, 20, tidied_gap, tidied_gap + 20]
+}
+
+// These crowd around the left edge and the middle of More seats, and reach a second button.
+table Spot | x: Int | y: Int {
+  outside  | 178    | 132
+  edge     | 181    | 132
+  inside   | 185    | 132
+  nearer   | 189    | 132
+  near     | 192    | 132
+  middle   | 196    | 132
+  add      | 272    | 218
+  name     | 300    | 36
+}
+
+table Gap | time: Int {
+  instant | 0
+  quick   | 100
+  limit   | 500
+  slow    | 501
+}
+
+// A press that may wander, and may have a key during it.
+data Gesture { gap: Gap, start: Spot, via: Spot?, end: Spot?, tabs: Bool, is_pinned: Bool }
+
+fn macro_of_gestures(gestures: [Gesture]) -> Macro {
+  var builder = Builder()
+  for gesture in gestures {
+    (start, end) = (gesture.start, gesture.end else gesture.start)
+    builder.wait(gesture.gap.time)
+    builder.add(:button_down(at(start.x, start.y)), is_pinned: gesture.is_pinned)
+    if gesture.tabs {
+      builder.add(:key_down(:named(:tab)), is_pinned: gesture.is_pinned)
+      builder.add(:key_up(:named(:tab)))
+    }
+
+    if gesture.via is some(via) { builder.add(:pointer_move(at(via.x, via.y))) }
+    builder.add(:button_up(at(end.x, end.y)))
+  }
+
+  builder.finish()
+}
+
+table model_middle(part: Part?) -> Point? {
+  some(:fewer) => at(116, 132)
+  some(:more)  => at(196, 132)
+  some(:admin) => at(150, 232)
+  some(:add)   => at(335, 232)
+  else         => none
+}
+
+fn model_place(macro: Macro, index: Size) -> Point {
+  macro.events[index].action.point() else panic("a place was expected")
+}
+
+// A clip goes to its middle unless it isn't a click, or it's in a double click with a press that
+// stays and is too far from that middle. `step` says which side to look on.
+fn model_stays(macro: Macro, clips: [Clip], index: Int, step: Int) -> Bool {
+  (clip, start) = (clips[index], model_place(macro, clips[index].first))
+  middle = model_middle(part_at(start)) else return true
+  if part_at(model_place(macro, clip.last)) != part_at(start) { return true }
+  other = clips.get(index + step) else return false
+  place = model_place(macro, other.first)
+  (Int(other.from) - clip.from).abs() <= 500
+    and is_same_spot(place, start)
+    and not is_same_spot(place, middle)
+    and model_stays(macro, clips, index + step, step)
+}
+
+fn model_actions(macro: Macro) -> List<Action> {
+  clips = clips_of(macro).filter(clip => clip.control == :button)
+  var actions = macro.events.map(event => event.action)
+  for index, clip in clips {
+    if model_stays(macro, clips, index, -1) or model_stays(macro, clips, index, 1) { continue }
+    middle = model_middle(part_at(model_place(macro, clip.first))) else panic("it isn't a button")
+    for i in clip.first + 1..clip.last {
+      if actions[i] is :pointer_move(_) { actions[i] = :pointer_move(middle) }
+    }
+
+    (actions[clip.first], actions[clip.last]) = (:button_down(middle), :button_up(middle))
+  }
+
+  actions
+}
+
+test "the places match a plain model" (recordings: Recordings, gestures: List<Gesture>) {
+  macro = if each(true, false) { macro_of_gestures(gestures) } else { recordings.each_macro() }
+  aimed = aim(macro)
+  expect aimed.events.map(event => event.action) == model_actions(macro)
+  expect aim(aimed) == aimed
+}
+
+test "a pause grows only where the clicks would have joined" (gestures: List<Gesture>) {
+  macro = macro_of_gestures(gestures)
+  (was, now) = (clips_of(macro), clips_of(aim(macro)))
+  (before, after) =
+    (was.filter(clip => clip.control == :button), now.filter(clip => clip.control == :button))
+  for i in 1..before.size {
+    gap = before[i].from - before[i - 1].from
+    would_join = gap <= 500
+      and before[i].input is :press(_, _, :single)
+      and (after[i - 1].point(), after[i].point()) is (some(a), some(b))
+      and is_same_spot(a, b)
+    expect after[i].from - after[i - 1].from == if would_join { 550 } else { gap }
+  }
+}
+
+test "the switch changes no form, pin or kind of click" (gestures: List<Gesture>, pace: Pace?) {
+  macro = macro_of_gestures(gestures)
+  cleaned = each(clean(macro), Cleaned(macro))
+  (off, on) = (cleaned.tidied(pace), cleaned.tidied(pace, aims_clicks: true))
+  expect clicks_in(on) == clicks_in(off)
+  expect on.events.map(event => event.is_pinned) == off.events.map(event => event.is_pinned)
+  for count in 0..=off.events.size {
+    expect scene_after(on.events[..count]).form == scene_after(off.events[..count]).form
+  }
+
+  if clicks_aimed(cleaned, on) == 0 { expect on == off }
 }
