@@ -1,5 +1,5 @@
 // The check that every automatic cleanup has to pass. The search in traceless.stet only proposes.
-import ./aim { aim }
+import ./aim { aim, is_same_but_for_place, mean_alike }
 import ./events { Control, Event }
 import ./form { Form, final_form, form_after }
 import ./macro { Macro }
@@ -182,8 +182,16 @@ pub fn Cleaned.tidied(self, pace: Pace?, aims_clicks: Bool = false) -> Macro {
   claim agrees_at_pins(result.events, @source.events, @kept)
   claim if not aims_clicks { is_picked_from(result.events, @source.events, @kept) }
 
+  // Aiming changes places, but no key, modifier or kind of click.
+  claim every i, position in @kept {
+    is_same_but_for_place(result.events[i].action, @source.events[position].action)
+      and mean_alike(meaning_at(result.events, i), meaning_at(@source.events, position))
+  }
+
   // Aiming comes first, since tightening has to know which clicks end up near each other.
   aimed = if aims_clicks { aim(@macro) } else { @macro }
+  prove form_after(inputs(aimed.events)[..@kept.size])
+    == form_after(inputs(@macro.events)[..@kept.size])
   tight = tighten(aimed, pace else return aimed)
 
   // The form sees only what the events mean, which tightening leaves alone.

@@ -49,7 +49,7 @@ pub spec fn form_after(played: [Input]) -> Form {
 }
 
 // A spec can't call `apply` itself, since that edits the form.
-fn Form.after(self, input: Input) -> Form {
+pub fn Form.after(self, input: Input) -> Form {
   var form = copy self
   form.apply(input)
   form

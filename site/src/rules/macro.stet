@@ -91,7 +91,11 @@ pub fn Macro.retimed(self, take events: List<Event>) -> Macro {
 }
 
 pub proof fn same_depth(a: [Event], b: [Event], control: Control) {
-  require has_same_actions(a, b)
+  require a.size == b.size and every i in 0..a.size {
+    a[i].action.pressed() == b[i].action.pressed()
+      and a[i].action.released() == b[i].action.released()
+  }
+
   claim depth(a, control) == depth(b, control)
 
   if a.size > 0 { same_depth(a[..a.size - 1], b[..b.size - 1], control) }

@@ -40,7 +40,9 @@ pub var aims_clicks = false
 pub var pace: Pace = 60
 
 pub live cleaned = if @removes_traceless { clean(@edited) } else { Cleaned(@edited) }
-pub live tidied = @cleaned.tidied(if @removes_idle { @pace } else { none }, aims_clicks: @aims_clicks)
+
+pub live tidied =
+  @cleaned.tidied(if @removes_idle { @pace } else { none }, aims_clicks: @aims_clicks)
 
 pub live comparison = compare(final_form(@original), final_form(@tidied))
 pub live differences = @comparison.count(row => row.differs)
