@@ -158,7 +158,6 @@ proof fn same_form(
     same_form(aimed, played, events, targets, last)
     form = form_after(played[..last])
     step_returns(form, aimed[last])
-    step_returns(form, played[last])
     same_step(form, aimed[last], played[last], target_at(events, targets, last))
   }
 }
