@@ -19,7 +19,7 @@ experimental.
    selection has only some of the presses of a double or triple click.
 4. The **Tidied** strip follows by itself, without the idle time or the actions that left no trace.
    **Keep** or **Pin** keeps an action that matters outside the form, such as Ctrl+S, and the form
-   as it was at that press.
+   as it was at that press. **Aim clicks at the middle** moves clicks away from the buttons' edges.
 5. Under the timeline are the tidied events, to copy or download as JSON, and the final form beside
    the original's.
 
@@ -151,11 +151,24 @@ form would differ at one of those moments, if anything that's left would have ot
 another click count, or if it would touch a pinned clip. It's proved that no removal escapes that
 check, so the tidied macro has the same form as your edit just before each pinned press and at the
 end, and has every pinned clip whole. It's also proved that it has only your edit's events, in their
-order and none twice ([cleaned.stet](site/src/rules/cleaned.stet)). Identical covers the fields, the
-accounts, the focus, the selection and the form's clipboard. The search for removals is only tested,
-and can miss some, such as a typo that's mended more than 60 clips later, or only some of a held
-key's repeats. That it takes other clips whole or not at all is only tested too. The number of its
-sweeps is proved to be limited, but not its time.
+order and none twice, and at their recorded places unless aiming is on
+([cleaned.stet](site/src/rules/cleaned.stet)). Identical covers the fields, the accounts, the focus,
+the selection and the form's clipboard. The search for removals is only tested, and can miss some,
+such as a typo that's mended more than 60 clips later, or only some of a held key's repeats. That it
+takes other clips whole or not at all is only tested too. The number of its sweeps is proved to be
+limited, but not its time.
+
+**Aiming never changes the form, or what a click means.** It's proved that the form is the same
+after every event, and so at each pinned press and at the end. Each event keeps its key, its
+modifiers and its pin, and two clicks make a double click just if they did before. It's also proved
+that an event only moves if it's in a click on a button, and then to that button's middle, and that
+a click that's no part of a double click does go there ([aim.stet](site/src/rules/aim.stet)).
+Aiming comes after the cleanup and before tightening, so tightening's rules go by the aimed places
+and times. These are only tested:
+
+- Where the buttons and their middles are, and which double clicks are aimed.
+- The times, and the count of aimed clicks.
+- That the switch turns aiming on, and that with it off the times are as they always were.
 
 **The verdict is "Identical" just when the two final forms are.** It's proved that the comparison
 finds a difference if there is one, in any part of the form, and otherwise finds none
@@ -198,7 +211,8 @@ and its clipboard.
 - Keeping or looping one tap or click leaves out the next press, even if the two overlap. A
   modifier, a drag or a key that repeats brings along whatever is pressed during it.
 - A desktop that allows a double click more than 500 ms or 16 pixels is beyond what the page
-  promises. The 16 pixels are tightening's alone: your edits and the cleanup go by the form's 4.
+  promises. The 16 pixels are tightening's alone: your edits, the cleanup and aiming go by the
+  form's 4.
 - The moves of a drag whose press is cut may stay, as hovering.
 - The page keeps one recording. A new one replaces the last, and after a reload Undo can't bring
   that back.
@@ -214,7 +228,7 @@ and its clipboard.
 ## The code
 
 - [site/src/rules](site/src/rules) has the rules and their claims, with no vars or views. The
-  edits' lemmas are in its proofs folder.
+  lemmas for the edits and for aiming are in its proofs folder.
 - [site/src/state](site/src/state) has the page's state and what changes it.
 - [site/src/views](site/src/views) draws it.
 
