@@ -81,6 +81,10 @@ middle in the tidied macro:
 
 ## The rules
 
+In these rules, a double click is two presses in a row within 500 ms and 4 of the form's pixels. A
+desktop may be more lenient, and only tightening allows for that. An edit, the cleanup or aiming can
+still leave two clicks that such a desktop would join.
+
 **Every press has exactly one release, wherever you cut and however the recording is interrupted.**
 This is proved of every macro that the page can make, whether by recording, cutting, looping,
 tidying or loading: each key's presses and releases take turns, as do the button's, a key only
@@ -96,14 +100,15 @@ shows as a drag. An interrupted drag in a box or on the slider stays where it ha
 only tested.
 
 **An edit keeps the presses that it should, and makes no new double click.** It's proved that a cut
-leaves just the presses outside the range, "Keep only this" just those inside it, and a loop those
-inside it as many times as you asked. They stay in order, and each keeps its key or place, its
-modifiers and its pin. Cutting one clip leaves every other press, and if that clip is a modifier,
-they lose only that one, while it was down. After any of these, two clicks make a double click only
-if the same two did before ([splice.stet](site/src/rules/splice.stet),
-[presses.stet](site/src/rules/presses.stet)). That's about the presses of the button, and of keys
-other than the modifiers. These are only tested, on generated recordings and examples:
+leaves just the presses outside the range, that "Keep only this" leaves just those inside it, and
+that a loop plays those inside it as many times as you asked. They stay in order, and each keeps its
+key or place, its modifiers and its pin. Cutting one clip leaves all the other presses, and cutting
+a Shift clip, say, takes only that Shift off them. After any of these, two clicks make a double
+click only if the same two did before ([splice.stet](site/src/rules/splice.stet),
+[presses.stet](site/src/rules/presses.stet)). These are only tested, on generated recordings and
+examples:
 
+- Which range a selected clip stands for, when you keep it or loop it.
 - The times, and which repeats, moves and releases are left. A hold whose release is cut is released
   at the cut. A key or a click whose press is cut goes altogether, but a modifier is pressed at the
   cut, with its pin, and what's left of a drag's moves is made with the button up.
@@ -112,51 +117,51 @@ other than the modifiers. These are only tested, on generated recordings and exa
   drag in a box or on the slider ends where it has got to.
 - A pause is put in where two clicks would have joined, and nowhere else. So a double click stays
   one, unless you cut half of it, or loop a range that begins or ends between its presses. The line
-  over the timeline warns of that, going by the presses that are selected. A selected clip is just
-  its own press.
+  over the timeline warns of that. For a selected clip it looks only at that clip's own press, so
+  it doesn't warn of a Shift clip that covers half of a double click.
 
-**Each turn of a loop with values adds as many accounts as the selection did, with just its row's
-values,** and ends with those in the listed boxes. Otherwise the loop is refused. This is checked
-each time, by replaying the new macro. It's proved that the check passes just when that's so of
-every turn ([turns.stet](site/src/rules/turns.stet)), and that no loop is offered unless it has
-passed and is within the limits ([value_loop.stet](site/src/rules/value_loop.stet)). These are only
-tested: reading the list, where one turn ends and the next begins, which turn a click counts for,
-the order and words of the refusals, how many turns would fit, and the warning.
+**Each turn of a loop with values adds as many accounts as the selection did, and each has its row's
+values.** The turn also ends with those values in the listed boxes. This is checked each time, by
+replaying the new macro, and the loop is refused if it isn't so. It's proved that the check is right
+([turns.stet](site/src/rules/turns.stet)), and that no loop is offered unless it has passed and is
+within the limits ([value_loop.stet](site/src/rules/value_loop.stet)). That's about your edit. The
+cleanup keeps the accounts, but can drop a turn that adds none and has nothing pinned. These are
+only tested: reading the list, that a good list is accepted, where one turn ends and the next
+begins, which turn a click counts for, the refusals' order and words, how many turns would fit, and
+the warning.
 
-**A loop with values keeps every other press, with its modifiers and its pin, and makes no new
-double click.** This is proved of each of its two steps. The first takes out the selected typing in
-the listed boxes, and leaves every other press in order, and every click at its time
-([template.stet](site/src/rules/template.stet)). The second plays what's left, with the selection
-once for each turn. It adds only Ctrl+A and each value's keys, with none of your modifiers, and two
-clicks make a double click only if the same two did before
-([splice.stet](site/src/rules/splice.stet), [retype.stet](site/src/rules/retype.stet)). As with
-the other edits, that's about the button and the keys other than the modifiers. These are only
-tested: that the two steps fit together, which keys count as typing, where each value is typed, the
-times, and which modifiers, repeats and moves are left.
+**A loop with values keeps your presses, apart from the typing that it replaces, and makes no new
+double click.** They keep their order, their modifiers and their pins. This is proved of each of its
+two steps. The first takes out the selected typing in the listed boxes, and changes no click's time
+([template.stet](site/src/rules/template.stet)). The second plays what's left of the selection once
+for each turn, and adds only Ctrl+A and each value's keys, with none of your modifiers
+([splice.stet](site/src/rules/splice.stet), [retype.stet](site/src/rules/retype.stet)). These are
+only tested: that the two steps fit together, which keys count as typing, where each value is typed,
+the times, and which repeats and moves are left.
 
 **Tightening never turns two clicks into a double click, or changes which modifiers apply.** This is
 proved for every macro and pace, and so is that a double click stays one. It's also proved that no
 event comes later than it did, and that between events only a click waits longer than the pace
-([tighten.stet](site/src/rules/tighten.stet), [promises.stet](site/src/rules/promises.stet)). A
-double click here is two presses in a row within 500 ms and 4 of the form's pixels.
+([tighten.stet](site/src/rules/tighten.stet), [promises.stet](site/src/rules/promises.stet)).
 
-**Tightening never brings two separate clicks within 16 pixels nearer than 550 ms,** or than they
-were if that's less, since a desktop may be more lenient than the form. This is proved of any two
-presses of the button in a row, with the pixels counted both across and down
+**Tightening keeps two separate clicks at least 550 ms apart if they're within 16 pixels.** If they
+were already closer in time, it brings them no closer. This is proved of any two clicks in a row,
+with the pixels counted both across and down
 ([promises.stet](site/src/rules/promises.stet)). That other clicks don't wait is only tested.
 
 **An automatic cleanup is kept only if the form is identical at every pinned press, and at the
-end.** Every removal is checked, each time, by replaying the macro without it. It's refused if the
-form would differ at one of those moments, if anything that's left would have other modifiers or
-another click count, or if it would touch a pinned clip. It's proved that no removal escapes that
-check, so the tidied macro has the same form as your edit just before each pinned press and at the
-end, and has every pinned clip whole. It's also proved that it has only your edit's events, in their
-order and none twice, and at their recorded places unless aiming is on
-([cleaned.stet](site/src/rules/cleaned.stet)). Identical covers the fields, the accounts, the focus,
-the selection and the form's clipboard. The search for removals is only tested, and can miss some,
-such as a typo that's mended more than 60 clips later, or only some of a held key's repeats. That it
-takes other clips whole or not at all is only tested too. The number of its sweeps is proved to be
-limited, but not its time.
+end.** Identical covers the fields, the accounts, the focus, the selection and the form's clipboard.
+Each removal is checked by replaying the macro without it, and it's proved that none escapes that
+check ([cleaned.stet](site/src/rules/cleaned.stet)). So the tidied macro has:
+
+- The same form as your edit, just before each pinned press and at the end.
+- Every pinned clip, whole.
+- Only your edit's events, in their order and none twice. Each has the modifiers and the click count
+  that it had, and its recorded place unless aiming is on.
+
+The search for removals is only tested, and can miss some, such as a typo that's mended more than 60
+clips later, or a few needless repeats of a held key. That it takes a clip whole or not at all is
+only tested too. It's proved to make a limited number of sweeps, but not to be quick.
 
 **Aiming never changes the form, or what a click means.** It's proved that the form is the same
 after every event, and so at each pinned press and at the end. Each event keeps its key, its
@@ -170,9 +175,10 @@ and times. These are only tested:
 - The times, and the count of aimed clicks.
 - That the switch turns aiming on, and that with it off the times are as they always were.
 
-**The verdict is "Identical" just when the two final forms are.** It's proved that the comparison
-finds a difference if there is one, in any part of the form, and otherwise finds none
-([compare.stet](site/src/rules/compare.stet)). Which row it marks, and its wording, are only tested.
+**The verdict is "Identical" just when the recording and the tidied macro end with the same form.**
+It's proved that the comparison finds a difference if there is one, in any part of the form, and
+otherwise finds none ([compare.stet](site/src/rules/compare.stet)). Which row it marks, and its
+wording, are only tested.
 
 It's also proved that pinning changes nothing but the pins, and that what's saved of an edit within
 the limits gives back the same edit ([document.stet](site/src/rules/document.stet)). Its trip
@@ -185,6 +191,8 @@ clip checks at run time that it's a clip of that macro. These are only tested:
 
 - How the practice form behaves. The proofs above take its replay as given.
 - How the browser's events are recorded, and that a macro stays within the limits.
+- What an edit or a loop with values does with a modifier key's own presses and pins. Their proofs
+  cover the other keys and the clicks, and which modifiers apply to those.
 - That the page hands the rules the right macro and selection, and all that it shows.
 
 The generated recordings are of two kinds ([helpers.tests](site/src/rules/helpers.tests)). One
@@ -211,8 +219,7 @@ and its clipboard.
 - Keeping or looping one tap or click leaves out the next press, even if the two overlap. A
   modifier, a drag or a key that repeats brings along whatever is pressed during it.
 - A desktop that allows a double click more than 500 ms or 16 pixels is beyond what the page
-  promises. The 16 pixels are tightening's alone: your edits, the cleanup and aiming go by the
-  form's 4.
+  promises.
 - The moves of a drag whose press is cut may stay, as hovering.
 - The page keeps one recording. A new one replaces the last, and after a reload Undo can't bring
   that back.
