@@ -55,3 +55,65 @@ README.md names each of these gaps. I tried them, and they could hurt a user.
    storage, with no warning. Should a replaced recording be set aside, as it is for the sample?
 5. **A loop with values drops a pinned cut or paste in a listed box,** and the dialog doesn't say so.
    I tried a pinned Ctrl+X.
+
+## 2027-01-09, a second look, of 6d49974
+
+I drove the built page in Chromium, where the first review didn't. I recorded and edited by emulated
+touch, let a recording run to its ten minutes, used two mouse buttons at once, typed odd characters,
+blocked the storage, and cut the saved text short. At the size limit I tried Loop × 50, a list of 50
+rows, the table's last row and Copy. I also edited 273 random recordings, played each download back
+into the practice form as browser input, and compared that form with the one that the page had
+shown. Two differed, both by bug 1. No proved rule failed. I didn't try another browser or a real
+phone. The code hasn't changed since the first review, so its two bugs are still open.
+
+### Bugs, worst first
+
+**1. If a cut takes the last moves of a drag, the download gives another form than the page shows.**
+
+- Input: on the sample, select 10.27 s to 10.46 s, which is inside the drag on Storage, and Cut.
+  Download, and play those events into the practice form while it records.
+- Right answer: the same form both times, whether with 30 GB or 50. "The final form" is her only
+  evidence of what the list will do, and README.md says that recording and scrubbing run the very
+  same form.
+- What it did: the page showed both accounts with 30 GB, and the list made both with 50 GB. Its last
+  move is at (170, 180), and its release at (210, 180). Cutting a fumble does the same. I dragged to
+  50 GB, overshot to 90 and cut the overshoot. The page showed 50 GB, and the list still gave 90.
+
+**2. A press whose release goes unreported carries on with the button up.** That's rare. I made it
+in two ways: by moves with no button down after a press, and by letting go of the left button while
+the right one was down.
+
+- Input: record a drag of the slider to (210, 180), and lose the release. Move to Add account, and
+  click it.
+- Right answer: an account with 50 GB. README.md says that when "a release goes unreported", a drag
+  in a box or on the slider "stays where it had got to", and a button doesn't act.
+- What it did: the slider followed the pointer, and the account got 100 GB.
+  - After such a press at the end of "Ada King", moving away to the left selected it. Typing "s"
+    then left just "s".
+  - After such a press on Add account, a right click on it a second later added an account.
+
+**3. Looping a range between the presses of a double click parts it, with no warning.** That's rare
+too, since the range needs a key's press in it. Unlike the first review's gap 3, README.md promises
+the warning here.
+
+- Input: type "ab cd" in Name. Double-click at (115, 36), with the presses 340 ms apart and a tap of
+  Shift between them, and type "x". Drag a range around just the Shift, and Loop it 3 times.
+- Right answer: a warning. README.md says that the line over the timeline warns of looping "a range
+  that begins or ends between its presses", and excepts only a selected clip.
+- What it did: the line said only "1.84 s to 2.03 s, with 1 press." Name went from "x cd" to
+  "axb cd".
+
+### For the owner to decide
+
+1. **The cleanup can drop all but the last turn of a loop with values,** as README.md says. Record a
+   name and an unpinned Ctrl+S, and loop that with Al, Bo and Cy. The dialog says "3 turns would add
+   0 accounts", and the download types only "Cy". The list of what the tidying did shows it
+   afterward. Should the dialog warn that such turns need a pin?
+2. **A range that's wholly inside a hold gets no note.** I selected five repeats of a held
+   Backspace, and the line said only "with 0 presses", as it does for idle time. A cut there takes
+   out those strokes. The range in bug 1 reads the same. README.md says that the line tells what a
+   cut would do "to any hold that it crosses". Should that cover these?
+3. **Keys that the form doesn't know aren't recorded, and nothing says so.** F2 left no clip, and
+   Shift+Insert was listed as "Shift with no other key". So neither can be pinned, though README.md
+   offers that for "an action that matters outside the form". Should they be recorded, or be named
+   as a limit?
