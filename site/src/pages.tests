@@ -2,6 +2,7 @@
 import json
 import test_tabs { BrowserTab, css, open_blank_tab }
 import ./rules/document { Document }
+import ./rules/events { Point }
 import ./rules/macro { Macro }
 
 pub fn open_with(macro: Macro) -> BrowserTab {
@@ -35,7 +36,15 @@ pub fn has_focus(tab: BrowserTab, part: Str) -> Bool {
   tab.count(css(".part.focused")) == 1 and tab.count(css(".part-{part}.focused")) == 1
 }
 
+// Moves the pointer to a place on the practice form.
+pub fn aim(tab: BrowserTab, point: Point) {
+  scale = tab.bounding_box(css("#form")).width / 420.0
+  tab.point_at(css("#form"), F64(point.x) * scale, F64(point.y) * scale)
+}
+
 pub fn scrub(tab: BrowserTab, time: Int) { tab.type("Playhead", "{time}") }
+
+pub fn scrub_to_end(tab: BrowserTab) { tab.press_in("Playhead", "end") }
 
 pub fn select_range(tab: BrowserTab, from: Int, to: Int) {
   scrub(tab, from)

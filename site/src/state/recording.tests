@@ -1,5 +1,5 @@
 import test_tabs { BrowserTab, css, open_blank_tab, open_tab, wait }
-import ../pages { has_focus, keys_in, name_in, selection_in, text_in }
+import ../pages { aim, has_focus, keys_in, name_in, selection_in, text_in }
 import ../rules/layout { Part }
 
 with test_tabs
@@ -9,11 +9,6 @@ fn start_recording() -> BrowserTab {
   tab.set_frame_rate(10)
   tab.click("Record your own")
   tab
-}
-
-fn aim(tab: BrowserTab, point: Point) {
-  scale = tab.bounding_box(css("#form")).width / 420.0
-  tab.point_at(css("#form"), F64(point.x) * scale, F64(point.y) * scale)
 }
 
 fn click_at(tab: BrowserTab, point: Point) {

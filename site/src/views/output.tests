@@ -1,6 +1,6 @@
 import json
-import test_tabs { BrowserTab, becomes_true, css, open_tab }
-import ../pages { open_sample_at, open_with, select_range, text_in }
+import test_tabs { BrowserTab, becomes_true, css, open_tab, wait }
+import ../pages { aim, name_in, open_sample_at, open_with, scrub_to_end, select_range, text_in }
 import ../rules/events { Action, Event, Key, Modifier, Point }
 import ../rules/macro { Macro }
 import ../rules/script { Script }
@@ -77,6 +77,91 @@ test "the download is the tidied macro, after the latest cut" {
       "60 pointerdown ", "120 pointerup ", "180 keydown Shift", "240 keydown a", "290 keyup a",
       "290 keyup Shift",
     ]
+}
+
+fn download(tab: BrowserTab) -> List<Entry> {
+  tab.click("Download")
+  json.decode<List<Entry>>(tab.downloads().last()?.body else panic("a download was expected"))
+}
+
+fn place_of(entry: Entry) -> Point? { Point { x: try entry.x, y: try entry.y } }
+
+fn releases_in(entries: [Entry]) -> List<Point> {
+  entries.filter(entry => entry.kind == :pointerup).filter_map(place_of)
+}
+
+// Performs the list in the practice form, while that records.
+fn play_back(tab: BrowserTab, entries: [Entry]) {
+  tab.set_frame_rate(2)
+  tab.click("Record your own")
+  var time = 0
+  for entry in entries {
+    wait(Duration.from_ms(entry.at - time))
+    time = entry.at
+    if place_of(entry) is some(point) { aim(tab, point) }
+    key = if entry.key == " " { "space" } else { entry.key?.lower_ascii() else "" }
+    match entry.kind {
+      :keydown => tab.key_down(key)
+      :keyup => tab.key_up(key)
+      :pointerdown => tab.pointer_down()
+      :pointerup => tab.pointer_up()
+      :pointermove => {}
+    }
+  }
+
+  tab.press("escape")
+}
+
+fn accounts_at_end(tab: BrowserTab) -> Text {
+  scrub_to_end(tab)
+  text_in(tab, ".accounts li > *")
+}
+
+test "after a cut in the sample's drag, the download plays back as the page showed it" {
+  set_time_limit(120s)
+  tab = open_tab("/")
+  select_range(tab, 10_270, 10_460)
+  tab.click("Cut")
+  shown = accounts_at_end(tab)
+  expect shown == "Ada King|qa@ex.devz · 3 seats · 30 GB|Bea King|qa@ex.devz · 3 seats · 30 GB"
+  entries = download(tab)
+  play_back(tab, entries)
+  expect accounts_at_end(tab) == shown
+  expect releases_in(entries).filter(point => point.y == 180) == [Point { x: 170, y: 180 }]
+}
+
+// After `before`, she drags through these places from 2 s on, an event every 100 ms, and then taps
+// the key.
+fn dragging(before: [Event], xs: [Int], y: Int, key: Key) -> Macro {
+  path = xs.map(x => Point { x, y })
+  actions = [Action.button_down(path[0])]
+    + path[1..].map(point => Action.pointer_move(point))
+    + [Action.button_up(path[path.size - 1]), :key_down(key), :key_up(key)]
+  events = List.filled_by(actions.size, i => Event { at: 2000 + 100 * i, action: actions[i] })
+  Macro.of(before + events, 3000)
+}
+
+test "a drag on the slider is released where what's left of it has got to" {
+  tab = open_with(dragging([], [130, 170, 210, 250, 290], 180, :named(:enter)))
+  for (from, x, storage) in [(2250, 210, 50), (2050, 130, 10)] {
+    select_range(tab, from, 2450)
+    tab.click("Cut")
+    expect accounts_at_end(tab).ends_with(" · {storage} GB")
+    expect releases_in(download(tab)) == [Point { x, y: 180 }]
+    tab.click("Undo")
+  }
+}
+
+test "a drag in a box is released where what's left of it has got to" {
+  var script = Script()
+  script.click(Point { x: 250, y: 36 })
+  script.write("ab cd")
+  tab = open_with(dragging(script.macro().events, [110, 130, 160], 36, :character('x')))
+  expect name_in(tab) == "x"
+  select_range(tab, 2150, 2250)
+  tab.click("Cut")
+  scrub_to_end(tab)
+  expect name_in(tab) == "x cd" and releases_in(download(tab)).last() == Point { x: 130, y: 36 }
 }
 
 test "the JSON can be copied" {
