@@ -1,8 +1,9 @@
-import ./events { Action, Event, Key, Modifier, NamedKey, Point }
+import ./events { Action, Event, Key, Millis, Modifier, NamedKey, Point }
 import ./layout { Part }
 import ./macro { Macro }
 import ./meaning { Clicks, inputs }
 import ./script { Script }
+import ./splice { Span }
 
 // Two messy recordings, for a test to generate. The moves crowd onto a few keys and spots, so that
 // they often coincide, and the deeds reach every key and part that the form knows.
@@ -173,6 +174,13 @@ pub fn clicks_at(presses: [(Int, Point)]) -> List<Event> {
     Event { at, action: :button_down(point) },
     Event { at: at + 80, action: :button_up(point) },
   ])
+}
+
+// Spans begin and end on events, or just after them, since that's where a slip would show.
+pub fn span_at_events(macro: Macro, a: u8, b: u8) -> Span {
+  edges = [Millis(0), macro.length] + macro.events.flat_map(event => [event.at, event.at + 1])
+  (from, to) = (edges[Int(a) % edges.size], edges[Int(b) % edges.size])
+  Span { from: min(from, to), to: max(from, to) }
 }
 
 pub fn times_of(macro: Macro) -> List<Int> { macro.events.map(event => Int(event.at)) }

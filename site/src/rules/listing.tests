@@ -1,6 +1,13 @@
+import ./cleaned { Cleaned }
+import ./clips { clips_of }
 import ./events { Point }
-import ./helpers { Recordings }
+import ./form { final_form }
+import ./helpers { Recordings, macro_of_deeds, span_at_events }
+import ./layout { Part }
+import ./recorder { KeyReport, PointerReport, Recorder }
 import ./script { Script }
+import ./splice { Retyping, Span, cut, keep_only, loop_retyping, loop_span, remove_clip }
+import ./traceless { clean }
 
 test "each event is written with its meaning" {
   var script = Script()
@@ -79,4 +86,93 @@ fn are_close(a: Entry, b: Entry) -> Bool {
     and (a_x - b_x).abs() <= 4
     and (a_y - b_y).abs() <= 4
     and b.at - a.at <= 500
+}
+
+// What the page records if the macro's list is performed in the practice form.
+fn played_back(macro: Macro) -> Macro {
+  var recorder = Recorder(), down = List<Text>()
+  for entry in entries_of(macro) {
+    code = entry.key else ""
+    if entry.kind == :keydown { down.push(code) }
+    if entry.kind == :keyup { down.retain(other => other != code) }
+    modifiers = Modifiers {
+      control: down.has("Control"),
+      alt: down.has("Alt"),
+      shift: down.has("Shift"),
+      meta: down.has("Meta"),
+    }
+
+    name = if code.chars.list() is [character] { "{modifiers.cased(character)}" } else { code }
+    key = KeyReport { at: entry.at, name, code, modifiers }
+    point = Point { x: entry.x else 0, y: entry.y else 0 }
+    pointer = PointerReport { at: entry.at, point, modifiers }
+    match entry.kind {
+      :keydown => _ = recorder.key_down(key, is_repeat: entry.repeat == true)
+      :keyup => recorder.key_up(key)
+      :pointerdown => recorder.button_down(pointer)
+      :pointermove => recorder.pointer_move(pointer)
+      :pointerup => recorder.button_up(pointer)
+    }
+  }
+
+  recorder.macro(macro.length)
+}
+
+fn edits_of(macro: Macro, span: Span) -> List<Macro> {
+  retyping = Retyping { position: macro.count_before(span.to), at: span.to, value: ['A'] }
+  [
+    cut(macro, span),
+    keep_only(macro, span),
+    loop_span(macro, span, 2),
+    loop_retyping(macro, span, [[retyping], [retyping]]).macro,
+  ] + clips_of(macro).filter(clip => clip.from == span.from).map(clip => remove_clip(macro, clip))
+}
+
+test "the list of any edit, however it's tidied, plays back to the form that the page shows" (
+  recordings: Recordings,
+  a: u8,
+  b: u8,
+) {
+  recorded = played_back(recordings.each_macro())
+  for edited in edits_of(recorded, span_at_events(recorded, a, b)) {
+    for tidied in [Cleaned(edited).tidied(none), clean(edited).tidied(60, aims_clicks: true)] {
+      expect final_form(played_back(tidied)) == final_form(edited)
+    }
+  }
+}
+
+test "whichever one event is cut, the list plays back to the form that the page shows" (
+  recordings: Recordings,
+) {
+  recorded = played_back(recordings.each_macro())
+  for event in recorded.events {
+    edited = cut(recorded, Span { from: event.at, to: event.at + 1 })
+    expect final_form(played_back(edited)) == final_form(edited)
+  }
+}
+
+// The drags turn back, and keys act on what's being dragged, so each move matters.
+test "no edit through a drag or a held key gives a list that plays back otherwise" {
+  part = each(Part.name, Part.storage)
+  recorded = played_back(macro_of_deeds([
+    (:short, :fill_in(false)),
+    (:long, :press(:on(part, 5))),
+    (:short, :move(:on(part, 10))),
+    (:short, :move(:on(part, 40))),
+    (:short, :move(:on(part, 10))),
+    (:short, :down(:named(:left))),
+    (:short, :modifier_down(:meta)),
+    (:short, :repeat(:named(:left))),
+    (:short, :modifier_up(:meta)),
+    (:short, :move(:on(part, 40))),
+    (:short, :lift(:on(part, 40))),
+  ]))
+  edges = recorded.events.map(event => event.at) + [recorded.length]
+  for index, from in edges {
+    for to in edges[index..] {
+      for edited in edits_of(recorded, Span { from, to }) {
+        expect final_form(played_back(edited)) == final_form(edited)
+      }
+    }
+  }
 }

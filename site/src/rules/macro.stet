@@ -33,11 +33,37 @@ pub spec fn is_in_order(events: [Event]) -> Bool {
   }
 }
 
+// Where a drag in a box or on the slider has got to, if these events end with one under way.
+pub spec fn dragged_to(events: [Event]) -> Point? {
+  last = try events.last()
+  match last.action {
+    :button_down(point) => if part_at(point) is some(part) and not part.is_button() { point } else { none }
+    :pointer_move(point) => dragged_to(events[..events.size - 1]).map(_ => point)
+    :button_up(_) => none
+    else => dragged_to(events[..events.size - 1])
+  }
+}
+
+// A real pointer has to move before it can let go somewhere else, and can't move to where it is.
+// The form follows each move of a drag, so a list that did either would play back otherwise.
+pub spec fn drags_can_be_performed(events: [Event]) -> Bool {
+  every i in 0..events.size {
+    if dragged_to(events[..i]) is some(reached) {
+      match events[i].action {
+        :button_up(point) => point == reached
+        :pointer_move(point) => point != reached
+        else => true
+      }
+    }
+  }
+}
+
 pub type Macro { pub readonly events: List<Event>, pub readonly length: Millis }
   // Every press has exactly one release: the two take turns, and nothing is down at the end.
   claim alternates(@events)
   claim every control: Control { depth(@events, control) == 0 }
   claim repeats_while_down(@events)
+  claim drags_can_be_performed(@events)
   claim is_in_order(@events)
   claim every event in @events { event.at < @length }
 
@@ -66,6 +92,7 @@ pub spec fn needs_no_mending(events: [Event], length: Int) -> Bool {
   alternates(events)
     and (every control: Control { depth(events, control) == 0 })
     and repeats_while_down(events)
+    and drags_can_be_performed(events)
     and is_in_order(events)
     and every event in events { event.at < length }
 }
@@ -123,6 +150,7 @@ pub type Builder {
     depth(@events, control) == if @held.has(control) { 1 } else { 0 }
   }
   claim repeats_while_down(@events)
+  claim drags_can_be_performed(@events)
   claim is_in_order(@events)
   claim every event in @events { event.at <= @now }
 

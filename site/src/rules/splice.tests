@@ -1,7 +1,7 @@
 import ./clips { clips_of, hover_positions }
 import ./events { Action, Key, Point }
 import ./form { Form, final_form }
-import ./helpers { Percent, Recordings, clicks_in, macro_of, times_of }
+import ./helpers { Percent, Recordings, clicks_in, macro_of, span_at_events, times_of }
 import ./layout { Part }
 import ./script { Script }
 
@@ -309,13 +309,6 @@ fn expect_model(edited: Macro, model: Model) {
 
   // A release at the very end needs a millisecond of its own.
   expect edited.length == max(model.now, edited.events.last().map(event => event.at + 1) else 0)
-}
-
-// Spans begin and end on events, or just after them, since that's where a slip would show.
-fn span_at_events(macro: Macro, a: u8, b: u8) -> Span {
-  edges = [Millis(0), macro.length] + macro.events.flat_map(event => [event.at, event.at + 1])
-  (from, to) = (edges[Int(a) % edges.size], edges[Int(b) % edges.size])
-  Span { from: min(from, to), to: max(from, to) }
 }
 
 test "an edit has the repeats, moves, releases and times of a plain model" (
