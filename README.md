@@ -93,6 +93,12 @@ The same is proved of the event list, going by the names that it gives the keys
 ([listing.stet](site/src/rules/listing.stet)). Writing that list as JSON text, and its places,
 characters, modifiers and click counts, are only tested.
 
+**The downloaded list, played into the practice form, ends with the form that the page showed for
+it.** It's proved of every macro that a drag in a box or on the slider is released where it has got
+to, and has no move to where it already is ([macro.stet](site/src/rules/macro.stet)). A saved edit
+is mended that way as it opens. The rule as a whole is only tested, by playing the lists of
+generated edits into the recorder, and the sample's into the page.
+
 **An interrupted press isn't a click.** If the recording stops, the window loses the focus, a touch
 is canceled or a release goes unreported while Add account, Admin, More seats or Fewer seats is
 down, that button doesn't act. The press moves the focus and is released just off the button, so it
@@ -113,8 +119,7 @@ examples:
   at the cut. A key or a click whose press is cut goes altogether, but a modifier is pressed at the
   cut, with its pin, and what's left of a drag's moves is made with the button up.
 - A click on one of the form's buttons does what it did, even if its release is cut. It's released
-  at its recorded place and with its recorded modifiers, so one that slid off still does nothing. A
-  drag in a box or on the slider ends where it has got to.
+  at its recorded place and with its recorded modifiers, so one that slid off still does nothing.
 - A pause is put in where two clicks would have joined, and nowhere else. So a double click stays
   one, unless you cut half of it, or loop a range that begins or ends between its presses. The line
   over the timeline warns of that. For a selected clip it looks only at that clip's own press, so

@@ -3,7 +3,10 @@
 import ./events { Action, Control, Event, Millis }
 import ./form { Form, form_after }
 import ./layout { Part, part_at }
-import ./macro { Macro, depth, is_down, is_in_order, needs_no_mending, same_depth }
+import ./macro {
+  Macro, depth, dragged_to, drags_can_be_performed, is_down, is_in_order, needs_no_mending,
+  same_depth,
+}
 import ./meaning { Context, Input, context_after, inputs, is_same_spot, meaning_at }
 import ./promises { are_next_clicks, is_double_click, meaning_has_the_double_click }
 import ./tighten { apart_time }
@@ -122,6 +125,7 @@ pub fn aim(macro: Macro) -> Macro {
   targets = targets_of(macro.events)
   moved = moved_to_targets(macro.events, targets)
   (events, delay) = kept_apart(moved, macro.events)
+  proof drags_stay(events, recorded, targets, events.size)
   proof is_still_a_macro(events, macro, macro.length + delay)
   prove every i in 0..recorded.size {
     is_aimed_input(meaning_at(events, i), meaning_at(recorded, i), target_at(recorded, targets, i))

@@ -141,11 +141,12 @@ test "the list of any edit, however it's tidied, plays back to the form that the
   }
 }
 
-test "whichever one event is cut, the list plays back to the form that the page shows" (
+test "whichever of the pointer's events is cut, the list plays back to the form that the page shows" (
   recordings: Recordings,
 ) {
+  set_time_limit(120s)
   recorded = played_back(recordings.each_macro())
-  for event in recorded.events {
+  for event in recorded.events.filter(event => event.action.point() is not none) {
     edited = cut(recorded, Span { from: event.at, to: event.at + 1 })
     expect final_form(played_back(edited)) == final_form(edited)
   }

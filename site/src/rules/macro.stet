@@ -37,7 +37,11 @@ pub spec fn is_in_order(events: [Event]) -> Bool {
 pub spec fn dragged_to(events: [Event]) -> Point? {
   last = try events.last()
   match last.action {
-    :button_down(point) => if part_at(point) is some(part) and not part.is_button() { point } else { none }
+    :button_down(point) => if part_at(point) is some(part) and not part.is_button() {
+      point
+    } else {
+      none
+    }
     :pointer_move(point) => dragged_to(events[..events.size - 1]).map(_ => point)
     :button_up(_) => none
     else => dragged_to(events[..events.size - 1])
@@ -114,7 +118,15 @@ pub fn Macro.retimed(self, take events: List<Event>) -> Macro {
     same_depth(events[..count], @events[..count], control)
   }
 
+  proof same_drags(events, @events)
   Macro { events, length: end_of(events) }
+}
+
+pub proof fn same_drags(a: [Event], b: [Event]) {
+  require has_same_actions(a, b), drags_can_be_performed(b)
+  claim dragged_to(a) == dragged_to(b) and drags_can_be_performed(a)
+
+  if a.size > 0 { same_drags(a[..a.size - 1], b[..b.size - 1]) }
 }
 
 pub proof fn same_depth(a: [Event], b: [Event], control: Control) {
@@ -144,7 +156,10 @@ pub type Builder {
   // What's down, in the order that it was pressed.
   pub readonly held: List<Control> = [],
   pointer: Point = Point { x: 0, y: 0 },
+  // The button went down in a box or on the slider, and is still down.
+  is_dragging: Bool = false,
 }
+  claim dragged_to(@events) == if @is_dragging { some(@pointer) } else { none }
   claim alternates(@events)
   claim every control: Control {
     depth(@events, control) == if @held.has(control) { 1 } else { 0 }
@@ -160,31 +175,42 @@ pub fn Builder.wait(edit self, pause: Millis) { @now += pause }
 
 pub fn Builder.wait_until(edit self, time: Millis) { @now = max(@now, time) }
 
-// A press is only possible while its control is up, and a repeat or a release while it's down.
+// A press is only possible while its control is up, and a repeat or a release while it's down. A
+// drag's move has to go somewhere.
 fn Builder.allows(self, action: Action) -> Bool {
   match action {
     :key_down(key) => not @held.has(:key(key))
     :key_repeat(key) | :key_up(key) => @held.has(:key(key))
     :button_down(_) => not @held.has(:button)
     :button_up(_) => @held.has(:button)
-    :pointer_move(_) => true
+    :pointer_move(point) => not @is_dragging or point != @pointer
   }
+}
+
+// A drag is released where it has got to, even if the moves to its own release are gone.
+fn Builder.placed(self, action: Action) -> Action {
+  if @is_dragging and action is :button_up(_) { :button_up(@pointer) } else { action }
 }
 
 // Adds the action at the present time, unless it's impossible.
 pub fn Builder.add(edit self, action: Action, is_pinned: Bool = false) {
   claim if old @allows(action) {
-    @events == old @events + [Event { at: @now, action, is_pinned }]
+    @events == old @events + [Event { at: @now, action: old @placed(action), is_pinned }]
   } else {
     identical(self, old self)
   }
 
   if not @allows(action) { return }
-  @events.push(Event { at: @now, action, is_pinned })
+  placed = @placed(action)
+  @events.push(Event { at: @now, action: placed, is_pinned })
   if action.pressed() is some(control) { @held.push(control) }
   if action.released() is some(control) { @held.retain(other => other != control) }
-  @pointer = action.point() else @pointer
+  @pointer = placed.point() else @pointer
+  if action is :button_down(point) { @is_dragging = begins_drag(point) }
+  if action is :button_up(_) { @is_dragging = false }
 }
+
+fn begins_drag(point: Point) -> Bool { part_at(point) is some(part) and not part.is_button() }
 
 // Ends a hold that wasn't let go, so the release does nothing to the form.
 pub fn Builder.release(edit self, control: Control) {

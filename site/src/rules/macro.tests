@@ -33,6 +33,16 @@ test "what's still down at the end is released, the latest press first" {
     == [:key_down(shift), :button_down(start), :pointer_move(end), :button_up(end), :key_up(shift)]
 }
 
+// Edits that were saved before this rule can have such releases.
+test "a drag is released where it has got to, and any other press where it says" {
+  (middle, away) = (Point { x: 150, y: 9 }, Point { x: 50, y: 9 })
+  for (y, moves, end) in [(36, 1, middle), (180, 1, middle), (232, 2, away), (5, 2, away)] {
+    (press, move) = (Action.button_down(Point { x: 130, y }), Action.pointer_move(middle))
+    expect mended([press, move, move, :button_up(away)])
+      == [press] + [move].repeat(moves) + [Action.button_up(end)]
+  }
+}
+
 test "time never runs backward" {
   events = [Event { at: 50, action: :key_down(letter) }, Event { at: 20, action: :key_up(letter) }]
   macro = Macro.of(events, 0)

@@ -3,7 +3,7 @@
 import ./clips { Clip, clips_of }
 import ./events { Control, Event, Millis, Modifier }
 import ./layout { part_at }
-import ./macro { Builder, Macro, adds_no_press, depth, is_down, presses_non_modifier }
+import ./macro { Builder, Macro, adds_no_press, depth, is_down, presses_non_modifier, same_drags }
 import ./meaning { Context, Input, Modifiers, context_after, inputs, meaning_at }
 import ./presses {
   Press, between, clicks_at, clicks_among, is_held, joins_no_clicks, plays, press_at, presses_at,
@@ -119,6 +119,7 @@ pub fn set_pinned(macro: Macro, positions: [Size], is_pinned: Bool) -> Macro {
 
   var events = copy macro.events
   for position in positions { events[position].is_pinned = is_pinned }
+  proof same_drags(events, macro.events)
   Macro.of(events, macro.length)
 }
 

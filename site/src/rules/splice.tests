@@ -269,7 +269,13 @@ fn Model.play(edit self, clip: Clip, index: Size, action: Action, clips: [Clip])
     @holding.push(clip)
   }
 
-  if @holding.has(clip) or action is :pointer_move(_) { @write(action) }
+  is_drag = @holding.has(clip) and clip.target() is "Name" | "Email" | "Storage"
+  match action {
+    :button_up(_) if is_drag => @write(:button_up(@pointer))
+    :pointer_move(point) => if not is_drag or point != @pointer { @write(action) }
+    else => if @holding.has(clip) { @write(action) }
+  }
+
   if index == clip.last { @holding.retain(other => other != clip) }
 }
 

@@ -62,7 +62,7 @@ proof fn last_click_in(events: [Event]) {
 
 proof fn is_still_a_macro(events: [Event], macro: Macro, length: Int) {
   require differ_only_in_place(events, macro.events), is_in_order(events)
-  require every event in events { event.at < length }
+  require drags_can_be_performed(events), every event in events { event.at < length }
   claim needs_no_mending(events, length)
 
   prove every control: Control {
@@ -71,6 +71,24 @@ proof fn is_still_a_macro(events: [Event], macro: Macro, length: Int) {
     }
   } by {
     same_depth(events[..count], macro.events[..count], control)
+  }
+}
+
+// Only clicks on buttons move, so each drag in a box or on the slider is as it was.
+proof fn drags_stay(aimed: [Event], events: [Event], targets: [Part?], count: Size) {
+  require count <= aimed.size == events.size, are_clicked(targets, events)
+  require drags_can_be_performed(events)
+  require every i in 0..events.size {
+    aimed[i].action == aimed_at(events[i].action, target_at(events, targets, i))
+  }
+
+  claim drags_can_be_performed(aimed[..count])
+  claim dragged_to(aimed[..count]) == dragged_to(events[..count])
+  claim target_before(events, targets, count) is none or dragged_to(events[..count]) is none
+
+  if count > 0 {
+    drags_stay(aimed, events, targets, count - 1)
+    is_on_its_target(events, targets, count - 1)
   }
 }
 

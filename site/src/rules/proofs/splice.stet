@@ -61,6 +61,7 @@ proof fn same_press(
   require 0 <= position < source.size, is_in_step(before, source, position, skipped)
   require after.size == before.size + 1, after[..before.size] == before
   require after[before.size].action == source[position].action
+    or (after[before.size].action, source[position].action) is (:button_up(_), :button_up(_))
   require after[before.size].is_pinned == source[position].is_pinned
   require skipped?.first != position
   claim presses_in(after) == presses_in(before) + press_at(source, position, skipped)
