@@ -229,6 +229,8 @@ and its clipboard.
 - The page keeps one recording. A new one replaces the last, and after a reload Undo can't bring
   that back.
 - A held key's repeats are events of their own, so tightening a hold never changes what it types.
+- Letting go of Meta releases every other key, since a Mac doesn't report those releases. One that
+  goes on repeating is pressed again.
 - Cutting Shift changes the case of the letters a to z. Any other key types what it typed when it
   was recorded, since keyboard layouts differ.
 - A macro can have 3,000 events and last ten minutes. Near that limit, tidying can take a few

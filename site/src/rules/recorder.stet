@@ -15,7 +15,7 @@ pub data PointerReport { at: Millis, point: Point, modifiers: Modifiers = Modifi
 
 pub type Recorder {
   builder: Builder = Builder(),
-  // The keys that are down, by code, since a key's name changes if Shift is released before it.
+  // The keys that may be down, by code, since a key's name changes if Shift is released before it.
   keys: Map<Text, Key> = Map(),
   last_pointer: PointerReport? = none,
 }
@@ -34,7 +34,11 @@ pub fn Recorder.key_down(edit self, report: KeyReport, is_repeat: Bool = false) 
   @catch_up(report.at, report.modifiers)
   key = key_of(report) else return false
   if is_repeat {
-    if @keys.get(report.code) is some(held) { @builder.add(:key_repeat(held)) }
+    // A key that was taken to be released with Meta shows by this that it's still down.
+    if @keys.get(report.code) is some(held) {
+      @builder.add(if @builder.held.has(:key(held)) { :key_repeat(held) } else { :key_down(held) })
+    }
+
     return true
   }
 
@@ -107,7 +111,6 @@ fn Recorder.catch_up(edit self, at: Millis, modifiers: Modifiers) {
   // A Mac reports no releases of other keys while Meta is down.
   if @builder.held.has(:key(:modifier(:meta))) and not modifiers.meta {
     for _, key in @keys { @builder.add(:key_up(key)) }
-    @keys.clear()
   }
 
   @builder.hold_just(modifiers)

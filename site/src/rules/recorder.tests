@@ -160,12 +160,10 @@ type Heard = down(Cap) | repeat | up(Cap) | press | move(u8) | lift | blur
 test "whatever a browser reports, each stroke and click is recorded with its own modifiers" (
   reports: List<(Heard, Modifiers)>,
 ) {
-  var recorder = Recorder(), repeating: Cap? = none, had_meta = false
+  var recorder = Recorder(), repeating: Cap? = none
   var expected = List<(Text, Modifiers)>()
   for index, (heard, modifiers) in reports {
-    // Letting go of Meta ends every hold, since a Mac wouldn't report their releases.
-    if heard == :blur or (had_meta and not modifiers.meta) { repeating = none }
-    had_meta = modifiers.meta and heard != :blur
+    if heard == :blur { repeating = none }
     at = 30 * index
     pointer = PointerReport { at, point: Part.name.middle(), modifiers }
     match heard {
