@@ -1,5 +1,5 @@
-import test_tabs { BrowserTab, css, open_blank_tab, open_tab, wait }
-import ../pages { aim, has_focus, keys_in, name_in, selection_in, text_in }
+import test_tabs { BrowserTab, css, open_blank_tab, open_tab, role, wait }
+import ../pages { aim, has_focus, keys_in, name_in, selection_in, status_of, text_in }
 import ../rules/layout { Part }
 
 with test_tabs
@@ -177,10 +177,39 @@ test "the form can't be changed unless it's recording" {
   expect tab.name_of(css("#form")) == before and tab.is_disabled("Undo")
 }
 
-test "a recording that's left running stops by itself" {
+// She records Tab and "k", and leaves it running.
+fn stopped_by_itself() -> BrowserTab {
   tab = start_recording()
   tab.set_frame_rate(1)
   press_all(tab, "tab k")
   wait(10m)
+  tab
+}
+
+test "a recording that's left running stops by itself" {
+  tab = stopped_by_itself()
   expect tab.is_visible("Record your own") and keys_in(tab, "tidied") == "⇥k"
+}
+
+fn says_how_to_go_on(tab: BrowserTab) -> Bool {
+  tab.texts(role(:alert)).any(text => text.contains("recording stopped") and text.contains("Esc"))
+}
+
+test "the rest of her typing does nothing to a recording that stopped by itself" {
+  set_time_limit(120s)
+  tab = stopped_by_itself()
+  press_all(tab, "b o backspace")
+  expect keys_in(tab, "edit") == "⇥k"
+  press_all(tab, "c a r t e r tab enter space")
+  click_at(tab, Part.name.middle())
+  press_all(tab, "r")
+  wait(10s)
+  expect keys_in(tab, "edit") == "⇥k" and status_of(tab).starts_with("Click a clip")
+  expect tab.is_visible("Play") and tab.is_visible("Record your own") and says_how_to_go_on(tab)
+  tab.press("escape")
+  expect not says_how_to_go_on(tab)
+  tab.press("r")
+  expect tab.is_visible("Stop recording")
+  tab.reload()
+  expect keys_in(tab, "edit") == "⇥k"
 }
