@@ -1,6 +1,8 @@
 import test_tabs { BrowserTab, css, open_blank_tab, open_tab, role, wait }
 import ../pages { aim, has_focus, keys_in, name_in, selection_in, status_of, text_in }
+import ../rules/events { NamedKey }
 import ../rules/layout { Part }
+import ./commands
 
 with test_tabs
 
@@ -212,4 +214,41 @@ test "the rest of her typing does nothing to a recording that stopped by itself"
   expect tab.is_visible("Stop recording")
   tab.reload()
   expect keys_in(tab, "edit") == "⇥k"
+}
+
+// Each of these strokes is ten events.
+fn filled_with_keys() -> BrowserTab {
+  tab = start_recording()
+  tab.set_frame_rate(1)
+  while tab.is_visible("Stop recording") { tab.press("ctrl+alt+shift+meta+q") }
+  tab
+}
+
+// What the page shows and has saved, where it's scrolled to, and what has the focus.
+fn state_of(tab: BrowserTab) -> (Text, Text?, F64, List<Text>) {
+  (
+    tab.screen(),
+    tab.stored(:local, "macro"),
+    tab.bounding_box(css("h1")).y,
+    tab.texts(css(":focus")),
+  )
+}
+
+test "however a recording stops by itself, no key does anything in the page, wherever the focus is" {
+  set_time_limit(240s)
+  tab = each(stopped_by_itself(), filled_with_keys())
+  keys = commands.commands.map(command => command.keys.replace("mod", "ctrl"))
+    + NamedKey.all.map(key => "{key.name}")
+    + ["shift+tab", "pagedown", "ctrl+end", "ctrl+enter"].map(key => "{key}")
+  for target in [css("#timeline"), css("#form"), "Record your own", "Playhead", "Table"] {
+    tab.focus(target)
+    wait(10s)
+    before = state_of(tab)
+    for key in keys.filter(key => key != "escape") {
+      tab.press(key)
+      expect (key, state_of(tab)) == (key, before)
+    }
+  }
+
+  expect says_how_to_go_on(tab)
 }
