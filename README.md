@@ -28,6 +28,11 @@ sample is open. The undo history and the settings last until a reload. A recordi
 once it stops, so the browser asks before you leave one that's under way. If a save fails, a
 warning says so until one succeeds, and Download still works.
 
+A recording stops by itself at its limit, when you may still be typing. The page then says so, and
+keys do nothing in it until you press Esc, or click or tap outside the practice form. That Esc does
+nothing else, and that click does what it usually does. Scrolling or a right click doesn't count,
+and the browser's own keys, such as reload, still work.
+
 ## Looping with values
 
 **Loop with values** plays the selection once for each row of a list. On the sample, select 0 s to
@@ -98,6 +103,9 @@ it.** It's proved of every macro that a drag in a box or on the slider is releas
 to, and has no move to where it already is ([macro.stet](site/src/rules/macro.stet)). A saved edit
 is mended that way as it opens. The rule as a whole is only tested, by playing the lists of
 generated edits into the recorder, and the sample's into the page.
+
+**No key changes a recording that stopped by itself, until you choose to go on.** This is only
+tested, with every shortcut and named key.
 
 **An interrupted press isn't a click.** If the recording stops, the window loses the focus, a touch
 is canceled or a release goes unreported while Add account, Admin, More seats or Fewer seats is

@@ -2,10 +2,11 @@ import widgets/toasts
 import widgets/tooltips
 import ./state/commands
 import ./state/editor
+import ./state/key_lock
 import ./state/project
 import ./state/recording
 import ./views/comparison { Comparison }
-import ./views/header { Header, UnsavedWarning }
+import ./views/header { Header, StoppedNotice, UnsavedWarning }
 import ./views/help { Help }
 import ./views/output { Output }
 import ./views/stage { Stage }
@@ -16,6 +17,7 @@ import ./views/values { ValuesDialog }
 view Page() {
   <div class="app dark" on.keydown={commands.key_down(event)} on.keyup={recording.key_up(event)}>
     <Header/>
+    if key_lock.is_locked { <StoppedNotice/> }
     if project.is_unsaved { <UnsavedWarning/> }
     <main>
       <Stage/>

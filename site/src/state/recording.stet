@@ -9,6 +9,7 @@ import ../rules/meaning { Modifiers }
 import ../rules/recorder { KeyReport, PointerReport, Recorder }
 import ../rules/scene { scene_after }
 import ./editor
+import ./key_lock
 import ./player
 
 pub var is_on = false
@@ -82,7 +83,7 @@ task release_on_leaving {
 
 fn stop_if_full(stamp: F64) {
   if not @recorder.is_full(time_of(stamp)) { return }
-  toasts.show("The recording stopped, as it’s as long as one can be.", kind: :warning)
+  key_lock.lock()
   stop(stamp)
 }
 

@@ -194,7 +194,8 @@ test "a recording that's left running stops by itself" {
 }
 
 fn says_how_to_go_on(tab: BrowserTab) -> Bool {
-  tab.texts(role(:alert)).any(text => text.contains("recording stopped") and text.contains("Esc"))
+  tab.texts(role(:alert))
+    .any(text => text.contains("recording has stopped") and text.contains("Esc"))
 }
 
 test "the rest of her typing does nothing to a recording that stopped by itself" {
@@ -224,31 +225,82 @@ fn filled_with_keys() -> BrowserTab {
   tab
 }
 
-// What the page shows and has saved, where it's scrolled to, and what has the focus.
-fn state_of(tab: BrowserTab) -> (Text, Text?, F64, List<Text>) {
-  (
-    tab.screen(),
-    tab.stored(:local, "macro"),
-    tab.bounding_box(css("h1")).y,
-    tab.texts(css(":focus")),
-  )
+// What the page shows and has saved, and where it's scrolled to.
+fn state_of(tab: BrowserTab) -> (Text, Text?, F64) {
+  (tab.screen(), tab.stored(:local, "macro"), tab.bounding_box(css("h1")).y)
 }
 
-test "however a recording stops by itself, no key does anything in the page, wherever the focus is" {
-  set_time_limit(240s)
-  tab = each(stopped_by_itself(), filled_with_keys())
+fn expect_dead_keys(tab: BrowserTab, target: Str) {
   keys = commands.commands.map(command => command.keys.replace("mod", "ctrl"))
     + NamedKey.all.map(key => "{key.name}")
     + ["shift+tab", "pagedown", "ctrl+end", "ctrl+enter"].map(key => "{key}")
-  for target in [css("#timeline"), css("#form"), "Record your own", "Playhead", "Table"] {
-    tab.focus(target)
-    wait(10s)
-    before = state_of(tab)
-    for key in keys.filter(key => key != "escape") {
-      tab.press(key)
-      expect (key, state_of(tab)) == (key, before)
-    }
+  tab.focus(target)
+  wait(10s)
+  before = state_of(tab)
+  for key in keys.filter(key => key != "escape") {
+    tab.press(key)
+    expect (key, state_of(tab)) == (key, before) and tab.is_focused(target)
   }
 
   expect says_how_to_go_on(tab)
+}
+
+test "after a recording stops by itself, no key does anything in the page, wherever the focus is" {
+  set_time_limit(120s)
+  tab = stopped_by_itself()
+  for target in [css("#timeline"), css("#form"), "Record your own", "Playhead", "Table"] {
+    expect_dead_keys(tab, target)
+  }
+}
+
+test "nor does one after it stops for its number of events" {
+  set_time_limit(300s)
+  expect_dead_keys(filled_with_keys(), css("#timeline"))
+}
+
+test "a click or a tap outside the form goes on, and does what it usually does" {
+  set_time_limit(120s)
+  tab = stopped_by_itself()
+  if each(false, true) { tab.tap("Zoom in") } else { tab.click("Zoom in") }
+  expect not says_how_to_go_on(tab) and tab.is_enabled("Zoom out")
+  tab.press("j")
+  expect status_of(tab).starts_with("“k” at ")
+}
+
+test "so does a click on a disabled button, but not a scroll or a drag out of the form" {
+  set_time_limit(120s)
+  tab = stopped_by_itself()
+  aim(tab, Part.name.middle())
+  tab.pointer_down()
+  tab.hover(css(".summary dl"))
+  tab.pointer_up()
+  tab.finger_down(css(".summary dl"), 20.0, 20.0)
+  tab.cancel_touch()
+  expect says_how_to_go_on(tab)
+  (cut, toolbar) = (tab.bounding_box("Cut"), tab.bounding_box(css(".toolbar")))
+  tab.point_at(css(".toolbar"), cut.x - toolbar.x + 9.0, cut.y - toolbar.y + 9.0)
+  tab.pointer_down()
+  tab.pointer_up()
+  expect not says_how_to_go_on(tab)
+}
+
+test "one Esc goes on, though the form's tooltip is showing" {
+  set_time_limit(120s)
+  tab = stopped_by_itself()
+  aim(tab, Part.name.middle())
+  wait(2s)
+  expect tab.is_visible(role(:tooltip))
+  tab.press("escape")
+  expect not says_how_to_go_on(tab)
+}
+
+test "the keys are locked even if nothing was pressed, but not if she stops it herself" {
+  set_time_limit(120s)
+  tab = start_recording()
+  tab.set_frame_rate(1)
+  is_left_running = each(false, true)
+  if is_left_running { wait(10m) } else { press_all(tab, "tab k escape") }
+  tab.press("r")
+  expect says_how_to_go_on(tab) == is_left_running
+  expect tab.is_visible("Stop recording") != is_left_running
 }

@@ -12,3 +12,18 @@ hgroup p { margin: 0; color: var(--muted-foreground); }
 
 /* It stays in sight, since she may have scrolled down to edit. */
 .unsaved { position: sticky; top: 0.5rem; z-index: 5; max-width: none; margin: 0 0 0.75rem; }
+
+/* It takes no room, so the page doesn't shift under her pointer as it comes or goes. It
+   covers the title, and leaves the buttons clear. */
+.stopped {
+  position: fixed;
+  top: 0.5rem;
+  z-index: 6;
+  max-width: calc(100% - 24rem);
+  margin: 0;
+  padding-block: 0.55rem;
+}
+
+@media (max-width: 640px) {
+  .stopped { max-width: calc(100% - 2rem); padding-block: 0.35rem; }
+}

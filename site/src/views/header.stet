@@ -45,3 +45,10 @@ pub view UnsavedWarning() {
     "Your latest change isn’t saved. The browser’s storage may be full. Download still works."
   </p>
 }
+
+pub view StoppedNotice() {
+  <p class="stopped alert warning" role="alert">
+    <Icon name={icons.triangle_alert}/>
+    "The recording has stopped, as it’s as long as one can be. Keys do nothing until you press Esc, or click or tap outside the practice form."
+  </p>
+}
