@@ -89,4 +89,89 @@ await page.test("the right button neither finishes a lost click nor spoils a rea
   assert.equal((await accounts()).length, 1);
 });
 
+// Every run of three things that can follow a press. "left" and "right" change that button's state.
+const steps = ["left", "right", "lose", "move"];
+const runs = steps.flatMap((a) => steps.flatMap((b) => steps.map((c) => [a, b, c])));
+
+// Presses at place 0, and goes on to places 1, 2 and so on. A plain model says whether a press is
+// still under way, at which place one last was, and how many ended in a click.
+async function perform(run, moveTo) {
+  const model = { isHeld: true, reached: 0, clicks: 0 };
+  let at = 0;
+  await moveTo(at);
+  await press(left);
+  for (const step of run) {
+    if (step === "lose") {
+      loseRelease();
+      continue;
+    }
+
+    if (step === "move") {
+      await moveTo(++at);
+    } else {
+      const button = step === "left" ? left : right;
+      await (buttons & button ? release(button) : press(button));
+    }
+
+    if (step === "left" && buttons === 0 && model.isHeld) model.clicks++;
+    if (step === "left" && buttons === left) model.isHeld = true;
+    if (!(buttons & left)) model.isHeld = false;
+    if (model.isHeld) model.reached = at;
+  }
+
+  return model;
+}
+
+async function letGo() {
+  for (const button of [right, left]) if (buttons & button) await release(button);
+}
+
+await page.test("whatever the buttons do, a press in the form only lasts while the left is down", async () => {
+  for (const run of runs) {
+    await record();
+    const { isHeld, clicks } = await perform(run, (at) => move(335 + at, 232));
+    const found = [(await page.texts(".held kbd")).length, (await accounts()).length];
+    assert.deepEqual([run, found], [run, [Number(isHeld), clicks]]);
+    await letGo();
+
+    const { reached } = await perform(run, (at) => move(150 + 20 * at, 180));
+    assert.deepEqual([run, await page.texts(".gigabytes")], [run, [`${20 + 10 * reached} GB`]]);
+    await letGo();
+  }
+});
+
+await page.test("a press also ends if the pointer is next seen outside the form", async () => {
+  await record();
+  await move(...addAccount);
+  await press(left);
+  loseRelease();
+  await moveIn(".tips", 0.5, 0.5);
+  assert.deepEqual(await page.texts(".held kbd"), []);
+});
+
+await page.test("a press on the timeline only lasts while the left button is down", async () => {
+  await type(["Escape"]);
+  await moveIn(".masthead .ghost:not(.icon)", 0.5, 0.5);
+  await click(left);
+  for (const strip of [".edit-strip .ruler", ".edit-strip .lane-modifiers"]) {
+    for (const run of runs) {
+      const { reached } = await perform(run, (at) => moveIn(strip, (6 + at) / 14.8, 0.5));
+      const [clock] = await page.texts(".clock");
+      assert.deepEqual([strip, run, Math.round(parseFloat(clock))], [strip, run, 6 + reached]);
+      await letGo();
+    }
+
+    // Nor does it go on when another press comes its way.
+    await perform([], () => moveIn(strip, 6 / 14.8, 0.5));
+    await moveIn(".legend", 6 / 14.8, 0.5);
+    const before = await page.texts(".clock");
+    loseRelease();
+    await moveIn(".legend", 0.5, 0.5);
+    await press(left);
+    await moveIn(strip, 0.9, 0.5);
+    assert.deepEqual([strip, await page.texts(".clock")], [strip, before]);
+    await letGo();
+  }
+});
+
 await page.close();
