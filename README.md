@@ -107,11 +107,13 @@ generated edits into the recorder, and the sample's into the page.
 **No key changes a recording that stopped by itself, until you choose to go on.** This is only
 tested, with every shortcut and named key.
 
-**An interrupted press isn't a click.** If the recording stops, the window loses the focus, a touch
-is canceled or a release goes unreported while Add account, Admin, More seats or Fewer seats is
-down, that button doesn't act. The press moves the focus and is released just off the button, so it
-shows as a drag. An interrupted drag in a box or on the slider stays where it had got to. This is
-only tested.
+**A press never acts or drags once its button is known to be up.** A press is interrupted if the
+recording stops, the window loses the focus, a touch is canceled, or the pointer is seen with the
+left button up. That last covers a release that goes unreported, and one that's made while the right
+button is down. Add account, Admin, More seats or Fewer seats then doesn't act. The press moves the
+focus and is released just off the button, so it shows as a drag. An interrupted drag in a box, on
+the slider or on the timeline stays where it had got to. This is only tested, in part by a script
+that gives Chromium the mouse's raw input ([mouse.mjs](test/mouse.mjs)).
 
 **An edit keeps the presses that it should, and makes no new double click.** It's proved that a cut
 leaves just the presses outside the range, that "Keep only this" leaves just those inside it, and

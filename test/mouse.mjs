@@ -14,8 +14,11 @@ const mouse = (type, button) =>
   page.send("Input.dispatchMouseEvent", { type, button, buttons, clickCount: 1, ...place });
 const nameOf = (button) => (button & left ? "left" : button & right ? "right" : "none");
 
+// Nothing here moves, and measuring it takes a frame.
+const boxes = {};
+
 async function moveIn(selector, across, down) {
-  const box = await page.boxOf(selector);
+  const box = (boxes[selector] ??= await page.boxOf(selector));
   place = { x: box.x + box.width * across, y: box.y + box.height * down };
   await mouse("mouseMoved", nameOf(buttons));
 }
@@ -159,6 +162,9 @@ await page.test("a press on the timeline only lasts while the left button is dow
       const [clock] = await page.texts(".clock");
       assert.deepEqual([strip, run, Math.round(parseFloat(clock))], [strip, run, 6 + reached]);
       await letGo();
+
+      // The next press would grab the edge of a range that was left selected.
+      await type(["Escape"]);
     }
 
     // Nor does it go on when another press comes its way.

@@ -15,7 +15,12 @@ import ./views/timeline { LiveTimeline, Timeline }
 import ./views/values { ValuesDialog }
 
 view Page() {
-  <div class="app dark" on.keydown={commands.key_down(event)} on.keyup={recording.key_up(event)}>
+  <div
+    class="app dark"
+    on.keydown={commands.key_down(event)}
+    on.keyup={recording.key_up(event)}
+    on.pointermove={recording.check_press(event)}
+  >
     <Header/>
     if key_lock.is_locked { <StoppedNotice/> }
     if project.is_unsaved { <UnsavedWarning/> }

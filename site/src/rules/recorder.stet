@@ -81,6 +81,12 @@ pub fn Recorder.button_up(edit self, report: PointerReport) {
   @builder.add(:button_up(report.point))
 }
 
+// For when the button turns out to be up, with no release of its own.
+pub fn Recorder.interrupt_press(edit self, at: Millis) {
+  @builder.wait_until(at)
+  @builder.release(:button)
+}
+
 // For when the page loses the focus, and so won't hear of the releases.
 pub fn Recorder.release_all(edit self, at: Millis) {
   @builder.wait_until(at)

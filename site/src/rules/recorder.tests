@@ -105,7 +105,7 @@ test "a full recording is still within the limit" {
 }
 
 // A second press, with no release before it, shows that the release went unreported.
-type Interruption = stop | leave | press_again
+type Interruption = stop | leave | press_again | seen_up
 
 test "an interruption lets go of the form, and changes nothing else in it" (
   percent: Percent,
@@ -132,6 +132,11 @@ test "an interruption lets go of the form, and changes nothing else in it" (
   match each(Interruption.all) {
     :stop => {}
     :leave => recorder.release_all(2000)
+    :seen_up => {
+      recorder.interrupt_press(2000)
+      recorder.pointer_move(PointerReport { at: 2100, point: Part.email.middle() })
+      recorder.button_up(PointerReport { at: 2200, point: start })
+    }
     :press_again => {
       background = Place.background.point()
       recorder.button_down(PointerReport { at: 2000, point: background })

@@ -10,6 +10,7 @@ import ../rules/recorder { KeyReport, PointerReport, Recorder }
 import ../rules/scene { scene_after }
 import ./editor
 import ./key_lock
+import ./mouse { is_left_down }
 import ./player
 
 pub var is_on = false
@@ -100,7 +101,15 @@ pub fn key_up(event: KeyEvent) {
   stop_if_full(event.time_stamp)
 }
 
+// Interrupts the press if its pointer is seen with the left button up, in the form or outside it.
+pub fn check_press(event: PointerEvent) {
+  if not @is_on or @pointer_id != event.id or is_left_down(event) { return }
+  @pointer_id = none
+  @recorder.interrupt_press(time_of(event.time_stamp))
+}
+
 pub fn pointer_down(event: PointerEvent) {
+  check_press(event)
   if not @is_on or event.button != 0 or is_another_pointer(event) { return }
   @pointer_id = event.id
   @recorder.button_down(pointer_report(event))
@@ -108,12 +117,14 @@ pub fn pointer_down(event: PointerEvent) {
 }
 
 pub fn pointer_move(event: PointerEvent) {
+  check_press(event)
   if not @is_on or is_another_pointer(event) { return }
   @recorder.pointer_move(pointer_report(event))
   stop_if_full(event.time_stamp)
 }
 
 pub fn pointer_up(event: PointerEvent) {
+  if event.button != 0 { return check_press(event) }
   if not @is_on or @pointer_id != event.id { return }
   @pointer_id = none
   @recorder.button_up(pointer_report(event))

@@ -3,6 +3,7 @@ import ../rules/clips { Clip, clips_of, hovers_of }
 import ../rules/events { Millis }
 import ../rules/report { removals }
 import ../state/editor
+import ../state/mouse { is_left_down }
 import ../state/player
 import ../state/project
 import ./scale { Scale }
@@ -43,6 +44,7 @@ pub view SelectableLanes(scale: Scale) {
   }
 
   fn move(event: PointerEvent) {
+    if not is_left_down(event) { @drag = none }
     begun = copy @drag else return
     if not begun.has_moved and (event.client_x - begun.start_x).abs() < drag_threshold { return }
     @drag = Drag { ..begun, has_moved: true }
@@ -56,6 +58,7 @@ pub view SelectableLanes(scale: Scale) {
     on.pointermove={move(event)}
     on.pointerup={@drag = none}
     on.pointercancel={@drag = none}
+    on.lostpointercapture={@drag = none}
   >
     <Lanes
       clips={clips_of(project.edited)}

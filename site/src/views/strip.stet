@@ -2,6 +2,7 @@
 import ../rules/clips { Clip }
 import ../rules/events { Millis }
 import ../rules/lanes { Lane, Placed, place, tick_label, ticks }
+import ../state/mouse { is_left_down }
 import ../state/zoom
 import ./scale { Scale }
 
@@ -15,9 +16,13 @@ pub view Scrubber(scale: Scale, on.scrub: Int, children: view(), ...div) {
       @is_down = true
       on.scrub(scale.time_at(event))
     }
-    on.pointermove={if @is_down { on.scrub(scale.time_at(event)) }}
+    on.pointermove={
+      if not is_left_down(event) { @is_down = false }
+      if @is_down { on.scrub(scale.time_at(event)) }
+    }
     on.pointerup={@is_down = false}
     on.pointercancel={@is_down = false}
+    on.lostpointercapture={@is_down = false}
     ...
   >
     children()

@@ -48,6 +48,16 @@ test "a drag selects a range in either direction, and its edges can be moved" {
   expect keys_in(tab, "edit") == "Ada␣Kign⌫⌫ng⇥qa@exzBea↵"
 }
 
+test "a finger selects a range too" {
+  tab = open_tab("/")
+  lanes = css(".edit-strip .lanes")
+  second = tab.bounding_box(lanes).width / 14.8
+  tab.finger_down(lanes, 5.8 * second, 30.0)
+  tab.finger_move(lanes, 3.8 * second, 30.0)
+  tab.finger_up()
+  expect text_in(tab, ".edit-strip .tone-key.selected") == "⇥|q|a|@|e|x|.|d|e|v"
+}
+
 test "a click on an empty part of a lane clears the selection" {
   tab = open_tab("/")
   select_range(tab, 1000, 2000)
