@@ -109,6 +109,29 @@ test "the page says when a selection parts a double click" {
   expect name_in(tab) == "ab cxd"
 }
 
+test "so does a range between its two presses, if it has a press to loop" {
+  var script = Script()
+  script.click(Part.name.middle())
+  script.write("ab cd")
+  script.wait(1100)
+  word = Point { x: 115, y: 36 }
+  script.click(word)
+  script.tap(:modifier(:shift))
+  script.wait(40)
+  script.click(word)
+  script.write("x")
+
+  // The presses are at 2.00 s and 2.34 s, and Shift is down from 2.15 s to 2.25 s.
+  tab = open_with(script.macro())
+  select_range(tab, 2120, 2300)
+  expect status_of(tab)
+    == "2.12 s to 2.30 s, with 1 press. The selection parts the double click on Name."
+  select_range(tab, 1950, 2470)
+  expect status_of(tab) == "1.95 s to 2.47 s, with 3 presses."
+  select_range(tab, 2270, 2320)
+  expect status_of(tab) == "2.27 s to 2.32 s, with 0 presses."
+}
+
 test "a modifier whose press is cut still applies" {
   tab = open_tab("/")
   select_range(tab, 1000, 1150)
