@@ -1,4 +1,4 @@
-import ./helpers { Recordings, clicks_in }
+import ./helpers { Move, Pause, Recordings, clicks_in, macro_of, span_at_events }
 import ./layout { Part, part_at }
 import ./script { Script }
 import ./splice { keep_only, loop_span }
@@ -26,15 +26,21 @@ fn parting_warning(selection: Selection, macro: Macro) -> Text {
   selection.warnings(macro).filter(warning => warning.contains(" parts ")).join("")
 }
 
-// The targets of the presses that join the press before, where just one of the two is selected.
-fn parted_targets(macro: Macro, is_selected: fn(Clip) -> Bool) -> List<Text> {
+// The targets of the presses that join the press before, where just one of the two is selected, or
+// where `range` lies between them and has a press in it.
+fn parted_targets(macro: Macro, is_selected: fn(Clip) -> Bool, range: Span? = none) -> List<Text> {
   clicks = clips_of(macro).filter(clip => clip.control == :button)
   var targets = List<Text>()
   for index in 1..clicks.size {
     (first, second) = (clicks[index - 1], clicks[index])
     (some(a), some(b)) = (first.point(), second.point()) else panic("a click has a place")
     is_near = (Int(a.x) - b.x).abs() <= 4 and (Int(a.y) - b.y).abs() <= 4
-    if is_near and second.from - first.from <= 500 and is_selected(first) != is_selected(second) {
+    is_between = range is some(span)
+      and first.from < span.from
+      and span.to <= second.from
+      and clips_of(macro).any(clip => is_selected(clip))
+    is_parted = is_between or is_selected(first) != is_selected(second)
+    if is_near and second.from - first.from <= 500 and is_parted {
       targets.push(part_at(b)?.label else "the background")
     }
   }
@@ -60,12 +66,34 @@ test "a selection has a warning just if it parts a double click, and otherwise n
 
   span = Span { from: min(one.from, another.to), to: max(one.from, another.to) }
   warning = parting_warning(:range(span), macro)
-  expect_warning(warning, parted_targets(macro, clip => span.has(clip.from)))
+  expect_warning(warning, parted_targets(macro, clip => span.has(clip.from), range: span))
   if warning.is_empty() {
     (kept, left) = (clicks_in(keep_only(macro, span)), clicks_in(cut(macro, span)))
     expect (kept + left).sorted_by(clicks => Int(clicks))
       == clicks_in(macro).sorted_by(clicks => Int(clicks))
   }
+}
+
+// Whatever else she does comes between quick clicks on one spot.
+test "a range with no warning can be looped, and each click stays as single or double as it was" (
+  moves: List<(Pause, Move)>,
+  a: u8,
+  b: u8,
+) {
+  macro = macro_of(moves.flat_map(move => [(Pause.short, Move.click(:name)), move]))
+  clips = clips_of(macro)
+  if clips.is_empty() { return }
+  one = clips[Int(a) % clips.size]
+  span = each(span_at_events(macro, a, b), Span { from: one.from, to: one.to + 1 })
+  selection = Selection.range(span)
+  if selection.clips(macro).is_empty() or parting_warning(selection, macro) != "" { return }
+
+  presses = clips.filter(clip => clip.control == :button)
+  played = presses.filter(clip => clip.from < span.from)
+    + presses.filter(clip => span.has(clip.from)).repeat(25)
+    + presses.filter(clip => clip.from >= span.to)
+  looped = clips_of(loop_span(macro, span, 25)).filter(clip => clip.control == :button)
+  expect looped.map(clip => clip.input) == played.map(clip => clip.input)
 }
 
 test "the warning names each click that's parted, once" {
