@@ -16,7 +16,7 @@ experimental.
    form's text, selection and focus at any moment.
 3. Click a clip or drag across a range. Then **Cut** it, **Keep only this**, or **Loop** it. The
    line over the timeline says what a cut would do to any hold that it crosses, and whether the
-   selection has only some of the presses of a double or triple click.
+   selection parts a double or triple click.
 4. The **Tidied** strip follows by itself, without the idle time or the actions that left no trace.
    **Keep** or **Pin** keeps an action that matters outside the form, such as Ctrl+S, and the form
    as it was at that press. **Aim clicks at the middle** moves clicks away from the buttons' edges.
@@ -132,8 +132,9 @@ examples:
   at its recorded place and with its recorded modifiers, so one that slid off still does nothing.
 - A pause is put in where two clicks would have joined, and nowhere else. So a double click stays
   one, unless you cut half of it, or loop a range that begins or ends between its presses. The line
-  over the timeline warns of that. For a selected clip it looks only at that clip's own press, so
-  it doesn't warn of a Shift clip that covers half of a double click.
+  over the timeline warns of that: of a range that has only some of its presses, and of one that
+  lies between them and has a press in it. For a selected clip it looks only at that clip's own
+  press, so it doesn't warn of a Shift clip that covers half of a double click, or lies inside one.
 
 **Each turn of a loop with values adds as many accounts as the selection did, and each has its row's
 values.** The turn also ends with those values in the listed boxes. This is checked each time, by

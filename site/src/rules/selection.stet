@@ -53,11 +53,14 @@ pub fn Selection.warnings(self, macro: Macro) -> List<Text> {
   warnings
 }
 
-// The double and triple clicks that have some of their presses selected, but not all.
+// The double and triple clicks that have some of their presses selected, but not all. In a range,
+// a key that's pressed between them counts too, since looping it would push them apart.
 fn Selection.parted_clicks(self, macro: Macro) -> List<Text> {
-  selected = Set.of(@clips(macro).map(clip => clip.first))
+  clips = @clips(macro).filter(clip => self is :range(_) or clip.control == :button)
+  selected = Set.of(clips.map(clip => clip.first))
   joined_clicks(macro)
-    .filter(run => 0 < run.count(clip => selected.has(clip.first)) < run.size)
+    .filter(run => run.any(clip => not selected.has(clip.first)))
+    .filter(run => clips.any(clip => run[0].first <= clip.first <= run[run.size - 1].first))
     .map(run => {
       kind = if run.size == 2 { "double" } else { "triple" }
       "the {kind} click on {run[run.size - 1].target()}"
