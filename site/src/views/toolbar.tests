@@ -1,5 +1,7 @@
 import test_tabs { BrowserTab, css, open_tab, wait }
-import ../pages { keys_in, name_in, open_with, scrub, select_range, status_of, text_in }
+import ../pages {
+  keys_in, name_in, open_with, scrub, scrub_to_end, select_range, status_of, text_in,
+}
 import ../rules/events { Event, Key, Point }
 import ../rules/helpers { clicks_at }
 import ../rules/layout { Part }
@@ -205,6 +207,28 @@ test "a key is looped or kept alone, though the next one went down before it cam
     tab.click(button)
     expect keys_in(tab, "edit") == keys
   }
+}
+
+test "a key is looped or kept alone, though another went down in the same millisecond" {
+  (a, b) = (Key.character('a'), Key.character('b'))
+  typing = [
+    Event { at: 500, action: :key_down(a) },
+    Event { at: 500, action: :key_down(b) },
+    Event { at: 580, action: :key_up(a) },
+    Event { at: 580, action: :key_up(b) },
+  ]
+  tab = open_with(Macro.of(clicks_at([(100, Part.name.middle())]) + typing, 1000))
+  for (key, name) in [("a", "aaab"), ("b", "abbb")] {
+    tab.click(css(".edit-strip .clip", text: key))
+    tab.click("Loop")
+    scrub_to_end(tab)
+    expect name_in(tab) == name
+    tab.click("Undo")
+  }
+
+  tab.click(css(".edit-strip .clip", text: "a"))
+  tab.click("Keep only this")
+  expect text_in(tab, ".edit-strip .clip") == "a"
 }
 
 test "cutting everything leaves a page that still works" {
