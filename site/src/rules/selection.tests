@@ -1,11 +1,18 @@
+import ./events { Control, Point }
 import ./helpers { Move, Pause, Recordings, clicks_in, macro_of, span_at_events }
 import ./layout { Part, part_at }
+import ./meaning { Modifiers, inputs }
 import ./script { Script }
 import ./splice { keep_only, loop_span }
 
 fn presses_of(macro: Macro) -> List<Clip> { clips_of(macro).filter(clip => clip.kind != :modifier) }
 
-test "keeping or looping one tap or click plays no later press" (
+// A click's count is left out, since looping half of a double click parts it.
+fn strokes_of(clips: [Clip]) -> List<(Control, Point?, Modifiers)> {
+  clips.map(clip => (clip.control, clip.point(), clip.input.modifiers()))
+}
+
+test "keeping or looping one tap or click leaves the other presses out, and in their order" (
   recordings: Recordings,
   choice: u8,
 ) {
@@ -14,12 +21,29 @@ test "keeping or looping one tap or click plays no later press" (
   taps = presses.filter(clip => clip.kind != :drag and clip.repeats == 0)
   if taps.is_empty() { return }
   tap = taps[Int(choice) % taps.size]
-
-  // No span can part presses that come in the same millisecond.
-  count = presses.count(clip => clip.from == tap.from)
   span = Selection.clip(tap).span(macro)
-  expect presses_of(keep_only(macro, span)).size == count
-  expect presses_of(loop_span(macro, span, 3)).size == presses.size + 2 * count
+  kept = keep_only(macro, span)
+  expect strokes_of(presses_of(kept)) == strokes_of([tap])
+  expect strokes_of(presses_of(loop_span(macro, span, 3)))
+    == strokes_of(presses.flat_map(clip => [clip].repeat(if clip == tap { 3 } else { 1 })))
+
+  // Only the modifiers that apply to its press or its release come with it.
+  held = [tap.input, inputs(macro.events)[tap.last]].map(input => input.modifiers())
+  for clip in clips_of(kept) {
+    if clip.control is :key(:modifier(modifier)) { expect held.any(each => each.has(modifier)) }
+  }
+}
+
+test "any other clip brings along just what's pressed during it" (
+  recordings: Recordings,
+  choice: u8,
+) {
+  macro = recordings.each_macro()
+  holds = clips_of(macro).filter(clip => clip.kind is :modifier | :drag or clip.repeats > 0)
+  if holds.is_empty() { return }
+  hold = holds[Int(choice) % holds.size]
+  expect strokes_of(presses_of(keep_only(macro, Selection.clip(hold).span(macro))))
+    == strokes_of(presses_of(macro).filter(clip => hold.first <= clip.first < hold.last))
 }
 
 fn parting_warning(selection: Selection, macro: Macro) -> Text {
