@@ -124,7 +124,7 @@ click only if the same two did before ([splice.stet](site/src/rules/splice.stet)
 [presses.stet](site/src/rules/presses.stet)). These are only tested, on generated recordings and
 examples:
 
-- Which range a selected clip stands for, when you keep it or loop it.
+- Which events a selected clip stands for, when you keep it or loop it.
 - The times, and which repeats, moves and releases are left. A hold whose release is cut is released
   at the cut. A key or a click whose press is cut goes altogether, but a modifier is pressed at the
   cut, with its pin, and what's left of a drag's moves is made with the button up.
@@ -232,8 +232,9 @@ and its clipboard.
   presses of a double click, the new keys may part them.
 - A line of only spaces or tabs is blank, even before the heading. A value's length is counted in
   code points, as the form's boxes count it.
-- Keeping or looping one tap or click leaves out the next press, even if the two overlap. A
-  modifier, a drag or a key that repeats brings along whatever is pressed during it.
+- Keeping or looping one tap or click leaves the other presses out, and in their order, even if they
+  overlap it or come in the same millisecond. It keeps the modifiers that apply to it. A modifier, a
+  drag or a key that repeats brings along whatever is pressed during it.
 - A desktop that allows a double click more than 500 ms or 16 pixels is beyond what the page
   promises.
 - The moves of a drag whose press is cut may stay, as hovering.

@@ -37,7 +37,7 @@ view Page() {
     </main>
     if commands.shows_help { <Help/> }
     if editor.asks_for_values and editor.selection is some(selection) {
-      <ValuesDialog span={selection.span(project.edited)}/>
+      <ValuesDialog passage={selection.passage(project.edited)}/>
     }
     <tooltips.Tooltips/>
     <toasts.ToastList/>

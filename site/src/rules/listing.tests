@@ -6,7 +6,7 @@ import ./helpers { Recordings, macro_of_deeds, span_at_events }
 import ./layout { Part }
 import ./recorder { KeyReport, PointerReport, Recorder }
 import ./script { Script }
-import ./splice { Retyping, Span, cut, keep_only, loop_retyping, loop_span, remove_clip }
+import ./splice { Retyping, Span, cut, keep_only, loop_retyping, loop_passage, remove_clip }
 import ./traceless { clean }
 
 test "each event is written with its meaning" {
@@ -122,9 +122,9 @@ fn edits_of(macro: Macro, span: Span) -> List<Macro> {
   retyping = Retyping { position: macro.count_before(span.to), at: span.to, value: ['A'] }
   [
     cut(macro, span),
-    keep_only(macro, span),
-    loop_span(macro, span, 2),
-    loop_retyping(macro, span, [[retyping], [retyping]]).macro,
+    keep_only(macro, span.passage(macro)),
+    loop_passage(macro, span.passage(macro), 2),
+    loop_retyping(macro, span.passage(macro), [[retyping], [retyping]]).macro,
   ] + clips_of(macro).filter(clip => clip.from == span.from).map(clip => remove_clip(macro, clip))
 }
 

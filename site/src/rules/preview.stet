@@ -2,7 +2,7 @@
 import ./form { Account }
 import ./limits { limits_text }
 import ./macro { Macro }
-import ./splice { Span }
+import ./splice { Passage }
 import ./text_box { capacity }
 import ./turns { TurnFault }
 import ./value_list { Field, ListFault, Turns, ValueList, most_turns }
@@ -11,8 +11,8 @@ import ./words { quoted }
 
 pub type Preview = ready(ValueLoop) | refused(reason: Text)
 
-pub fn preview_of(source: Macro, span: Span, list: ValueList, turns: Turns?) -> Preview {
-  made = loop_with_values(source, span, list, turns) catch refusal {
+pub fn preview_of(source: Macro, passage: Passage, list: ValueList, turns: Turns?) -> Preview {
+  made = loop_with_values(source, passage, list, turns) catch refusal {
     return :refused(match refusal {
       ListFault(fault) => list_fault_text(fault)
       NotTypedIn(fault) => "The selection doesn’t type in {fault.field.label()}."

@@ -1,12 +1,13 @@
 import ./helpers { typing_an_account }
 import ./layout { Part }
 import ./script { Script }
+import ./splice { Span }
 
 // The reason for refusing, or else any warning. Lists have " / " for a new line.
 fn said(list: Str, macro: Macro? = none, turns: Turns? = 2) -> Text {
   source = macro else typing_an_account()
   span = Span { from: 0, to: source.length }
-  match preview_of(source, span, ValueList(list.replace(" / ", "\n")), turns) {
+  match preview_of(source, span.passage(source), ValueList(list.replace(" / ", "\n")), turns) {
     :refused(reason) => reason
     :ready(made) => warning_of(made) else "fine"
   }

@@ -148,7 +148,7 @@ test "an interruption lets go of the form, and changes nothing else in it" (
   expect final_form(macro) == expected and final_form(clean(macro).tidied(60)) == expected
 
   // Nor does it act if an edit ends in the middle of the hold.
-  trimmed = final_form(keep_only(macro, Span { from: 0, to: 1500 }))
+  trimmed = final_form(keep_only(macro, Span { from: 0, to: 1500 }.passage(macro)))
   expect trimmed.account() == expected.account() and trimmed.accounts.is_empty()
 }
 

@@ -1,25 +1,28 @@
 // What's selected on the timeline, and what a cut there would do.
 import ./clips { Clip, clips_of }
-import ./events { Millis }
 import ./macro { Macro }
-import ./splice { Span, cut, remove_clip }
+import ./splice { Passage, Span, cut, remove_clip }
 import ./words { seconds }
 
 pub type Selection = range(Span) | clip(Clip)
 
-pub fn Selection.span(self, macro: Macro) -> Span {
+pub fn Selection.passage(self, macro: Macro) -> Passage {
   match self {
-    :range(span) => span
-    :clip(clip) => Span { from: clip.from, to: end_of(clip, macro) }
+    :range(span) => span.passage(macro)
+    :clip(clip) => {
+      end = end_of(clip, macro)
+      to = min(clip.to + 1, macro.events.get(end)?.at else macro.length)
+      Passage { first: clip.first, end, span: Span { from: clip.from, to } }
+    }
   }
 }
 
-// A clip's span includes its release. But a quick typist presses the next key before the last is
+// A clip's passage includes its release. But a quick typist presses the next key before the last is
 // up, so a tap or a click ends at the next press, if that's sooner.
-fn end_of(clip: Clip, macro: Macro) -> Millis {
+fn end_of(clip: Clip, macro: Macro) -> Size {
   is_tap = clip.kind is :key | :click and clip.repeats == 0
-  next = clips_of(macro).first_where(other => other.kind != :modifier and other.from > clip.from)
-  if is_tap and next is some(press) { min(press.from, clip.to + 1) } else { clip.to + 1 }
+  next = clips_of(macro).first_where(other => other.first > clip.first)
+  if is_tap and next is some(press) { min(press.first, clip.last + 1) } else { clip.last + 1 }
 }
 
 // The clips whose presses are selected.

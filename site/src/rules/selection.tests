@@ -3,7 +3,7 @@ import ./helpers { Move, Pause, Recordings, clicks_in, macro_of, span_at_events 
 import ./layout { Part, part_at }
 import ./meaning { Modifiers, inputs }
 import ./script { Script }
-import ./splice { keep_only, loop_span }
+import ./splice { keep_only, loop_passage }
 
 fn presses_of(macro: Macro) -> List<Clip> { clips_of(macro).filter(clip => clip.kind != :modifier) }
 
@@ -21,10 +21,10 @@ test "keeping or looping one tap or click leaves the other presses out, and in t
   taps = presses.filter(clip => clip.kind != :drag and clip.repeats == 0)
   if taps.is_empty() { return }
   tap = taps[Int(choice) % taps.size]
-  span = Selection.clip(tap).span(macro)
-  kept = keep_only(macro, span)
+  passage = Selection.clip(tap).passage(macro)
+  kept = keep_only(macro, passage)
   expect strokes_of(presses_of(kept)) == strokes_of([tap])
-  expect strokes_of(presses_of(loop_span(macro, span, 3)))
+  expect strokes_of(presses_of(loop_passage(macro, passage, 3)))
     == strokes_of(presses.flat_map(clip => [clip].repeat(if clip == tap { 3 } else { 1 })))
 
   // Only the modifiers that apply to its press or its release come with it.
@@ -42,7 +42,7 @@ test "any other clip brings along just what's pressed during it" (
   holds = clips_of(macro).filter(clip => clip.kind is :modifier | :drag or clip.repeats > 0)
   if holds.is_empty() { return }
   hold = holds[Int(choice) % holds.size]
-  expect strokes_of(presses_of(keep_only(macro, Selection.clip(hold).span(macro))))
+  expect strokes_of(presses_of(keep_only(macro, Selection.clip(hold).passage(macro))))
     == strokes_of(presses_of(macro).filter(clip => hold.first <= clip.first < hold.last))
 }
 
@@ -92,7 +92,7 @@ test "a selection has a warning just if it parts a double click, and otherwise n
   warning = parting_warning(:range(span), macro)
   expect_warning(warning, parted_targets(macro, clip => span.has(clip.from), range: span))
   if warning.is_empty() {
-    (kept, left) = (clicks_in(keep_only(macro, span)), clicks_in(cut(macro, span)))
+    (kept, left) = (clicks_in(keep_only(macro, span.passage(macro))), clicks_in(cut(macro, span)))
     expect (kept + left).sorted_by(clicks => Int(clicks))
       == clicks_in(macro).sorted_by(clicks => Int(clicks))
   }
@@ -116,7 +116,8 @@ test "a range with no warning can be looped, and each click stays as single or d
   played = presses.filter(clip => clip.from < span.from)
     + presses.filter(clip => span.has(clip.from)).repeat(25)
     + presses.filter(clip => clip.from >= span.to)
-  looped = clips_of(loop_span(macro, span, 25)).filter(clip => clip.control == :button)
+  looped =
+    clips_of(loop_passage(macro, span.passage(macro), 25)).filter(clip => clip.control == :button)
   expect looped.map(clip => clip.input) == played.map(clip => clip.input)
 }
 

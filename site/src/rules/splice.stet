@@ -24,34 +24,52 @@ pub fn Span.length(self) -> Millis { @to - @from }
 
 pub fn Span.has(self, time: Millis) -> Bool { @from <= time < @to }
 
+// The events from position `first` up to `end`, and the span that they're played over. A span alone
+// can't part two events that come in the same millisecond.
+pub data Passage { first: Size, end: Size, span: Span } where first <= end
+
+pub fn Passage.has(self, position: Int) -> Bool { @first <= position < @end }
+
+spec fn Passage.positions(self) -> [Int] { range_list(@first, @end) }
+
+// All that the macro does in this span.
+pub fn Span.passage(self, macro: Macro) -> Passage {
+  claim result.span == self and result.end <= macro.events.size
+  claim range_list(result.first, result.end) == between(macro, @from, @to)
+
+  (first, end) = (macro.count_before(@from), macro.count_before(@to))
+  proof filter_is_range(macro.events, macro.events.size, self, first, end)
+  Passage { first, end, span: self }
+}
+
 pub fn cut(macro: Macro, span: Span) -> Macro {
   spec kept = between(macro, 0, span.from) + between(macro, span.to, macro.length)
   claim plays(result.events, macro.events, kept, none)
   claim joins_no_clicks(result.events, macro.events, kept, none)
 
-  splice(macro, [Span { from: 0, to: span.from }, rest_of(macro, span.to)])
+  splice(macro, [
+    Span { from: 0, to: span.from }.passage(macro),
+    rest_of(macro, span.to).passage(macro),
+  ])
 }
 
-pub fn keep_only(macro: Macro, span: Span) -> Macro {
-  spec kept = between(macro, span.from, span.to)
+pub fn keep_only(macro: Macro, passage: Passage) -> Macro {
+  claim plays(result.events, macro.events, passage.positions(), none)
+  claim joins_no_clicks(result.events, macro.events, passage.positions(), none)
+
+  splice(macro, [passage])
+}
+
+// Plays the passage this many times in all.
+pub fn loop_passage(macro: Macro, passage: Passage, times: Size) -> Macro {
+  spec turns = passage.positions().repeat(times)
+  spec kept = range_list(0, passage.first) + turns + range_list(passage.end, macro.events.size)
   claim plays(result.events, macro.events, kept, none)
   claim joins_no_clicks(result.events, macro.events, kept, none)
 
-  splice(macro, [span])
-}
-
-// Plays the span this many times in all.
-pub fn loop_span(macro: Macro, span: Span, times: Size) -> Macro {
-  spec turns = between(macro, span.from, span.to).repeat(times)
-  spec kept = between(macro, 0, span.from) + turns + between(macro, span.to, macro.length)
-  claim plays(result.events, macro.events, kept, none)
-  claim joins_no_clicks(result.events, macro.events, kept, none)
-
-  proof positions_of_loop(macro, span, times, rest_of(macro, span.to))
-  splice(
-    macro,
-    [Span { from: 0, to: span.from }] + List.filled(times, span) + [rest_of(macro, span.to)],
-  )
+  (head, tail) = (head_of(passage), tail_of(passage, macro))
+  proof positions_of_loop(head, passage, times, tail)
+  splice(macro, [head] + List.filled(times, passage) + [tail])
 }
 
 // A value that a turn types at this time, just before the event at `position`.
@@ -60,37 +78,32 @@ pub data Retyping { position: Size, at: Millis, value: List<Char> }
 // `seams` has the number of events before the first turn, and then at the end of each turn.
 pub data Looped { macro: Macro, seams: List<Size> }
 
-// Plays the span once for each turn, without its hovering and with that turn's values.
-pub fn loop_retyping(macro: Macro, span: Span, turns: [List<Retyping>]) -> Looped {
-  spec head = between(macro, 0, span.from)
-  spec tail = between(macro, span.to, macro.length)
-  spec kept = head + between(macro, span.from, span.to).repeat(turns.size) + tail
+// Plays the passage once for each turn, without its hovering and with that turn's values.
+pub fn loop_retyping(macro: Macro, passage: Passage, turns: [List<Retyping>]) -> Looped {
+  spec head = range_list(0, passage.first)
+  spec tail = range_list(passage.end, macro.events.size)
+  spec kept = head + passage.positions().repeat(turns.size) + tail
   claim presses_in(result.macro.events)
     == presses_at(macro.events, head, none)
-      + turns.flat_map(turn => turn_presses(macro, span, turn))
+      + turns.flat_map(turn => retyped(macro.events, passage.first, passage.end, turn))
       + presses_at(macro.events, tail, none)
   claim joins_no_clicks(result.macro.events, macro.events, kept, none)
 
   var splicer = Splicer { source: macro, skipped: none, meanings: inputs(macro.events) }
-  splicer.play_span(Span { from: 0, to: span.from })
+  splicer.play(head_of(passage))
   var seams: List<Size> = [splicer.builder.events.size]
   for index, turn in turns {
-    invariant splicer.played == head + between(macro, span.from, span.to).repeat(index)
+    invariant splicer.played == head + passage.positions().repeat(index)
     invariant presses_in(splicer.builder.events)
       == presses_at(macro.events, head, none)
-        + turns[..index].flat_map(turn => turn_presses(macro, span, turn))
+        + turns[..index].flat_map(turn => retyped(macro.events, passage.first, passage.end, turn))
 
-    splicer.play_turn(span, turn)
+    splicer.play_turn(passage, turn)
     seams.push(splicer.builder.events.size)
   }
 
-  splicer.play_span(rest_of(macro, span.to))
-  prove between(macro, span.to, max(span.to, macro.length)) == tail
+  splicer.play(tail_of(passage, macro))
   Looped { macro: splicer.finish(), seams }
-}
-
-spec fn turn_presses(macro: Macro, span: Span, retypings: [Retyping]) -> [Press] {
-  retyped(macro.events, macro.count_before(span.from), macro.count_before(span.to), retypings)
 }
 
 // The presses from position `first` up to `end`, with the keys for each value where it belongs.
@@ -107,7 +120,8 @@ pub fn remove_clip(macro: Macro, clip: Clip) -> Macro {
   claim plays(result.events, macro.events, range_list(0, macro.events.size), clip)
   claim joins_no_clicks(result.events, macro.events, range_list(0, macro.events.size), clip)
 
-  splice(macro, [rest_of(macro, 0)], skipped: clip)
+  whole = Passage { first: 0, end: macro.events.size, span: rest_of(macro, 0) }
+  splice(macro, [whole], skipped: clip)
 }
 
 // Pins or unpins the presses at these positions.
@@ -125,27 +139,35 @@ pub fn set_pinned(macro: Macro, positions: [Size], is_pinned: Bool) -> Macro {
 
 fn rest_of(macro: Macro, from: Millis) -> Span { Span { from, to: max(from, macro.length) } }
 
-fn splice(source: Macro, spans: [Span], skipped: Clip? = none) -> Macro {
+fn head_of(passage: Passage) -> Passage {
+  Passage { first: 0, end: passage.first, span: Span { from: 0, to: passage.span.from } }
+}
+
+fn tail_of(passage: Passage, macro: Macro) -> Passage {
+  Passage { first: passage.end, end: macro.events.size, span: rest_of(macro, passage.span.to) }
+}
+
+fn splice(source: Macro, passages: [Passage], skipped: Clip? = none) -> Macro {
   proved require if skipped is some(clip) {
-    clip.is_in(source) and spans.all(span => span.from == 0)
+    clip.is_in(source) and passages.all(passage => passage.first == 0)
   }
 
-  claim plays(result.events, source.events, positions_in(source, spans), skipped)
-  claim joins_no_clicks(result.events, source.events, positions_in(source, spans), skipped)
+  claim plays(result.events, source.events, positions_in(passages), skipped)
+  claim joins_no_clicks(result.events, source.events, positions_in(passages), skipped)
 
   var splicer = Splicer { source, skipped, meanings: inputs(source.events) }
-  for index, span in spans {
-    invariant splicer.played == positions_in(source, spans[..index])
+  for index, passage in passages {
+    invariant splicer.played == positions_in(passages[..index])
     invariant plays(splicer.builder.events, source.events, splicer.played, skipped)
 
-    splicer.play_span(span)
+    splicer.play(passage)
   }
 
   splicer.finish()
 }
 
-spec fn positions_in(source: Macro, spans: [Span]) -> [Int] {
-  spans.flat_map(span => between(source, span.from, span.to))
+spec fn positions_in(passages: [Passage]) -> [Int] {
+  passages.flat_map(passage => passage.positions())
 }
 
 type Splicer {
@@ -168,28 +190,27 @@ type Splicer {
   claim are_meanings(@meanings, @source.events)
   claim every method { identical(@source, old @source) and @skipped == old @skipped }
 
-fn Splicer.play_span(edit self, span: Span) {
-  proved require @skipped is none or span.from == 0
-  claim @played == old @played + between(@source, span.from, span.to)
+fn Splicer.play(edit self, passage: Passage) {
+  require passage.end <= @source.events.size
+  proved require @skipped is none or passage.first == 0
+  claim @played == old @played + passage.positions()
   claim presses_in(@builder.events)
-    == presses_in(old @builder.events)
-      + presses_at(@source.events, between(@source, span.from, span.to), @skipped)
+    == presses_in(old @builder.events) + presses_at(@source.events, passage.positions(), @skipped)
 
-  if span.length() == 0 { return }
-  (first, end) = (@source.count_before(span.from), @source.count_before(span.to))
-  proof filter_is_range(@source.events, @source.events.size, span, first, end)
-  @jump_to(first)
-  @play_on(end, span, keeps_hovering: true)
+  if passage.first == passage.end and passage.span.length() == 0 { return }
+  @jump_to(passage.first)
+  @play_on(passage.end, passage.span, keeps_hovering: true)
 }
 
-fn Splicer.play_turn(edit self, span: Span, retypings: [Retyping]) {
+fn Splicer.play_turn(edit self, passage: Passage, retypings: [Retyping]) {
+  require passage.end <= @source.events.size
   proved require @skipped is none
-  claim @played == old @played + between(@source, span.from, span.to)
+  claim @played == old @played + passage.positions()
   claim presses_in(@builder.events)
-    == presses_in(old @builder.events) + turn_presses(@source, span, retypings)
+    == presses_in(old @builder.events)
+      + retyped(@source.events, passage.first, passage.end, retypings)
 
-  (first, end) = (@source.count_before(span.from), @source.count_before(span.to))
-  proof filter_is_range(@source.events, @source.events.size, span, first, end)
+  Passage { first, end, span } = passage
   @jump_to(first)
 
   var time = span.from

@@ -44,11 +44,12 @@ test "a hold that spans the cut is only shortened" {
 }
 
 test "keeping a span keeps its modifiers" {
-  expect outline(keep_only(shouting(), Span { from: 240, to: 300 })) == ["Shift 0-60", "“B” 10-60"]
+  expect outline(keep_only(shouting(), Span { from: 240, to: 300 }.passage(shouting())))
+    == ["Shift 0-60", "“B” 10-60"]
 }
 
 test "each turn of a loop has the modifiers that were recorded" {
-  looped = loop_span(shouting(), Span { from: 390, to: 650 }, 3)
+  looped = loop_passage(shouting(), Span { from: 390, to: 650 }.passage(shouting()), 3)
   expect clips_of(looped).filter_map(clip => clip.input.typed())
     == ['A', 'B', 'C', 'd', 'C', 'd', 'C', 'd']
   expect looped.length == 750 + 2 * 260
@@ -70,8 +71,9 @@ test "a click that was called off by sliding away stays called off" {
   macro = script.macro()
   expect final_form(macro).accounts.is_empty()
   expect final_form(cut(macro, Span { from: 50, to: 540 })).accounts.is_empty()
-  expect final_form(keep_only(macro, Span { from: 0, to: 50 })).accounts.is_empty()
-  expect final_form(loop_span(macro, Span { from: 0, to: 50 }, 3)).accounts.is_empty()
+  expect final_form(keep_only(macro, Span { from: 0, to: 50 }.passage(macro))).accounts.is_empty()
+  expect final_form(loop_passage(macro, Span { from: 0, to: 50 }.passage(macro), 3)).accounts
+    .is_empty()
 }
 
 test "a click that ended with Shift down still does when its release is cut" {
@@ -86,7 +88,7 @@ test "a click that ended with Shift down still does when its release is cut" {
     200,
   )
   expect final_form(macro).seats == 11
-  expect final_form(keep_only(macro, Span { from: 0, to: 50 })).seats == 11
+  expect final_form(keep_only(macro, Span { from: 0, to: 50 }.passage(macro))).seats == 11
 }
 
 test "cutting the pause between two clicks doesn't make a double click" {
@@ -97,10 +99,12 @@ test "cutting the pause between two clicks doesn't make a double click" {
 test "looping a click gives single clicks, and looping a double click gives double clicks" {
   var script = Script()
   script.click(Part.name.middle(), times: 2)
-  expect clicks_in(loop_span(script.macro(), Span { from: 0, to: 300 }, 2))
-    == [:single, :double, :single, :double]
-  expect clicks_in(loop_span(script.macro(), Span { from: 0, to: 140 }, 2))
-    == [:single, :single, :double]
+  expect clicks_in(
+    loop_passage(script.macro(), Span { from: 0, to: 300 }.passage(script.macro()), 2)
+  ) == [:single, :double, :single, :double]
+  expect clicks_in(
+    loop_passage(script.macro(), Span { from: 0, to: 140 }.passage(script.macro()), 2)
+  ) == [:single, :single, :double]
 }
 
 test "removing a click doesn't join those on either side of it" {
@@ -119,7 +123,11 @@ test "the second half of a double click doesn't join some other click" {
 }
 
 test "a pin goes wherever its press does" {
-  looped = loop_span(set_pinned(shouting(), [1], true), Span { from: 90, to: 240 }, 2)
+  looped = loop_passage(
+    set_pinned(shouting(), [1], true),
+    Span { from: 90, to: 240 }.passage(shouting()),
+    2,
+  )
   expect clips_of(looped).filter(clip => clip.is_pinned).map(clip => clip.from) == [100, 250]
 }
 
@@ -130,7 +138,7 @@ test "a pinned modifier is still pinned when it's pressed at the cut" {
 
 test "the rest of a turn waits for the value that it types, and so does what follows" {
   turns = ['x', 'y'].map(letter => [Retyping { position: 5, at: 380, value: [letter] }].list())
-  looped = loop_retyping(shouting(), Span { from: 360, to: 580 }, turns)
+  looped = loop_retyping(shouting(), Span { from: 360, to: 580 }.passage(shouting()), turns)
   expect outline(looped.macro)[3..] == [
     "Ctrl 410-500", "Ctrl+a 440-470", "“x” 530-560", "Shift 590-790", "“C” 640-740",
     "Shift 820-840", "Ctrl 870-960", "Ctrl+a 900-930", "“y” 990-1020", "Shift 1050-1250",
@@ -144,7 +152,10 @@ test "a turn's click waits only if the new keys haven't already parted it from t
   script.click(Part.name.middle())
   for (value, second) in [(['a'].repeat(1), 550), (['a'].repeat(5), 570)] {
     turn: List<Retyping> = [Retyping { position: 2, at: 120, value }]
-    looped = loop_retyping(script.macro(), Span { from: 0, to: 150 }, [turn, turn]).macro
+    looped = loop_retyping(script.macro(), Span { from: 0, to: 150 }.passage(script.macro()), [
+      turn,
+      turn,
+    ]).macro
     expect clips_of(looped).filter(clip => clip.kind == :click).map(clip => clip.from)
       == [0, second]
   }
@@ -153,7 +164,10 @@ test "a turn's click waits only if the new keys haven't already parted it from t
 test "hovering before and after the turns stays" {
   var script = Script()
   for part in [Part.name, Part.email, Part.add] { script.glide(part.middle()) }
-  looped = loop_retyping(script.macro(), Span { from: 110, to: 810 }, [[], []]).macro
+  looped = loop_retyping(script.macro(), Span { from: 110, to: 810 }.passage(script.macro()), [
+    [],
+    [],
+  ]).macro
   expect times_of(looped) == [50, 100, 1550, 1600]
 }
 
@@ -193,8 +207,8 @@ test "an edit keeps the meaning of every press that it leaves" (
   span = span_of(macro, a, b)
   (head, tail) = (Span { from: 0, to: span.from }, Span { from: span.to, to: macro.length })
   expect_presses(cut(macro, span), macro, [head, tail])
-  expect_presses(keep_only(macro, span), macro, [span])
-  expect_presses(loop_span(macro, span, 3), macro, [head, span, span, span, tail])
+  expect_presses(keep_only(macro, span.passage(macro)), macro, [span])
+  expect_presses(loop_passage(macro, span.passage(macro), 3), macro, [head, span, span, span, tail])
 }
 
 test "cutting nothing, or looping once, changes nothing" (
@@ -204,7 +218,7 @@ test "cutting nothing, or looping once, changes nothing" (
 ) {
   macro = recordings.each_macro()
   expect cut(macro, span_of(macro, a, a)) == macro
-  expect loop_span(macro, span_of(macro, a, b), 1) == macro
+  expect loop_passage(macro, span_of(macro, a, b).passage(macro), 1) == macro
 }
 
 test "no cut or loop through a flurry of clicks gives one a new meaning" {
@@ -224,7 +238,7 @@ test "no cut or loop through a flurry of clicks gives one a new meaning" {
       (head, span, tail) =
         (Span { from: 0, to: from }, Span { from, to }, Span { from: to, to: macro.length })
       expect_presses(cut(macro, span), macro, [head, tail])
-      expect_presses(loop_span(macro, span, 2), macro, [head, span, span, tail])
+      expect_presses(loop_passage(macro, span.passage(macro), 2), macro, [head, span, span, tail])
     }
   }
 }
@@ -326,8 +340,11 @@ test "an edit has the repeats, moves, releases and times of a plain model" (
   span = span_at_events(macro, a, b)
   (head, tail) = (Span { from: 0, to: span.from }, Span { from: span.to, to: macro.length })
   expect_model(cut(macro, span), modeled(macro, [head, tail]))
-  expect_model(keep_only(macro, span), modeled(macro, [span]))
-  expect_model(loop_span(macro, span, 3), modeled(macro, [head, span, span, span, tail]))
+  expect_model(keep_only(macro, span.passage(macro)), modeled(macro, [span]))
+  expect_model(
+    loop_passage(macro, span.passage(macro), 3),
+    modeled(macro, [head, span, span, span, tail]),
+  )
 }
 
 fn without_hovering(macro: Macro) -> List<Event> {
@@ -346,7 +363,10 @@ test "turns that type nothing are a plain loop, with no hovering of their own" (
   macro = recordings.each_macro()
   span = span_at_events(macro, a, b)
   if span.length() == 0 { return }
-  (looped, plain) = (loop_retyping(macro, span, [[], [], []]), loop_span(macro, span, 3))
+  (looped, plain) = (
+    loop_retyping(macro, span.passage(macro), [[], [], []]),
+    loop_passage(macro, span.passage(macro), 3),
+  )
   expect without_hovering(looped.macro) == without_hovering(plain)
   expect hover_positions(looped.macro).all(i => not looped.seams[0] <= i < looped.seams[3])
 }
@@ -375,8 +395,8 @@ test "a click that an edit leaves does to the form's buttons just what it did" (
   span = span_at_events(macro, a, b)
   (head, tail) = (Span { from: 0, to: span.from }, Span { from: span.to, to: macro.length })
   expect_effects(cut(macro, span), macro, [head, tail])
-  expect_effects(keep_only(macro, span), macro, [span])
-  expect_effects(loop_span(macro, span, 3), macro, [head, span, span, span, tail])
+  expect_effects(keep_only(macro, span.passage(macro)), macro, [span])
+  expect_effects(loop_passage(macro, span.passage(macro), 3), macro, [head, span, span, span, tail])
 }
 
 // A modifier's hold is left if any of it is, and any other clip if its press is.
@@ -405,8 +425,8 @@ test "whatever an edit leaves of a pinned clip is pinned" (
   span = span_at_events(macro, a, b)
   (head, tail) = (Span { from: 0, to: span.from }, Span { from: span.to, to: macro.length })
   expect_pins(cut(macro, span), macro, [head, tail])
-  expect_pins(keep_only(macro, span), macro, [span])
-  expect_pins(loop_span(macro, span, 2), macro, [head, span, span, tail])
+  expect_pins(keep_only(macro, span.passage(macro)), macro, [span])
+  expect_pins(loop_passage(macro, span.passage(macro), 2), macro, [head, span, span, tail])
   expect cut(macro, Span { from: span.from, to: span.from }) == macro
 }
 

@@ -5,39 +5,48 @@ import ./layout { part_at }
 import ./macro { Builder, Macro, depth, is_down, presses_non_modifier }
 import ./meaning { Input, inputs, meaning_at }
 import ./presses { Press, clicks_among, press_at, presses_in }
-import ./splice { Span, same_presses }
+import ./splice { Passage, same_presses }
 import ./value_list { Field }
 
 // Her typing in this box began at this time, just before the template's event at `position`.
 pub data Blank { field: Field, position: Size, at: Millis }
 
-// The blanks are in order, and a box that the selection doesn't type in has none.
-pub type Template { pub readonly macro: Macro, pub readonly blanks: List<Blank> }
+// `passage` is what's left of the selection. The blanks are in order, and a box that the selection
+// doesn't type in has none.
+pub type Template {
+  pub readonly macro: Macro,
+  pub readonly passage: Passage,
+  pub readonly blanks: List<Blank>,
+}
 
 // The event is a selected press, which typed while one of these boxes had the focus.
-spec fn types_in(events: [Event], index: Int, span: Span, fields: [Field]) -> Bool {
+spec fn types_in(events: [Event], index: Int, passage: Passage, fields: [Field]) -> Bool {
   0 <= index < events.size
-    and span.has(events[index].at)
+    and passage.has(index)
     and events[index].action is :key_down(_)
     and is_typing(meaning_at(events, index))
     and any field in fields { form_after(inputs(events)[..index]).focus == field.part }
 }
 
 // The presses among the first `count` events, apart from that typing.
-spec fn staying(events: [Event], count: Int, span: Span, fields: [Field]) -> [Press] {
-  range_list(0, count)
-    .flat_map(i => if types_in(events, i, span, fields) { [] } else { press_at(events, i, none) })
+spec fn staying(events: [Event], count: Int, passage: Passage, fields: [Field]) -> [Press] {
+  range_list(0, count).flat_map(i => if types_in(events, i, passage, fields) {
+    []
+  } else {
+    press_at(events, i, none)
+  })
 }
 
-pub fn Template.new(source: Macro, span: Span, fields: [Field]) -> Template {
+pub fn Template.new(source: Macro, passage: Passage, fields: [Field]) -> Template {
   // Just the typing goes. Every other press stays, in order, with its modifiers and its pin, and
   // every click at its own time.
-  claim presses_in(result.macro.events) == staying(source.events, source.events.size, span, fields)
+  claim presses_in(result.macro.events)
+    == staying(source.events, source.events.size, passage, fields)
   claim clicks_among(result.macro.events) == clicks_among(source.events)
 
   meanings = inputs(source.events)
-  typing = mark_typing(source.events, meanings, span, fields)
-  var builder = Builder(), blanks = List<Blank>()
+  typing = mark_typing(source.events, meanings, passage, fields)
+  var builder = Builder(), blanks = List<Blank>(), first: Size = 0, end: Size = 0
   for index, event in source.events {
     invariant builder.now == (source.events[..index].last()?.at else 0)
     invariant every control in builder.held { is_down(source.events[..index], control) }
@@ -47,7 +56,7 @@ pub fn Template.new(source: Macro, span: Span, fields: [Field]) -> Template {
       }
     }
 
-    invariant presses_in(builder.events) == staying(source.events, index, span, fields)
+    invariant presses_in(builder.events) == staying(source.events, index, passage, fields)
     invariant clicks_among(builder.events) == clicks_among(source.events[..index])
 
     builder.wait_until(event.at)
@@ -62,6 +71,9 @@ pub fn Template.new(source: Macro, span: Span, fields: [Field]) -> Template {
       builder.add(event.action, is_pinned: event.is_pinned)
     }
 
+    if index < passage.first { first = builder.events.size }
+    if index < passage.end { end = builder.events.size }
+
     proof if presses_non_modifier(event.action) and typing[index] is none {
       prove depth(source.events[..index + 1], event.action.control()) <= 1
       copies_press(before, builder.events, source.events, index)
@@ -74,7 +86,7 @@ pub fn Template.new(source: Macro, span: Span, fields: [Field]) -> Template {
   spec built = builder.events
   macro = builder.finish()
   proof same_presses(built, macro.events)
-  Template { macro, blanks }
+  Template { macro, passage: Passage { ..passage, first, end }, blanks }
 }
 
 proof fn copies_press(before: [Event], after: [Event], source: [Event], index: Int) {
@@ -89,16 +101,21 @@ proof fn copies_press(before: [Event], after: [Event], source: [Event], index: I
 
 // For each press or repeat that has to go, the box that it was typed in. A repeat goes by where its
 // key was pressed, and goes if either of the two is selected.
-fn mark_typing(events: [Event], meanings: [Input], span: Span, fields: [Field]) -> List<Field?> {
+fn mark_typing(
+  events: [Event],
+  meanings: [Input],
+  passage: Passage,
+  fields: [Field],
+) -> List<Field?> {
   proved require meanings == inputs(events)
   claim result.size == events.size
   claim every i in 0..events.size {
     if events[i].action is not :key_repeat(_) {
-      (result[i] is not none) == types_in(events, i, span, fields)
+      (result[i] is not none) == types_in(events, i, passage, fields)
     }
   }
 
-  var form = Form {}, marks = List<Field?>(), presses = Map<Key, (Millis, Field?)>()
+  var form = Form {}, marks = List<Field?>(), presses = Map<Key, (Size, Field?)>()
   for index, event in events {
     invariant form == form_after(meanings[..index]) and marks.size == index
 
@@ -106,12 +123,12 @@ fn mark_typing(events: [Event], meanings: [Input], span: Span, fields: [Field]) 
     marks.push(match event.action {
       :key_down(key) => {
         field = fields.first_where(field => form.focus == field.part and is_typing(input))
-        presses[key] = (event.at, field)
-        if span.has(event.at) { field } else { none }
+        presses[key] = (index, field)
+        if passage.has(index) { field } else { none }
       }
       :key_repeat(key) => {
-        (pressed_at, field) = presses[key]
-        if span.has(pressed_at) or span.has(event.at) { field } else { none }
+        (press, field) = presses[key]
+        if passage.has(press) or passage.has(index) { field } else { none }
       }
       else => none
     })

@@ -2,12 +2,13 @@ import ./clips { clips_of }
 import ./events { Action }
 import ./layout { Part }
 import ./script { Script }
-import ./splice { set_pinned }
+import ./splice { Span, set_pinned }
 
 fn whole(macro: Macro) -> Span { Span { from: 0, to: macro.length } }
 
 fn left_of(macro: Macro, fields: [Field], span: Span? = none) -> List<Text> {
-  clips_of(Template(macro, span else whole(macro), fields).macro).map(clip => clip.name())
+  clips_of(Template(macro, (span else whole(macro)).passage(macro), fields).macro)
+    .map(clip => clip.name())
 }
 
 fn in_name() -> Script {
@@ -26,7 +27,7 @@ test "typing goes from the listed boxes alone, and leaves a blank where it began
   macro = script.macro()
   expect left_of(macro, [:name]) == ["Tab", "Tab", "“a”", "Tab", "Space"]
   expect left_of(macro, [:email]) == ["Tab", "Shift", "“A”", "“l”", "Tab", "Tab", "Space"]
-  template = Template(macro, whole(macro), [:email, :name])
+  template = Template(macro, whole(macro).passage(macro), [:email, :name])
   expect template.macro.length == macro.length
   expect template.blanks
     == [Blank { field: :name, position: 2, at: 250 }, Blank { field: :email, position: 4, at: 750 }]
@@ -60,7 +61,7 @@ test "typing outside the selection stays, with a modifier that it shares" {
   expect left_of(macro, [:name], span: Span { from: 400, to: 500 })
     == ["Tab", "Shift", "“A”", "“C”"]
   expect left_of(macro, [:name], span: Span { from: 200, to: 600 }) == ["Tab"]
-  expect Template(macro, Span { from: 0, to: 250 }, [:name]).blanks == []
+  expect Template(macro, Span { from: 0, to: 250 }.passage(macro), [:name]).blanks == []
 }
 
 fn one_by_one(actions: [Action]) -> Macro {
@@ -85,7 +86,7 @@ test "a repeat goes by where its key was pressed" {
   // The press is before the selection, which so has nothing to fill in.
   span = Span { from: 3, to: 6 }
   expect left_of(macro, [:name], span: span) == ["Tab", "“q” held for 2 strokes", "Tab"]
-  expect Template(macro, span, [:name]).blanks == []
+  expect Template(macro, span.passage(macro), [:name]).blanks == []
 }
 
 test "a modifier stays for the release of one of the form's buttons, but not of a click in a box" {

@@ -2,7 +2,7 @@
 import ./form { Account, Form, form_after, replay }
 import ./macro { Macro }
 import ./meaning { Input, inputs }
-import ./splice { Looped, Span }
+import ./splice { Looped, Passage }
 import ./value_list { Field, Row }
 
 // `cause` is the position of the event that added the account. For a click that's its press, since
@@ -49,16 +49,15 @@ fn cause_of(played: [Input]) -> Size {
 }
 
 // How many accounts the selection adds.
-pub spec fn added_in(macro: Macro, span: Span) -> Int {
-  additions_in(inputs(macro.events)).count(
-    addition => macro.events.get(addition.cause) is some(cause) and span.from <= cause.at < span.to
-  )
+pub spec fn added_in(macro: Macro, passage: Passage) -> Int {
+  additions_in(inputs(macro.events))
+    .count(addition => passage.first <= addition.cause < passage.end)
 }
 
-pub fn count_added(macro: Macro, span: Span) -> Size {
-  claim result == added_in(macro, span)
+pub fn count_added(macro: Macro, passage: Passage) -> Size {
+  claim result == added_in(macro, passage)
 
-  additions(inputs(macro.events)).count(addition => span.has(macro.events[addition.cause].at))
+  additions(inputs(macro.events)).count(addition => passage.has(addition.cause))
 }
 
 // The accounts that this turn adds. Here turns are counted from 0.

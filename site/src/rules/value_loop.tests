@@ -1,11 +1,12 @@
 import ./clips { Clip, clips_of }
-import ./events { Control, Key, Point }
+import ./events { Action, Control, Event, Key, Point }
 import ./form { final_form, replay }
 import ./helpers { Percent, Recordings, typing_an_account }
 import ./layout { Part }
 import ./meaning { Modifiers, inputs }
 import ./script { Script }
-import ./splice { set_pinned }
+import ./selection { Selection }
+import ./splice { Span, set_pinned }
 import ./traceless { clean }
 import ./turns { TurnFault }
 import ./value_list { ListFault }
@@ -13,7 +14,7 @@ import ./value_list { ListFault }
 // Lists are written as in the ticket, with " / " for a new line.
 fn looped(macro: Macro, list: Str, turns: Turns = 2, span: Span? = none) -> ValueLoop {
   selected = span else Span { from: 0, to: macro.length }
-  loop_with_values(macro, selected, ValueList(list.replace(" / ", "\n")), turns)
+  loop_with_values(macro, selected.passage(macro), ValueList(list.replace(" / ", "\n")), turns)
 }
 
 fn ValueLoop.tidied(self) -> Macro { clean(@looped.macro).tidied(60) }
@@ -147,6 +148,17 @@ test "a click on Add account counts for the turn that presses it, wherever it's 
   expect people(final_form(made.tidied()).accounts) == ["Al|", "Bo|", "Cy|"]
 }
 
+test "a selected tap is all that's replaced, though others came in the same millisecond" {
+  actions = [Key.named(:tab), :character('a'), :character('b'), :named(:enter)].map(
+    key => Action.key_down(key)
+  )
+  macro = Macro.of(actions.map(action => Event { at: 0, action }), 80)
+  passage = Selection.clip(clips_of(macro)[1]).passage(macro)
+  made = loop_with_values(macro, passage, ValueList("Name\nx\ny"), none)
+  expect made.presses(1) == "Ctrl+a “x”" and made.accounts.is_empty()
+  expect people(final_form(made.looped.macro).accounts) == ["yb|"]
+}
+
 // A plain model of the presses, which goes by clips and by the ticket's words.
 data Stroke { control: Control, point: Point?, held: Modifiers, is_pinned: Bool = false }
 
@@ -233,7 +245,7 @@ test "the turns have the presses of a plain model, and no new double click" (cho
   recorded_clicks = presses_of(macro).filter(clip => clip.control == :button)
   for list in lists.map(text => ValueList(text)) {
     rows = list.rows(none)
-    made = fill_in(Template(macro, span, list.fields()), span, rows)
+    made = fill_in(Template(macro, span.passage(macro), list.fields()), rows)
     found = presses_of(made.macro)
     model = modeled(macro, span, rows)
     expect found.map(stroke_of) == model.map(((stroke, _)) => stroke)
@@ -284,19 +296,24 @@ test "a loop is refused just when a turn would go wrong, and at the first such t
   count = added_between(macro, macro.count_before(span.from), macro.count_before(span.to)).size
   for list in lists.map(text => ValueList(text)) {
     if list.fields().first_where(field => not typed_in.has(field)) is some(field) {
-      expect loop_with_values(macro, span, list, none) fails NotTypedIn { field }
+      expect loop_with_values(macro, span.passage(macro), list, none) fails NotTypedIn { field }
       continue
     }
 
     rows = list.rows(none)
-    made = fill_in(Template(macro, span, list.fields()), span, rows)
+    made = fill_in(Template(macro, span.passage(macro), list.fields()), rows)
     added = [0, 1].map(turn => added_between(made.macro, made.seams[turn], made.seams[turn + 1]))
     wrong = [0, 1].first_where(turn => {
       end = replay(inputs(made.macro.events)[..made.seams[turn + 1]]).account()
       added[turn].size != count or not (added[turn] + [end]).all(it => has_row(it, rows[turn]))
     })
 
-    accounts = loop_with_values(macro, span, list, none).accounts catch TurnFault(fault) {
+    accounts = loop_with_values(
+      macro,
+      span.passage(macro),
+      list,
+      none,
+    ).accounts catch TurnFault(fault) {
       :wrong_count(turn, _, _) | :wrong_value(turn, _, _, _, _) = fault
       expect wrong == turn - 1
       continue

@@ -5,7 +5,7 @@ import ../rules/document { Document }
 import ../rules/limits { is_within_limits, limits_text }
 import ../rules/macro { Macro }
 import ../rules/selection { Selection }
-import ../rules/splice { Span, keep_only, loop_span, set_pinned }
+import ../rules/splice { Span, keep_only, loop_passage, set_pinned }
 import ../rules/value_list { Turns }
 import ./player
 import ./project
@@ -92,17 +92,17 @@ pub fn mark_end() {
 
 pub fn cut() {
   selected = copy @selection else return
-  change(selected.cut_from(project.edited), playhead: selected.span(project.edited).from)
+  change(selected.cut_from(project.edited), playhead: selected.passage(project.edited).span.from)
 }
 
 pub fn trim() {
-  span = @selection?.span(project.edited) else return
-  change(keep_only(project.edited, span), playhead: 0)
+  passage = @selection?.passage(project.edited) else return
+  change(keep_only(project.edited, passage), playhead: 0)
 }
 
 pub fn loop_selection(turns: Turns) {
-  span = @selection?.span(project.edited) else return
-  put_loop(loop_span(project.edited, span, turns), span)
+  passage = @selection?.passage(project.edited) else return
+  put_loop(loop_passage(project.edited, passage, turns), passage.span)
 }
 
 pub fn ask_for_values(is_asking: Bool) { @asks_for_values = is_asking }

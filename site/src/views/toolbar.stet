@@ -42,7 +42,9 @@ pub view Toolbar() {
       <button
         class="ghost"
         disabled={@has_nothing}
-        on.click={player.play_over_and_over(editor.selection?.span(project.edited) else return)}
+        on.click={player.play_over_and_over(
+          editor.selection?.passage(project.edited).span else return
+        )}
       >
         <Icon name={icons.play}/>"Play range"
       </button>

@@ -2,7 +2,7 @@
 import icons { Icon }
 import widgets/dialog
 import ../rules/preview { preview_of, warning_of }
-import ../rules/splice { Span }
+import ../rules/splice { Passage }
 import ../rules/value_list { Turns, ValueList }
 import ../rules/value_loop { ValueLoop }
 import ../rules/words { account_details, account_name }
@@ -13,13 +13,13 @@ import ../state/project
 var text = ""
 var turns: Turns? = 3
 
-pub view ValuesDialog(span: Span) {
+pub view ValuesDialog(passage: Passage) {
   live list = ValueList(@text)
-  live preview = preview_of(project.edited, span, @list, @turns)
+  live preview = preview_of(project.edited, passage, @list, @turns)
 
   fn confirm() {
     :ready(made) = @preview else return
-    editor.put_loop(made.looped.macro, span)
+    editor.put_loop(made.looped.macro, passage.span)
 
     // The button that opened the dialog is disabled now, and can't take the focus back.
     Window.focus("timeline")

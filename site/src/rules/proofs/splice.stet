@@ -67,21 +67,17 @@ proof fn same_press(
   claim presses_in(after) == presses_in(before) + press_at(source, position, skipped)
 }
 
-proof fn positions_of_turns(macro: Macro, span: Span, times: Size) {
-  claim positions_in(macro, [span].repeat(times))
-    == between(macro, span.from, span.to).repeat(times)
+proof fn positions_of_turns(passage: Passage, times: Size) {
+  claim positions_in([passage].repeat(times)) == passage.positions().repeat(times)
 
-  if times > 0 { positions_of_turns(macro, span, times - 1) }
+  if times > 0 { positions_of_turns(passage, times - 1) }
 }
 
-proof fn positions_of_loop(macro: Macro, span: Span, times: Size, rest: Span) {
-  require rest.from == span.to and rest.to == max(span.to, macro.length)
-  claim positions_in(macro, [Span { from: 0, to: span.from }] + [span].repeat(times) + [rest])
-    == between(macro, 0, span.from)
-      + between(macro, span.from, span.to).repeat(times)
-      + between(macro, span.to, macro.length)
+proof fn positions_of_loop(head: Passage, passage: Passage, times: Size, tail: Passage) {
+  claim positions_in([head] + [passage].repeat(times) + [tail])
+    == head.positions() + passage.positions().repeat(times) + tail.positions()
 
-  positions_of_turns(macro, span, times)
+  positions_of_turns(passage, times)
 }
 
 proof fn down_throughout(macro: Macro, clip: Clip, position: Int) {
