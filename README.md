@@ -82,7 +82,7 @@ middle in the tidied macro:
   idle time isn't being removed, and such pauses can take the tidied macro past ten minutes.
 - A double click stays one. If one of its presses can't be aimed, because it missed the button or
   slid off, and aiming the other would part the two, then both stay where they were. The same goes
-  for a longer run of clicks.
+  for a longer run of clicks. The list of what the tidying did doesn't mention these.
 
 ## The rules
 
@@ -220,6 +220,10 @@ and its clipboard.
 - The practice form is drawn by the page, and isn't made of the browser's own fields. That's what
   lets recording, scrubbing and the cleanup's check run the very same form. It has its own clipboard,
   takes no dead keys or input methods, and doesn't bring up a phone's keyboard.
+- Keys that the form doesn't know, such as F2 or Insert, aren't recorded, and so can't be pinned.
+  The page doesn't say when it leaves one out.
+- A range that's wholly inside a hold gets no note over the timeline, though cutting it takes out
+  the repeats or moves there.
 - "Loop" repeats a range in the macro itself. "Play range" only replays it on the screen.
 - "Loop with values" plays the same stretch as Loop would, so a selected Shift clip brings along
   what's typed during it. The list lasts until a reload.
@@ -246,10 +250,13 @@ and its clipboard.
 - Cutting Shift changes the case of the letters a to z. Any other key types what it typed when it
   was recorded, since keyboard layouts differ.
 - A macro can have 3,000 events and last ten minutes. Near that limit, tidying can take a few
-  seconds after each edit, and its search stops after four sweeps. A smaller macro gets more.
+  seconds after each edit, and its search stops after four sweeps. A smaller macro gets more. A
+  recording stops some 20 events or a second short of the limit, so the very longest lists can't be
+  played back into the form to their end.
 - A browser that's killed can lose its last minute of saves, and a phone may not ask before a reload.
 - All tabs show the same macro. A change in one is a step that the others can undo. A tab that
-  couldn't save its macro keeps it, with the warning, until it next saves.
+  couldn't save its macro keeps it, with the warning, until it next saves. That save may replace
+  what another tab has saved since, with no warning.
 
 ## The code
 
