@@ -264,6 +264,7 @@ and its clipboard.
   lemmas for the edits and for aiming are in its proofs folder.
 - [site/src/state](site/src/state) has the page's state and what changes it.
 - [site/src/views](site/src/views) draws it.
+- [test](test) has Node scripts that drive the built page, for input that a page test can't give.
 
 The page uses Stet's look, icons, data_table, code_view, undo, tabs, dialog, toasts, tooltips and
 shortcuts. It leaves out these parts:

@@ -1,5 +1,8 @@
 # Reviews
 
+The five bugs below have since been fixed. The owner has let the other points stand, and README.md
+gives them as limits.
+
 ## 2027-01-09, of 60ec9e8
 
 I drove the built page in Chromium. I recorded at widths from 320 to 1920 px, pasted odd lists,

@@ -217,14 +217,6 @@ test "the rest of her typing does nothing to a recording that stopped by itself"
   expect keys_in(tab, "edit") == "⇥k"
 }
 
-// Each of these strokes is ten events.
-fn filled_with_keys() -> BrowserTab {
-  tab = start_recording()
-  tab.set_frame_rate(1)
-  while tab.is_visible("Stop recording") { tab.press("ctrl+alt+shift+meta+q") }
-  tab
-}
-
 // What the page shows and has saved, and where it's scrolled to.
 fn state_of(tab: BrowserTab) -> (Text, Text?, F64) {
   (tab.screen(), tab.stored(:local, "macro"), tab.bounding_box(css("h1")).y)
@@ -251,11 +243,6 @@ test "after a recording stops by itself, no key does anything in the page, where
   for target in [css("#timeline"), css("#form"), "Record your own", "Playhead", "Table"] {
     expect_dead_keys(tab, target)
   }
-}
-
-test "nor does one after it stops for its number of events" {
-  set_time_limit(300s)
-  expect_dead_keys(filled_with_keys(), css("#timeline"))
 }
 
 test "a click or a tap outside the form goes on, and does what it usually does" {
