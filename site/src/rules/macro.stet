@@ -83,6 +83,11 @@ pub fn Macro.of(events: [Event], length: Millis) -> Macro {
       builder.events == events[..index] and builder.now == (events[..index].last()?.at else 0)
     }
 
+    // This step makes the proof quicker.
+    prove if needs_no_mending(events, length) {
+      builder.allows(event.action) and builder.placed(event.action) == event.action
+    }
+
     builder.wait_until(event.at)
     builder.add(event.action, is_pinned: event.is_pinned)
   }
