@@ -4,7 +4,7 @@ import browser
 
 pub var is_locked = false
 
-// The latest press was outside the form, and came after the keys were locked.
+// The latest press was outside the form and the notice, and came after the keys were locked.
 var is_clicking_outside = false
 
 pub fn lock() { (@is_locked, @is_clicking_outside) = (true, false) }
@@ -15,19 +15,24 @@ task listen {
 
   // A disabled button reports no click, and a finger that scrolls reports no release.
   window.on_pointerdown(
-    event => @is_clicking_outside = event.button == 0 and is_outside_form(event),
+    event => @is_clicking_outside = event.button == 0 and not is_in(event, "#form, .stopped"),
     capture: true,
   )
   window.on_pointerup(_ => if @is_clicking_outside { @is_locked = false }, capture: true)
-
-  // A screen reader may click with no pointer.
-  window.on_click(
-    event => if event.detail == 0 and is_outside_form(event) { @is_locked = false },
-    capture: true,
-  )
+  window.on_click(event => hear_click(event), capture: true)
 }
 
-fn is_outside_form(event: Event) -> Bool { event.target?.as<Element>()?.closest("#form") is none }
+// The notice stays until its own click, or a tap would land on what it was covering. And a screen
+// reader may click with no pointer.
+fn hear_click(event: MouseEvent) {
+  if is_in(event, ".stopped") or (event.detail == 0 and not is_in(event, "#form")) {
+    @is_locked = false
+  }
+}
+
+fn is_in(event: Event, selector: Str) -> Bool {
+  event.target?.as<Element>()?.closest(selector) is not none
+}
 
 fn swallow(event: KeyboardEvent) {
   if not @is_locked { return }

@@ -271,6 +271,21 @@ test "so does a click on a disabled button, but not a scroll or a drag out of th
   expect not says_how_to_go_on(tab)
 }
 
+test "a tap on the notice goes on, and doesn't press what the notice was covering" {
+  set_time_limit(120s)
+  tab = stopped_by_itself()
+  tab.resize(390, 500)
+  notice = css(".stopped")
+  tab.scroll_by(css("#form"), 0.0, tab.bounding_box("Undo").y - tab.bounding_box(notice).y - 10.0)
+  wait(2s)
+  (undo, box) = (tab.bounding_box("Undo"), tab.bounding_box(notice))
+  expect undo.overlaps(box)
+  tab.finger_down(notice, undo.x - box.x + 15.0, undo.y - box.y + 15.0)
+  tab.finger_up()
+  wait(2s)
+  expect not says_how_to_go_on(tab) and keys_in(tab, "edit") == "⇥k"
+}
+
 test "one Esc goes on, though the form's tooltip is showing" {
   set_time_limit(120s)
   tab = stopped_by_itself()
