@@ -134,7 +134,8 @@ examples:
   one, unless you cut half of it, or loop a range that begins or ends between its presses. The line
   over the timeline warns of that: of a range that has only some of its presses, and of one that
   lies between them and has a press in it. For a selected clip it looks only at that clip's own
-  press, so it doesn't warn of a Shift clip that covers half of a double click, or lies inside one.
+  press, so it doesn't warn of a Shift clip that covers half of a double click, or of any key's
+  clip between the two presses.
 
 **Each turn of a loop with values adds as many accounts as the selection did, and each has its row's
 values.** The turn also ends with those values in the listed boxes. This is checked each time, by

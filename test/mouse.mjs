@@ -46,7 +46,7 @@ async function record() {
 const accounts = () => page.texts(".accounts small");
 const name = async () => (await page.texts(".part-name tspan")).join("");
 
-await page.test("a drag on the slider stays where it was when the left button came up", async () => {
+await page.test("a drag on the slider stays where it was when she let go", async () => {
   for (const isChord of [false, true]) {
     await record();
     await move(130, 180);
@@ -78,7 +78,7 @@ await page.test("moving away from a box after a lost release selects nothing", a
   assert.equal(await name(), "ada kings");
 });
 
-await page.test("the right button neither finishes a lost click nor spoils a real one", async () => {
+await page.test("a right click neither ends a lost click nor spoils a real one", async () => {
   await record();
   await move(...addAccount);
   await press(left);
@@ -129,7 +129,7 @@ async function letGo() {
   for (const button of [right, left]) if (buttons & button) await release(button);
 }
 
-await page.test("whatever the buttons do, a press in the form only lasts while the left is down", async () => {
+await page.test("a press in the form only lasts while the left button is down", async () => {
   for (const run of runs) {
     await record();
     const { isHeld, clicks } = await perform(run, (at) => move(335 + at, 232));

@@ -32,8 +32,8 @@ function connect(browser) {
 
   return (method, params, sessionId) =>
     new Promise((resolve, reject) => {
-      const settle = ({ error, result }) => (error ? reject(Error(error.message)) : resolve(result));
-      const id = waiting.push(settle) - 1;
+      const id = waiting.length;
+      waiting.push(({ error, result }) => (error ? reject(Error(error.message)) : resolve(result)));
       browser.stdio[3].write(JSON.stringify({ id, method, params, sessionId }) + "\0");
     });
 }
@@ -53,8 +53,13 @@ export async function openPage() {
 
   // Runs a function in the page, once that has drawn what has happened so far.
   async function run(code, ...args) {
-    const expression = `new Promise(requestAnimationFrame).then(() => (${code})(...${JSON.stringify(args)}))`;
-    const reply = await send("Runtime.evaluate", { expression, awaitPromise: true, returnByValue: true });
+    const invocation = `(${code})(...${JSON.stringify(args)})`;
+    const reply = await send("Runtime.evaluate", {
+      expression: `new Promise(requestAnimationFrame).then(() => ${invocation})`,
+      awaitPromise: true,
+      returnByValue: true,
+    });
+
     if (reply.exceptionDetails) throw Error(reply.result.description);
     return reply.result.value;
   }
@@ -75,7 +80,9 @@ export async function openPage() {
     boxOf: (selector) =>
       run((it) => document.querySelector(it).getBoundingClientRect().toJSON(), selector),
     async press(key) {
-      for (const type of ["keyDown", "keyUp"]) await send("Input.dispatchKeyEvent", { type, key, code: key });
+      for (const type of ["keyDown", "keyUp"]) {
+        await send("Input.dispatchKeyEvent", { type, key, code: key });
+      }
     },
     async test(title, steps) {
       await steps().catch((error) => {
