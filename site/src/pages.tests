@@ -1,8 +1,9 @@
 // What the page tests share.
 import json
-import test_tabs { BrowserTab, css, open_blank_tab }
+import test_tabs { BrowserTab, css, open_blank_tab, wait }
 import ./rules/document { Document }
 import ./rules/events { Point }
+import ./rules/listing { Entry }
 import ./rules/macro { Macro }
 
 pub fn open_with(macro: Macro) -> BrowserTab {
@@ -37,9 +38,21 @@ pub fn has_focus(tab: BrowserTab, part: Str) -> Bool {
 }
 
 // Moves the pointer to a place on the practice form.
-pub fn aim(tab: BrowserTab, point: Point) {
+pub fn point_in_form(tab: BrowserTab, point: Point) {
   scale = tab.bounding_box(css("#form")).width / 420.0
   tab.point_at(css("#form"), F64(point.x) * scale, F64(point.y) * scale)
+}
+
+// The keys are parted by spaces, as in "tab shift+a".
+pub fn press_all(tab: BrowserTab, keys: Str, pause: Duration? = none) {
+  for key in keys.words() {
+    tab.press(key)
+    if pause is some(time) { wait(time) }
+  }
+}
+
+pub fn show_version(tab: BrowserTab, label: Str) {
+  tab.click(css(".transport button", text: label))
 }
 
 pub fn scrub(tab: BrowserTab, time: Int) { tab.type("Playhead", "{time}") }
@@ -59,3 +72,25 @@ pub fn keys_in(tab: BrowserTab, strip: Str) -> Text {
 }
 
 pub fn status_of(tab: BrowserTab) -> Text { text_in(tab, ".selection-status") }
+
+pub fn download(tab: BrowserTab) -> List<Entry> {
+  count = tab.downloads().size
+  tab.click("Download")
+  [file] = tab.downloads()[count..] else panic("one download was expected")
+  expect file.name == "macro.json"
+  json.decode<List<Entry>>(file.body)
+}
+
+// The accounts that the macro ends with. The comparison and the ends of both versions have to agree
+// on them. This leaves the playhead at the end of her edit.
+pub fn final_accounts(tab: BrowserTab) -> List<Text> {
+  tidied_column = tab.texts(css(".comparison tbody td:nth-child(3)"))
+  compared = tidied_column[8..].filter(text => text != "not added")
+  for version in ["Tidied", "Your edit"] {
+    show_version(tab, version)
+    scrub_to_end(tab)
+    expect tab.texts(css(".accounts li > *")).chunks(2).map(parts => parts.join(" · ")) == compared
+  }
+
+  compared
+}

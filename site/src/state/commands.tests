@@ -1,5 +1,5 @@
-import test_tabs { css, open_tab, wait }
-import ../pages { keys_in, name_in, scrub, status_of, text_in }
+import test_tabs { css, open_tab }
+import ../pages { keys_in, name_in, press_all, scrub, status_of, text_in }
 
 with test_tabs
 
@@ -24,7 +24,7 @@ test "the arrows step by events, and I and O mark a range" {
   tab = open_tab("/")
   scrub(tab, 1000)
   tab.focus(css("#timeline"))
-  for key in ["right", "i", "right", "right", "right", "right", "left", "o"] { tab.press(key) }
+  press_all(tab, "right i right right right right left o")
   expect status_of(tab).starts_with("1.10 s to 1.35 s, with 2 presses.") and name_in(tab) == "A"
   tab.press("escape")
   expect tab.count(css(".range")) == 0
@@ -48,11 +48,7 @@ test "Backspace in the loop's count cuts nothing" {
 
 test "while recording, the shortcuts' keys are typed" {
   tab = open_tab("/")
-  for key in ["r", "tab", "r", "i", "space", "o", "k", "backspace", "escape"] {
-    tab.press(key)
-    wait(100ms)
-  }
-
+  press_all(tab, "r tab r i space o k backspace escape", pause: 100ms)
   expect name_in(tab) == "ri o" and tab.is_visible("Record your own")
 }
 

@@ -1,8 +1,9 @@
 import json
 import test_tabs { BrowserTab, css, open_blank_tab, open_tab, role, wait }
-import ../pages { keys_in, name_in, open_with, select_range, selection_in, text_in }
+import ../pages {
+  download, keys_in, name_in, open_with, press_all, select_range, selection_in, text_in,
+}
 import ../rules/layout { Part }
-import ../rules/listing { Entry }
 import ../rules/script { Script }
 
 with test_tabs
@@ -27,15 +28,13 @@ test "an edit, its pins and its original outlast a reload, and so does an undo" 
   expect text_in(tab, ".verdict") == "3 changes"
 }
 
-fn record(tab: BrowserTab, keys: Str) {
-  for key in "r tab {keys} escape".words() { tab.press(key) }
-}
+fn record(tab: BrowserTab, keys: Str) { press_all(tab, "r tab {keys} escape") }
 
 test "an edit in a tab that was left open doesn't erase a recording from another" {
   (older, newer) = (open_tab("/"), open_tab("/"))
   record(newer, "a b")
   newer.close()
-  for key in ["j", "delete"] { older.press(key) }
+  press_all(older, "j delete")
   older.reload()
   expect keys_in(older, "edit").starts_with("⇥a")
 }
@@ -54,7 +53,7 @@ type Step = record | cut | undo | open_sample
 fn take_step(tab: BrowserTab, step: Step) {
   match step {
     :record => record(tab, "x y")
-    :cut => for key in ["j", "delete"] { tab.press(key) }
+    :cut => press_all(tab, "j delete")
     :undo => tab.press("ctrl+z")
     :open_sample => tab.click("Open the sample")
   }
@@ -127,10 +126,7 @@ test "a save that fails has a warning, until one succeeds" {
   expect warns(tab)
   wait(1m)
   expect warns(tab) and tab.count(role(:alert)) == 1
-  tab.click("Download")
-  [file] = tab.downloads() else panic("one download was expected")
-  expect json.decode<List<Entry>>(file.body).map(entry => entry.key else "")
-    == ["Tab", "Tab", "b", "b", "c", "c"]
+  expect download(tab).map(entry => entry.key else "") == ["Tab", "Tab", "b", "b", "c", "c"]
   tab.set_storage_full(false)
   take_step(tab, :cut)
   expect tab.count(role(:alert)) == 0
@@ -206,9 +202,9 @@ test "the sample doesn't take her recording's place if there's no room to set th
 
 test "two tabs can record at once, and neither recording is lost" {
   (first, second) = (open_tab("/"), open_tab("/"))
-  for key in ["r", "tab", "a"] { first.press(key) }
+  press_all(first, "r tab a")
   record(second, "b")
-  for key in ["c", "escape"] { first.press(key) }
+  press_all(first, "c escape")
   expect keys_in(first, "edit") == "⇥ac" and keys_in(second, "edit") == "⇥ac"
   take_step(first, :undo)
   expect keys_in(first, "edit") == "⇥b"

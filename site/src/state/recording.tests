@@ -1,5 +1,7 @@
 import test_tabs { BrowserTab, css, open_blank_tab, open_tab, role, wait }
-import ../pages { aim, has_focus, keys_in, name_in, selection_in, status_of, text_in }
+import ../pages {
+  has_focus, keys_in, name_in, point_in_form, press_all, selection_in, status_of, text_in,
+}
 import ../rules/events { NamedKey }
 import ../rules/layout { Part }
 import ./commands
@@ -14,28 +16,21 @@ fn start_recording() -> BrowserTab {
 }
 
 fn click_at(tab: BrowserTab, point: Point) {
-  aim(tab, point)
+  point_in_form(tab, point)
   tab.pointer_down()
   wait(50ms)
   tab.pointer_up()
   wait(50ms)
 }
 
-fn press_all(tab: BrowserTab, keys: Str) {
-  for key in keys.words() {
-    tab.press(key)
-    wait(100ms)
-  }
-}
-
 test "a chore is recorded, shown as it's done, and tidied" {
   tab = start_recording()
   click_at(tab, Part.name.middle())
-  press_all(tab, "shift+j x backspace o tab j")
+  press_all(tab, "shift+j x backspace o tab j", pause: 100ms)
   expect name_in(tab) == "Jo" and keys_in(tab, "live") == "Jx⌫o⇥j"
-  aim(tab, Part.storage.point_at(30))
+  point_in_form(tab, Part.storage.point_at(30))
   tab.pointer_down()
-  aim(tab, Part.storage.point_at(171))
+  point_in_form(tab, Part.storage.point_at(171))
   tab.pointer_up()
   click_at(tab, Part.add.middle())
   tab.press("escape")
@@ -46,7 +41,7 @@ test "a chore is recorded, shown as it's done, and tidied" {
 
 test "two quick clicks select a word, and two slow ones don't" {
   tab = start_recording()
-  press_all(tab, "tab a b")
+  press_all(tab, "tab a b", pause: 100ms)
   click_at(tab, Part.name.point_at(20))
   wait(600ms)
   click_at(tab, Part.name.point_at(20))
@@ -105,9 +100,9 @@ fn final_values(tab: BrowserTab, part: Str) -> Text {
 test "a button that's down when the recording stops, or the window loses the focus, doesn't act" {
   set_time_limit(120s)
   tab = start_recording()
-  press_all(tab, "tab a")
+  press_all(tab, "tab a", pause: 100ms)
   part = each(Part.add, Part.admin, Part.more, Part.storage)
-  aim(tab, part.middle())
+  point_in_form(tab, part.middle())
   tab.pointer_down()
   expect text_in(tab, ".live-strip .tone-click") == part.label
   if each(false, true) {
@@ -142,11 +137,11 @@ test "a touch that's canceled on a button doesn't act" {
 
 test "an empty recording replaces nothing, and a real one can be undone" {
   tab = start_recording()
-  aim(tab, Part.name.middle())
+  point_in_form(tab, Part.name.middle())
   tab.press("escape")
   expect tab.has_text(css(".toast"), "Nothing was pressed") and tab.is_disabled("Undo")
   tab.click("Record your own")
-  press_all(tab, "tab k escape")
+  press_all(tab, "tab k escape", pause: 100ms)
   tab.click("Open the sample")
   expect name_in(tab) == "Bea King"
   tab.click("Undo")
@@ -155,14 +150,14 @@ test "an empty recording replaces nothing, and a real one can be undone" {
 
 test "the browser asks before a reload throws away a recording that's under way" {
   tab = start_recording()
-  press_all(tab, "tab k")
+  press_all(tab, "tab k", pause: 100ms)
   tab.reload()
   expect tab.browser_messages() == ["Leave site?"]
 }
 
 test "it only asks while there's a press that isn't saved" {
   tab = start_recording()
-  aim(tab, Part.name.middle())
+  point_in_form(tab, Part.name.middle())
   is_clicked = each(false, true)
   if is_clicked { click_at(tab, Part.name.middle()) }
   is_stopped = each(false, true)
@@ -183,7 +178,7 @@ test "the form can't be changed unless it's recording" {
 fn stopped_by_itself() -> BrowserTab {
   tab = start_recording()
   tab.set_frame_rate(1)
-  press_all(tab, "tab k")
+  press_all(tab, "tab k", pause: 100ms)
   wait(10m)
   tab
 }
@@ -201,11 +196,11 @@ fn says_how_to_go_on(tab: BrowserTab) -> Bool {
 test "the rest of her typing does nothing to a recording that stopped by itself" {
   set_time_limit(120s)
   tab = stopped_by_itself()
-  press_all(tab, "b o backspace")
+  press_all(tab, "b o backspace", pause: 100ms)
   expect keys_in(tab, "edit") == "⇥k"
-  press_all(tab, "c a r t e r tab enter space")
+  press_all(tab, "c a r t e r tab enter space", pause: 100ms)
   click_at(tab, Part.name.middle())
-  press_all(tab, "r")
+  press_all(tab, "r", pause: 100ms)
   wait(10s)
   expect keys_in(tab, "edit") == "⇥k" and status_of(tab).starts_with("Click a clip")
   expect tab.is_visible("Play") and tab.is_visible("Record your own") and says_how_to_go_on(tab)
@@ -257,7 +252,7 @@ test "a click or a tap outside the form goes on, and does what it usually does" 
 test "so does a click on a disabled button, but not a scroll or a drag out of the form" {
   set_time_limit(120s)
   tab = stopped_by_itself()
-  aim(tab, Part.name.middle())
+  point_in_form(tab, Part.name.middle())
   tab.pointer_down()
   tab.hover(css(".summary dl"))
   tab.pointer_up()
@@ -289,7 +284,7 @@ test "a tap on the notice goes on, and doesn't press what the notice was coverin
 test "one Esc goes on, though the form's tooltip is showing" {
   set_time_limit(120s)
   tab = stopped_by_itself()
-  aim(tab, Part.name.middle())
+  point_in_form(tab, Part.name.middle())
   wait(2s)
   expect tab.is_visible(role(:tooltip))
   tab.press("escape")
@@ -301,7 +296,7 @@ test "the keys are locked even if nothing was pressed, but not if she stops it h
   tab = start_recording()
   tab.set_frame_rate(1)
   is_left_running = each(false, true)
-  if is_left_running { wait(10m) } else { press_all(tab, "tab k escape") }
+  if is_left_running { wait(10m) } else { press_all(tab, "tab k escape", pause: 100ms) }
   tab.press("r")
   expect says_how_to_go_on(tab) == is_left_running
   expect tab.is_visible("Stop recording") != is_left_running

@@ -1,7 +1,7 @@
 // The switch that aims clicks at the middle of their buttons.
 import json
 import test_tabs { BrowserTab, css, open_tab, wait }
-import ../pages { open_sample_at, open_with, text_in }
+import ../pages { download, final_accounts, open_sample_at, open_with, show_version, text_in }
 import ../rules/document { Document }
 import ../rules/events { Event, Point }
 import ../rules/helpers { clicks_at }
@@ -36,12 +36,6 @@ fn open_aiming(macro: Macro) -> BrowserTab {
   tab
 }
 
-fn download(tab: BrowserTab) -> List<Entry> {
-  tab.click("Download")
-  file = tab.downloads().last() else panic("a download was expected")
-  json.decode<List<Entry>>(file.body)
-}
-
 // The places of these kinds of event, as in "1,2 3,4".
 fn places(entries: [Entry], kinds: Str = "pointerdown pointermove pointerup") -> Text {
   entries
@@ -52,13 +46,6 @@ fn places(entries: [Entry], kinds: Str = "pointerdown pointermove pointerup") ->
 
 fn aimed_line(tab: BrowserTab) -> Text {
   tab.texts(css(".findings li")).filter(line => line.contains("aimed")).join("|")
-}
-
-// The accounts at the end of the tidied macro.
-fn accounts(tab: BrowserTab) -> Text {
-  tab.click(css(".transport button", text: "Tidied"))
-  tab.press_in("Playhead", "end")
-  text_in(tab, ".accounts li > *")
 }
 
 test "clicks on the buttons' edges are downloaded at their middles, however the rest is set" {
@@ -74,7 +61,7 @@ test "clicks on the buttons' edges are downloaded at their middles, however the 
   expect places(entries, kinds: "pointermove")
     == if keeps_traceless { "152,241 201,237 250,233 299,229 348,225 397,221" } else { "" }
   expect aimed_line(tab) == "3 clicks aimed at the middle"
-  expect accounts(tab) == "Ada|no email · 2 seats · 10 GB · admin"
+  expect final_accounts(tab) == ["Ada · no email · 2 seats · 10 GB · admin"]
   expect text_in(tab, ".verdict") == "Identical"
 }
 
@@ -87,7 +74,7 @@ test "the table, the JSON and Play tidied have the new places, and your edit has
   tab.click("Play tidied")
   wait(2s)
   expect tab.attribute(css("#form .pointer"), "style") == "translate: 335px 232px;"
-  tab.click(css(".transport button", text: "Your edit"))
+  show_version(tab, "Your edit")
   expect tab.attribute(css("#form .pointer"), "style") == "translate: 398px 217px;"
 }
 
@@ -117,13 +104,13 @@ test "a click's moves go to the middle with it" {
   tab = open_aiming(press_and_move([Point { x: 280, y: 222 }, Point { x: 290, y: 230 }]))
   expect places(download(tab)) == "335,232 335,232 335,232 335,232"
   expect tab.texts(css(".findings li")) == ["1 click aimed at the middle"]
-  expect accounts(tab) == "No name|no email · 1 seat · 10 GB"
+  expect final_accounts(tab) == ["No name · no email · 1 seat · 10 GB"]
 }
 
 test "a press that's released off its button stays where it was" {
   tab = open_aiming(press_and_move([Point { x: 260, y: 200 }]))
   expect places(download(tab)) == "272,218 260,200 260,200"
-  expect aimed_line(tab) == "" and accounts(tab) == ""
+  expect aimed_line(tab) == "" and final_accounts(tab) == []
 }
 
 test "a pinned click is aimed, and keeps its Shift and its pin" {
@@ -139,7 +126,9 @@ test "a pinned click is aimed, and keeps its Shift and its pin" {
   expect places(clicks) == "196,132 196,132 116,132 116,132"
   expect clicks.map(entry => entry.modifiers?.join("+") else "") == ["Shift", "Shift", "", ""]
   expect text_in(tab, ".tidied-strip .pinned") == "More seats"
-  expect accounts(tab) == "" and text_in(tab, ".seats") == "10"
+  expect final_accounts(tab) == []
+  show_version(tab, "Tidied")
+  expect text_in(tab, ".seats") == "10"
 }
 
 test "clicks and drags in a box and on the slider stay where they were" {
@@ -155,7 +144,7 @@ test "clicks and drags in a box and on the slider stay where they were" {
   before = download(tab)
   tab.click(switch)
   expect download(tab) == before and aimed_line(tab) == ""
-  expect accounts(tab) == "Bea King|no email · 1 seat · 50 GB"
+  expect final_accounts(tab) == ["Bea King · no email · 1 seat · 50 GB"]
 }
 
 test "the sample has nothing to aim" {

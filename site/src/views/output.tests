@@ -1,6 +1,9 @@
 import json
 import test_tabs { BrowserTab, becomes_true, css, open_tab, wait }
-import ../pages { aim, name_in, open_sample_at, open_with, scrub_to_end, select_range, text_in }
+import ../pages {
+  download, final_accounts, name_in, open_sample_at, open_with, point_in_form, scrub_to_end,
+  select_range, text_in,
+}
 import ../rules/events { Action, Event, Key, Modifier, Point }
 import ../rules/macro { Macro }
 import ../rules/script { Script }
@@ -68,20 +71,10 @@ test "the download is the tidied macro, after the latest cut" {
   tab = open_tab("/")
   select_range(tab, 1250, 14_800)
   tab.click("Cut")
-  tab.click("Download")
-  [file] = tab.downloads() else panic("one download was expected")
-  expect file.name == "macro.json"
-  expect json.decode<List<Entry>>(file.body)
-      .map(entry => "{entry.at} {entry.kind.name} {entry.key else ""}")
-    == [
-      "60 pointerdown ", "120 pointerup ", "180 keydown Shift", "240 keydown a", "290 keyup a",
-      "290 keyup Shift",
-    ]
-}
-
-fn download(tab: BrowserTab) -> List<Entry> {
-  tab.click("Download")
-  json.decode<List<Entry>>(tab.downloads().last()?.body else panic("a download was expected"))
+  expect download(tab).map(entry => "{entry.at} {entry.kind.name} {entry.key else ""}") == [
+    "60 pointerdown ", "120 pointerup ", "180 keydown Shift", "240 keydown a", "290 keyup a",
+    "290 keyup Shift",
+  ]
 }
 
 fn place_of(entry: Entry) -> Point? { Point { x: try entry.x, y: try entry.y } }
@@ -98,7 +91,7 @@ fn play_back(tab: BrowserTab, entries: [Entry]) {
   for entry in entries {
     wait(Duration.from_ms(entry.at - time))
     time = entry.at
-    if place_of(entry) is some(point) { aim(tab, point) }
+    if place_of(entry) is some(point) { point_in_form(tab, point) }
     key = if entry.key == " " { "space" } else { entry.key?.lower_ascii() else "" }
     match entry.kind {
       :keydown => tab.key_down(key)
@@ -112,21 +105,16 @@ fn play_back(tab: BrowserTab, entries: [Entry]) {
   tab.press("escape")
 }
 
-fn accounts_at_end(tab: BrowserTab) -> Text {
-  scrub_to_end(tab)
-  text_in(tab, ".accounts li > *")
-}
-
 test "after a cut in the sample's drag, the download plays back as the page showed it" {
   set_time_limit(120s)
   tab = open_tab("/")
   select_range(tab, 10_270, 10_460)
   tab.click("Cut")
-  shown = accounts_at_end(tab)
-  expect shown == "Ada King|qa@ex.devz · 3 seats · 30 GB|Bea King|qa@ex.devz · 3 seats · 30 GB"
+  shown = final_accounts(tab)
+  expect shown == ["Ada", "Bea"].map(name => "{name} King · qa@ex.devz · 3 seats · 30 GB")
   entries = download(tab)
   play_back(tab, entries)
-  expect accounts_at_end(tab) == shown
+  expect final_accounts(tab) == shown
   expect releases_in(entries).filter(point => point.y == 180) == [Point { x: 170, y: 180 }]
 }
 
@@ -146,7 +134,7 @@ test "a drag on the slider is released where what's left of it has got to" {
   for (from, x, storage) in [(2250, 210, 50), (2050, 130, 10)] {
     select_range(tab, from, 2450)
     tab.click("Cut")
-    expect accounts_at_end(tab).ends_with(" · {storage} GB")
+    expect final_accounts(tab) == ["No name · no email · 1 seat · {storage} GB"]
     expect releases_in(download(tab)) == [Point { x, y: 180 }]
     tab.click("Undo")
   }

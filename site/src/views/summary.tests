@@ -1,5 +1,5 @@
 import test_tabs { becomes_true, css, open_tab, wait }
-import ../pages { keys_in, name_in, open_with, scrub, selection_in, text_in }
+import ../pages { keys_in, name_in, open_with, scrub, selection_in, show_version, text_in }
 import ../rules/events { Point }
 import ../rules/helpers { clicks_at }
 import ../rules/layout { Part }
@@ -65,16 +65,16 @@ test "two clicks that are nearly on one spot are kept apart, and the page shows 
   expect text_in(tab, ".guarded")
     == (shown_wait.map(time => "Waits {time} to avoid a double click on More seats") else "")
   expect tab.count(css(".wait")) == tab.count(css(".guarded"))
-  tab.click(css(".transport button", text: "Tidied"))
+  show_version(tab, "Tidied")
   expect text_in(tab, ".seats") == "3"
 }
 
 test "switching versions keeps the moment" {
   tab = open_tab("/")
   scrub(tab, 12_750)
-  tab.click(css(".transport button", text: "Tidied"))
+  show_version(tab, "Tidied")
   expect selection_in(tab) == "Ada" and tab.count(css(".tidied-strip .playhead")) == 1
-  tab.click(css(".transport button", text: "Your edit"))
+  show_version(tab, "Your edit")
   expect text_in(tab, ".clock") == "12.70 s of 14.80 s"
 }
 

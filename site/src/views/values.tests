@@ -1,5 +1,7 @@
 import test_tabs { BrowserTab, css, open_tab }
-import ../pages { keys_in, open_sample_at, open_with, scrub, select_range, text_in }
+import ../pages {
+  final_accounts, keys_in, open_sample_at, open_with, press_all, scrub, select_range, text_in,
+}
 import ../rules/helpers { typing_an_account }
 import ../rules/macro { Macro }
 
@@ -19,9 +21,6 @@ fn previewed(tab: BrowserTab) -> Text { text_in(tab, ".values li > *") }
 
 fn outcome(tab: BrowserTab) -> Text { text_in(tab, ".outcome p") }
 
-// The accounts at the end of the tidied macro.
-fn added(tab: BrowserTab) -> List<Text> { tab.texts(css(".comparison tbody td:nth-child(3)"))[8..] }
-
 test "a list's accounts are shown, added in one step, and saved" {
   tab = open_dialog_on(typing_an_account())
   enter(tab, "Name,Email / Bea King,bea@ex.dev / Cy, c@x / Zoë O'Neil,")
@@ -31,13 +30,13 @@ test "a list's accounts are shown, added in one step, and saved" {
   expect outcome(tab) == "3 turns would add 3 accounts."
   expect previewed(tab).replace("|", " · ") == accounts.join(" · ")
   tab.click("Make the loop")
-  expect tab.count(css("dialog")) == 0 and added(tab) == accounts
+  expect tab.count(css("dialog")) == 0 and final_accounts(tab) == accounts
   expect keys_in(tab, "edit") == "aBea␣King⇥abea@ex.dev↵aCy⇥ac@x↵aZoë␣O'Neil⇥a⌫↵"
   tab.click("Undo")
-  expect added(tab) == ["Ada · a@x · 1 seat · 10 GB"] and tab.is_disabled("Undo")
+  expect final_accounts(tab) == ["Ada · a@x · 1 seat · 10 GB"] and tab.is_disabled("Undo")
   tab.click("Redo")
   tab.reload()
-  expect added(tab) == accounts
+  expect final_accounts(tab) == accounts
 }
 
 test "a lone numbered row is asked how many turns" {
@@ -93,7 +92,7 @@ test "the sample's first account is looped, and its second follows from the last
   expect text_in(tab, ".values .warning").starts_with("Seats differs ")
   expect_fits(tab, 390.0)
   tab.click("Make the loop")
-  expect added(tab) == [
+  expect final_accounts(tab) == [
     "Al Ng · al@x · 3 seats · 50 GB",
     "Cy Wu · cy@x · 5 seats · 50 GB",
     "Bea Wu · cy@x · 5 seats · 50 GB",
@@ -141,12 +140,12 @@ test "the dialog works by keyboard alone, and its keys aren't shortcuts" {
   tab.press_in(css("#timeline"), "i")
   tab.press_in("Times to play the loop", "tab")
   tab.press("enter")
-  for key in "n a m e enter r o i k backspace \{ n } tab".words() { tab.press(key) }
+  press_all(tab, "n a m e enter r o i k backspace \{ n } tab")
   expect tab.is_focused("Turns") and tab.count(css(".values li")) == 3
-  for key in "tab tab backspace r escape".words() { tab.press(key) }
+  press_all(tab, "tab tab backspace r escape")
   expect tab.count(css("dialog")) == 0 and tab.is_disabled("Undo")
   expect tab.is_focused("Loop with values")
-  for key in "enter tab tab tab tab".words() { tab.press(key) }
+  press_all(tab, "enter tab tab tab tab")
   expect tab.is_focused("Make the loop")
   tab.press("enter")
   expect tab.texts(css(".accounts li b")) == ["roi1", "roi2", "roi3"]
