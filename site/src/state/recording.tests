@@ -1,6 +1,7 @@
 import test_tabs { BrowserTab, css, open_blank_tab, open_tab, role, wait }
 import ../pages {
-  has_focus, keys_in, name_in, point_in_form, press_all, selection_in, status_of, text_in,
+  download, final_accounts, has_focus, keys_in, name_in, point_in_form, press_all, selection_in,
+  status_of, text_in,
 }
 import ../rules/events { NamedKey }
 import ../rules/layout { Part }
@@ -37,6 +38,37 @@ test "a chore is recorded, shown as it's done, and tidied" {
   expect keys_in(tab, "edit") == "Jx⌫o⇥j" and keys_in(tab, "tidied") == "Jo⇥j"
   expect text_in(tab, ".tidied-strip .lane-pointer .caption") == "Name|Storage|Add account"
   expect text_in(tab, ".accounts li > *") == "Jo|j · 1 seat · 80 GB"
+}
+
+test "Enter works the seats' buttons and the arrows work the slider, each up to its limit" {
+  tab = start_recording()
+  press_all(tab, "tab tab tab tab")
+  expect has_focus(tab, "more")
+  press_all(tab, "shift+enter ".repeat(10))
+  expect text_in(tab, ".seats") == "99" and text_in(tab, ".accounts h2") == "Test accounts 0"
+  press_all(tab, "shift+tab enter tab tab up shift+down shift+down enter escape")
+  expect final_accounts(tab) == ["No name · no email · 98 seats · 0 GB"]
+}
+
+test "Up and Down go to a box's ends, Ctrl+Alt types, and Ctrl+Q and F2 do nothing" {
+  tab = start_recording()
+  press_all(tab, "tab b c up a down d ctrl+alt+e ctrl+q f2 escape")
+  expect name_in(tab) == "abcde"
+  expect keys_in(tab, "edit") == "⇥bc↑a↓deq" and keys_in(tab, "tidied") == "⇥bc↑a↓de"
+}
+
+test "a key that goes on repeating after Meta is let go is pressed again" {
+  tab = start_recording()
+  tab.press("tab")
+  tab.key_down("a")
+  tab.press("meta")
+  for _ in 0..2 { tab.key_repeat("a") }
+  tab.key_up("a")
+  tab.press("escape")
+  expect name_in(tab) == "aaa"
+  expect download(tab).map(entry => {
+    "{if entry.repeat == true { "repeat" } else { entry.kind.name }} {entry.key else ""}"
+  }) == ["keydown Tab", "keyup Tab", "keydown a", "keyup a", "keydown a", "repeat a", "keyup a"]
 }
 
 test "two quick clicks select a word, and two slow ones don't" {

@@ -118,6 +118,21 @@ test "after a cut in the sample's drag, the download plays back as the page show
   expect releases_in(entries).filter(point => point.y == 180) == [Point { x: 170, y: 180 }]
 }
 
+test "keeping just the start of the sample's drag releases it at its last move" {
+  tab = open_tab("/")
+  select_range(tab, 9950, 10_270)
+  tab.click("Keep only this")
+  scrub_to_end(tab)
+  expect text_in(tab, ".gigabytes") == "30 GB"
+  expect download(tab).map(entry => "{entry.kind.name} {entry.x else -1},{entry.y else -1}") == [
+    "pointerdown 130,180",
+    "pointermove 143,180",
+    "pointermove 156,180",
+    "pointermove 170,180",
+    "pointerup 170,180",
+  ]
+}
+
 // After `before`, she drags through these places from 2 s on, an event every 100 ms, and then taps
 // the key.
 fn dragging(before: [Event], xs: [Int], y: Int, key: Key) -> Macro {

@@ -26,6 +26,15 @@ test "the figures and the findings say what was tidied" {
   expect tab.count(css(".ribbons path")) == 23 + 7 and tab.count(css(".wait")) == 1
 }
 
+// This is README.md's example.
+test "cutting the sample's stray z changes the figures and the verdict" {
+  tab = open_tab("/")
+  tab.click(css(".edit-strip .clip", text: "z"))
+  tab.click("Cut")
+  expect text_in(tab, ".summary dl :is(dt, dd)")
+    == "Length|14.80 s → 4.26 s|Events|122 → 72|Final form|3 changes"
+}
+
 test "each kind of tidying can be turned off" {
   tab = open_tab("/")
   expect tab.count(css(".idle")) == 15

@@ -231,6 +231,27 @@ test "a key is looped or kept alone, though another went down in the same millis
   expect text_in(tab, ".edit-strip .clip") == "a"
 }
 
+test "a key is looped or kept without a Shift that went down after it" {
+  (a, b, shift) = (Key.character('a'), Key.character('b'), Key.modifier(:shift))
+  typing = [
+    Event { at: 1000, action: :key_down(a) },
+    Event { at: 1040, action: :key_down(shift) },
+    Event { at: 1080, action: :key_up(a) },
+    Event { at: 1200, action: :key_down(b) },
+    Event { at: 1280, action: :key_up(b) },
+    Event { at: 1400, action: :key_up(shift) },
+  ]
+  tab = open_with(Macro.of(clicks_at([(100, Part.name.middle())]) + typing, 1500))
+  tab.click(css(".edit-strip .clip", text: "a"))
+  tab.click("Loop")
+  scrub_to_end(tab)
+  expect name_in(tab) == "aaaB" and text_in(tab, ".edit-strip .tone-modifier") == "Shift"
+  tab.click("Undo")
+  tab.click(css(".edit-strip .clip", text: "a"))
+  tab.click("Keep only this")
+  expect text_in(tab, ".edit-strip .clip") == "a"
+}
+
 test "cutting everything leaves a page that still works" {
   tab = open_tab("/")
   select_range(tab, 0, 14_800)

@@ -1,9 +1,13 @@
 import test_tabs { BrowserTab, css, open_tab }
 import ../pages {
-  final_accounts, keys_in, open_sample_at, open_with, press_all, scrub, select_range, text_in,
+  download, final_accounts, keys_in, open_sample_at, open_with, press_all, scrub, select_range,
+  status_of, text_in,
 }
+import ../rules/events { Point }
 import ../rules/helpers { typing_an_account }
+import ../rules/layout { Part }
 import ../rules/macro { Macro }
+import ../rules/script { Script }
 
 with test_tabs
 
@@ -111,6 +115,34 @@ test "the widest values fit a phone" {
   tab.resize(390, 800)
   tab.paste(css("textarea"), "Name,Email" + "\n{"W".repeat(28)},{"@".repeat(28)}".repeat(12))
   expect_fits(tab, 390.0)
+}
+
+test "a selected Shift clip has just the capital that it made replaced" {
+  tab = open_tab("/")
+  scrub(tab, 13_000)
+  tab.press_in(css("#timeline"), "k")
+  expect status_of(tab) == "Shift at 13.05 s."
+  tab.click("Loop with values")
+  enter(tab, "Name / Al / Cy")
+  expect outcome(tab) == "2 turns would add 0 accounts."
+  tab.click("Make the loop")
+  expect final_accounts(tab)
+    == ["Ada King", "Cyea"].map(name => "{name} · qa@ex.devz · 3 seats · 50 GB")
+}
+
+test "each turn's click on Add account is aimed" {
+  var script = Script()
+  script.click(Part.name.middle())
+  script.write("Ada")
+  script.click(Point { x: 272, y: 218 })
+  tab = open_dialog_on(script.macro())
+  enter(tab, "Name / Al / Bo / Cy")
+  tab.click("Make the loop")
+  tab.click("Aim clicks at the middle")
+  expect final_accounts(tab) == ["Al", "Bo", "Cy"].map(name => "{name} · no email · 1 seat · 10 GB")
+  expect download(tab).filter_map(entry => entry.x.map(x => "{x},{entry.y else -1}"))
+    == ["250,36", "250,36", "335,232", "335,232"].map(place => "{place}").repeat(3)
+  expect tab.is_visible("3 clicks aimed at the middle")
 }
 
 test "it's available whenever Loop is, and its list stays until a reload" {
