@@ -2,8 +2,8 @@ import test_tabs { BrowserTab, css, open_blank_tab, open_tab }
 import ./pages { keys_in, open_with, select_range, text_in }
 import ./rules/layout { Part }
 import ./rules/macro { Macro }
+import ./rules/pins { set_pinned }
 import ./rules/script { Script }
-import ./rules/splice { set_pinned }
 
 with test_tabs
 

@@ -4,9 +4,9 @@ import ./events { Action, Key, Point }
 import ./form { final_form }
 import ./helpers { Recordings, clicks_at, clicks_in, times_of }
 import ./macro { Builder }
+import ./pins { set_pinned }
 import ./report { clicks_aimed }
 import ./scene { scene_after }
-import ./splice { set_pinned }
 import ./tighten { Pace }
 import ./traceless { clean }
 

@@ -1,6 +1,6 @@
 import ./layout { Part }
+import ./pins { set_pinned }
 import ./script { Script }
-import ./splice { set_pinned }
 
 fn may_remove(script: Script, positions: [Size]) -> Bool {
   var cleaned = Cleaned(script.macro())

@@ -3,7 +3,7 @@ import ./layout { Part }
 import ./macro { Macro }
 import ./meaning { Clicks, inputs }
 import ./script { Script }
-import ./splice { Span }
+import ./span { Span }
 
 // Two messy recordings, for a test to generate. The moves crowd onto a few keys and spots, so that
 // they often coincide, and the deeds reach every key and part that the form knows.

@@ -6,7 +6,8 @@ import ./helpers { Recordings, macro_of_deeds, span_at_events }
 import ./layout { Part }
 import ./recorder { KeyReport, PointerReport, Recorder }
 import ./script { Script }
-import ./splice { Retyping, Span, cut, keep_only, loop_retyping, loop_passage, remove_clip }
+import ./span { Span }
+import ./splice { Retyping, cut, keep_only, loop_retyping, loop_passage, remove_clip }
 import ./traceless { clean }
 
 test "each event is written with its meaning" {

@@ -2,7 +2,7 @@
 import ./form { Account }
 import ./limits { limits_text }
 import ./macro { Macro }
-import ./splice { Passage }
+import ./span { Passage }
 import ./text_box { capacity }
 import ./turns { TurnFault }
 import ./value_list { Field, ListFault, Turns, ValueList, most_turns }

@@ -1,7 +1,7 @@
 import ./helpers { typing_an_account }
 import ./layout { Part }
 import ./script { Script }
-import ./splice { Span }
+import ./span { Span }
 
 // The reason for refusing, or else any warning. Lists have " / " for a new line.
 fn said(list: Str, macro: Macro? = none, turns: Turns? = 2) -> Text {

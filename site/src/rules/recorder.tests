@@ -4,7 +4,8 @@ import ./helpers { Percent, Place }
 import ./layout { Part }
 import ./meaning { inputs }
 import ./scene { scene_after }
-import ./splice { Span, keep_only }
+import ./span { Span }
+import ./splice { keep_only }
 import ./traceless { clean }
 
 const shift = Modifiers { shift: true }

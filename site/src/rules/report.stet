@@ -3,7 +3,7 @@ import ./cleaned { Cleaned }
 import ./clips { Clip, clips_of, hover_positions }
 import ./events { Millis }
 import ./macro { Macro }
-import ./splice { Span }
+import ./span { Span }
 import ./text_box { text_of }
 import ./tighten { Pace }
 

@@ -3,7 +3,7 @@
 import ./clips { Clip, clips_of }
 import ./events { Control, Event, Millis, Modifier }
 import ./layout { part_at }
-import ./macro { Builder, Macro, adds_no_press, depth, is_down, presses_non_modifier, same_drags }
+import ./macro { Builder, Macro, adds_no_press, depth, is_down, presses_non_modifier }
 import ./meaning { Context, Input, Modifiers, context_after, inputs, meaning_at }
 import ./presses {
   Press, between, clicks_at, clicks_among, is_held, joins_no_clicks, plays, press_at, presses_at,
@@ -13,34 +13,10 @@ import ./promises {
   are_next_clicks, is_double_click, meaning_has_the_double_click, modifiers_apply_while_down,
 }
 import ./retype { presses_for, type_over }
+import ./span { Passage, Span }
 import ./tighten { apart_time }
 
 part proofs/splice
-
-// A stretch of time, which includes `from` and not `to`.
-pub data Span { from: Millis, to: Millis } where from <= to
-
-pub fn Span.length(self) -> Millis { @to - @from }
-
-pub fn Span.has(self, time: Millis) -> Bool { @from <= time < @to }
-
-// The events from position `first` up to `end`, and the span that they're played over. A span alone
-// can't part two events that come in the same millisecond.
-pub data Passage { first: Size, end: Size, span: Span } where first <= end
-
-pub fn Passage.has(self, position: Int) -> Bool { @first <= position < @end }
-
-spec fn Passage.positions(self) -> [Int] { range_list(@first, @end) }
-
-// All that the macro does in this span.
-pub fn Span.passage(self, macro: Macro) -> Passage {
-  claim result.span == self and result.end <= macro.events.size
-  claim range_list(result.first, result.end) == between(macro, @from, @to)
-
-  (first, end) = (macro.count_before(@from), macro.count_before(@to))
-  proof filter_is_range(macro.events, macro.events.size, self, first, end)
-  Passage { first, end, span: self }
-}
 
 pub fn cut(macro: Macro, span: Span) -> Macro {
   spec kept = between(macro, 0, span.from) + between(macro, span.to, macro.length)
@@ -122,19 +98,6 @@ pub fn remove_clip(macro: Macro, clip: Clip) -> Macro {
 
   whole = Passage { first: 0, end: macro.events.size, span: rest_of(macro, 0) }
   splice(macro, [whole], skipped: clip)
-}
-
-// Pins or unpins the presses at these positions.
-pub fn set_pinned(macro: Macro, positions: [Size], is_pinned: Bool) -> Macro {
-  claim result.length == macro.length and result.events.size == macro.events.size
-  claim every i, event in macro.events {
-    result.events[i] == if positions.has(i) { Event { ..event, is_pinned } } else { event }
-  }
-
-  var events = copy macro.events
-  for position in positions { events[position].is_pinned = is_pinned }
-  proof same_drags(events, macro.events)
-  Macro.of(events, macro.length)
 }
 
 fn rest_of(macro: Macro, from: Millis) -> Span { Span { from, to: max(from, macro.length) } }

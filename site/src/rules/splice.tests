@@ -3,6 +3,7 @@ import ./events { Action, Key, Point }
 import ./form { Form, final_form }
 import ./helpers { Percent, Recordings, clicks_in, macro_of, span_at_events, times_of }
 import ./layout { Part }
+import ./pins { set_pinned }
 import ./script { Script }
 
 fn outline(macro: Macro) -> List<Text> {

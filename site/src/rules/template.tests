@@ -1,8 +1,9 @@
 import ./clips { clips_of }
 import ./events { Action }
 import ./layout { Part }
+import ./pins { set_pinned }
 import ./script { Script }
-import ./splice { Span, set_pinned }
+import ./span { Span }
 
 fn whole(macro: Macro) -> Span { Span { from: 0, to: macro.length } }
 

@@ -2,9 +2,9 @@ import ./events { NamedKey }
 import ./form { final_form }
 import ./helpers { Recordings }
 import ./layout { Part }
+import ./pins { set_pinned }
 import ./scene { scene_after }
 import ./script { Script }
-import ./splice { set_pinned }
 
 // What's left of a macro that starts with a Tab into the name.
 fn survivors(perform: fn(edit Script)) -> Text {

@@ -2,7 +2,8 @@
 import ./form { Account, Form, form_after, replay }
 import ./macro { Macro }
 import ./meaning { Input, inputs }
-import ./splice { Looped, Passage }
+import ./span { Passage }
+import ./splice { Looped }
 import ./value_list { Field, Row }
 
 // `cause` is the position of the event that added the account. For a click that's its press, since

@@ -2,7 +2,8 @@
 import ./form { Account }
 import ./limits { is_within_limits }
 import ./macro { Macro }
-import ./splice { Looped, Passage, Retyping, loop_retyping }
+import ./span { Passage }
+import ./splice { Looped, Retyping, loop_retyping }
 import ./template { Template }
 import ./turns { added_in, check_turns, count_added, is_faithful }
 import ./value_list { Field, Row, Turns, ValueList }

@@ -4,9 +4,10 @@ import ./form { final_form, replay }
 import ./helpers { Percent, Recordings, typing_an_account }
 import ./layout { Part }
 import ./meaning { Modifiers, inputs }
+import ./pins { set_pinned }
 import ./script { Script }
 import ./selection { Selection }
-import ./splice { Span, set_pinned }
+import ./span { Span }
 import ./traceless { clean }
 import ./turns { TurnFault }
 import ./value_list { ListFault }

@@ -4,8 +4,10 @@ import ../rules/clips { Clip, clips_of }
 import ../rules/document { Document }
 import ../rules/limits { is_within_limits, limits_text }
 import ../rules/macro { Macro }
+import ../rules/pins { set_pinned }
 import ../rules/selection { Selection }
-import ../rules/splice { Span, keep_only, loop_passage, set_pinned }
+import ../rules/span { Span }
+import ../rules/splice { keep_only, loop_passage }
 import ../rules/value_list { Turns }
 import ./player
 import ./project

@@ -2,7 +2,7 @@
 import ../rules/events { Millis }
 import ../rules/sample
 import ../rules/scene { scene_after }
-import ../rules/splice { Span }
+import ../rules/span { Span }
 import ./project
 
 pub table Version | label: Str {

@@ -2,7 +2,7 @@
 import icons { Icon }
 import widgets/dialog
 import ../rules/preview { preview_of, warning_of }
-import ../rules/splice { Passage }
+import ../rules/span { Passage }
 import ../rules/value_list { Turns, ValueList }
 import ../rules/value_loop { ValueLoop }
 import ../rules/words { account_details, account_name }

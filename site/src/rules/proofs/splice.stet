@@ -42,15 +42,6 @@ proof fn untouched_stays(events: [Event], from: Int, to: Int, control: Control) 
   if to > from { untouched_stays(events, from, to - 1, control) }
 }
 
-proof fn filter_is_range(events: [Event], count: Int, span: Span, first: Int, end: Int) {
-  require 0 <= count <= events.size, 0 <= first <= end
-  require every i in 0..events.size { (span.from <= events[i].at < span.to) == (first <= i < end) }
-  claim range_list(0, count).filter(i => span.from <= events[i].at < span.to)
-    == range_list(first, min(end, count))
-
-  if count > 0 { filter_is_range(events, count - 1, span, first, end) }
-}
-
 proof fn same_press(
   before: [Event],
   after: [Event],
