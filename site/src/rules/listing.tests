@@ -122,7 +122,7 @@ fn played_back(macro: Macro) -> Macro {
 fn edits_of(macro: Macro, span: Span) -> List<Macro> {
   retyping = Retyping { position: macro.count_before(span.to), at: span.to, value: ['A'] }
   [
-    cut(macro, span),
+    cut(macro, span.passage(macro)),
     keep_only(macro, span.passage(macro)),
     loop_passage(macro, span.passage(macro), 2),
     loop_retyping(macro, span.passage(macro), [[retyping], [retyping]]).macro,
@@ -148,7 +148,7 @@ test "whichever of the pointer's events is cut, the list plays back to the form 
   set_time_limit(120s)
   recorded = played_back(recordings.each_macro())
   for event in recorded.events.filter(event => event.action.point() is not none) {
-    edited = cut(recorded, Span { from: event.at, to: event.at + 1 })
+    edited = cut(recorded, Span { from: event.at, to: event.at + 1 }.passage(recorded))
     expect final_form(played_back(edited)) == final_form(edited)
   }
 }

@@ -2,7 +2,7 @@
 // are down, and not by Context, so a mistake in Context can't hide in both an edit and its claim.
 import ./clips { Clip }
 import ./events { Action, Control, Event, Modifier }
-import ./macro { Macro, is_down, presses_non_modifier }
+import ./macro { is_down, presses_non_modifier }
 import ./meaning { Modifiers }
 import ./promises { are_next_clicks, is_double_click }
 
@@ -47,11 +47,6 @@ pub spec fn were_joined(clicks: [Event], source: [Event], origins: [Int]) -> Boo
         and is_double_click(source[origins[i - 1]], source[origins[i]])
     }
   }
-}
-
-// The positions of the events that come at `from` or later, and before `to`.
-pub spec fn between(macro: Macro, from: Int, to: Int) -> [Int] {
-  range_list(0, macro.events.size).filter(i => from <= macro.events[i].at < to)
 }
 
 pub spec fn presses_in(events: [Event]) -> [Press] {

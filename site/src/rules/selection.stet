@@ -36,7 +36,7 @@ pub fn Selection.clips(self, macro: Macro) -> List<Clip> {
 
 pub fn Selection.cut_from(self, macro: Macro) -> Macro {
   match self {
-    :range(span) => cut(macro, span)
+    :range(span) => cut(macro, span.passage(macro))
     :clip(clip) => remove_clip(macro, clip)
   }
 }

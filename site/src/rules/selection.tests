@@ -92,7 +92,8 @@ test "a selection has a warning just if it parts a double click, and otherwise n
   warning = parting_warning(:range(span), macro)
   expect_warning(warning, parted_targets(macro, clip => span.has(clip.from), range: span))
   if warning.is_empty() {
-    (kept, left) = (clicks_in(keep_only(macro, span.passage(macro))), clicks_in(cut(macro, span)))
+    (kept, left) =
+      (clicks_in(keep_only(macro, span.passage(macro))), clicks_in(cut(macro, span.passage(macro))))
     expect (kept + left).sorted_by(clicks => Int(clicks))
       == clicks_in(macro).sorted_by(clicks => Int(clicks))
   }

@@ -6,8 +6,8 @@ import ./layout { part_at }
 import ./macro { Builder, Macro, adds_no_press, depth, is_down, presses_non_modifier }
 import ./meaning { Context, Input, Modifiers, context_after, inputs, meaning_at }
 import ./presses {
-  Press, between, clicks_at, clicks_among, is_held, joins_no_clicks, plays, press_at, presses_at,
-  presses_in, were_joined,
+  Press, clicks_at, clicks_among, is_held, joins_no_clicks, plays, press_at, presses_at, presses_in,
+  were_joined,
 }
 import ./promises {
   are_next_clicks, is_double_click, meaning_has_the_double_click, modifiers_apply_while_down,
@@ -18,15 +18,12 @@ import ./tighten { apart_time }
 
 part proofs/splice
 
-pub fn cut(macro: Macro, span: Span) -> Macro {
-  spec kept = between(macro, 0, span.from) + between(macro, span.to, macro.length)
+pub fn cut(macro: Macro, passage: Passage) -> Macro {
+  spec kept = range_list(0, passage.first) + range_list(passage.end, macro.events.size)
   claim plays(result.events, macro.events, kept, none)
   claim joins_no_clicks(result.events, macro.events, kept, none)
 
-  splice(macro, [
-    Span { from: 0, to: span.from }.passage(macro),
-    rest_of(macro, span.to).passage(macro),
-  ])
+  splice(macro, [passage.head(), passage.tail(macro)])
 }
 
 pub fn keep_only(macro: Macro, passage: Passage) -> Macro {
@@ -43,7 +40,7 @@ pub fn loop_passage(macro: Macro, passage: Passage, times: Size) -> Macro {
   claim plays(result.events, macro.events, kept, none)
   claim joins_no_clicks(result.events, macro.events, kept, none)
 
-  (head, tail) = (head_of(passage), tail_of(passage, macro))
+  (head, tail) = (passage.head(), passage.tail(macro))
   proof positions_of_loop(head, passage, times, tail)
   splice(macro, [head] + List.filled(times, passage) + [tail])
 }
@@ -66,7 +63,7 @@ pub fn loop_retyping(macro: Macro, passage: Passage, turns: [List<Retyping>]) ->
   claim joins_no_clicks(result.macro.events, macro.events, kept, none)
 
   var splicer = Splicer { source: macro, skipped: none, meanings: inputs(macro.events) }
-  splicer.play(head_of(passage))
+  splicer.play(passage.head())
   var seams: List<Size> = [splicer.builder.events.size]
   for index, turn in turns {
     invariant splicer.played == head + passage.positions().repeat(index)
@@ -78,7 +75,7 @@ pub fn loop_retyping(macro: Macro, passage: Passage, turns: [List<Retyping>]) ->
     seams.push(splicer.builder.events.size)
   }
 
-  splicer.play(tail_of(passage, macro))
+  splicer.play(passage.tail(macro))
   Looped { macro: splicer.finish(), seams }
 }
 
@@ -96,18 +93,8 @@ pub fn remove_clip(macro: Macro, clip: Clip) -> Macro {
   claim plays(result.events, macro.events, range_list(0, macro.events.size), clip)
   claim joins_no_clicks(result.events, macro.events, range_list(0, macro.events.size), clip)
 
-  whole = Passage { first: 0, end: macro.events.size, span: rest_of(macro, 0) }
+  whole = Passage { first: 0, end: macro.events.size, span: Span { from: 0, to: macro.length } }
   splice(macro, [whole], skipped: clip)
-}
-
-fn rest_of(macro: Macro, from: Millis) -> Span { Span { from, to: max(from, macro.length) } }
-
-fn head_of(passage: Passage) -> Passage {
-  Passage { first: 0, end: passage.first, span: Span { from: 0, to: passage.span.from } }
-}
-
-fn tail_of(passage: Passage, macro: Macro) -> Passage {
-  Passage { first: passage.end, end: macro.events.size, span: rest_of(macro, passage.span.to) }
 }
 
 fn splice(source: Macro, passages: [Passage], skipped: Clip? = none) -> Macro {

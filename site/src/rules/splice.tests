@@ -30,17 +30,17 @@ fn two_clicks(first: Point, second: Point) -> Macro {
 }
 
 test "a hold whose release is cut is released at the seam" {
-  expect outline(cut(shouting(), Span { from: 150, to: 590 }))
+  expect outline(cut(shouting(), Span { from: 150, to: 590 }.passage(shouting())))
     == ["Shift 0-150", "“A” 100-150", "“d” 160-260"]
 }
 
 test "a key whose press is cut goes altogether, but a modifier is pressed again" {
-  expect outline(cut(shouting(), Span { from: 0, to: 300 }))
+  expect outline(cut(shouting(), Span { from: 0, to: 300 }.passage(shouting())))
     == ["Shift 0-250", "“C” 100-200", "“d” 300-400"]
 }
 
 test "a hold that spans the cut is only shortened" {
-  expect outline(cut(shouting(), Span { from: 220, to: 370 }))
+  expect outline(cut(shouting(), Span { from: 220, to: 370 }.passage(shouting())))
     == ["Shift 0-400", "“A” 100-200", "“C” 250-350", "“d” 450-550"]
 }
 
@@ -62,7 +62,8 @@ test "removing Shift's clip leaves the letters, in lower case" {
 }
 
 test "the halves of two clicks don't make a drag" {
-  macro = cut(two_clicks(Part.admin.middle(), Part.add.middle()), Span { from: 50, to: 1200 })
+  source = two_clicks(Part.admin.middle(), Part.add.middle())
+  macro = cut(source, Span { from: 50, to: 1200 }.passage(source))
   expect outline(macro) == ["Click on Admin 0-50"] and final_form(macro).is_admin
 }
 
@@ -71,7 +72,7 @@ test "a click that was called off by sliding away stays called off" {
   script.drag(Part.add.middle(), Point { x: 3, y: 3 })
   macro = script.macro()
   expect final_form(macro).accounts.is_empty()
-  expect final_form(cut(macro, Span { from: 50, to: 540 })).accounts.is_empty()
+  expect final_form(cut(macro, Span { from: 50, to: 540 }.passage(macro))).accounts.is_empty()
   expect final_form(keep_only(macro, Span { from: 0, to: 50 }.passage(macro))).accounts.is_empty()
   expect final_form(loop_passage(macro, Span { from: 0, to: 50 }.passage(macro), 3)).accounts
     .is_empty()
@@ -93,7 +94,8 @@ test "a click that ended with Shift down still does when its release is cut" {
 }
 
 test "cutting the pause between two clicks doesn't make a double click" {
-  macro = cut(two_clicks(Part.name.middle(), Part.name.middle()), Span { from: 110, to: 1140 })
+  source = two_clicks(Part.name.middle(), Part.name.middle())
+  macro = cut(source, Span { from: 110, to: 1140 }.passage(source))
   expect outline(macro) == ["Click on Name 0-100", "Click on Name 550-650"]
 }
 
@@ -120,7 +122,8 @@ test "the second half of a double click doesn't join some other click" {
   script.click(Part.name.middle())
   script.wait(1000)
   script.click(Part.name.middle(), times: 2)
-  expect clicks_in(cut(script.macro(), Span { from: 120, to: 1280 })) == [:single, :single]
+  expect clicks_in(cut(script.macro(), Span { from: 120, to: 1280 }.passage(script.macro())))
+    == [:single, :single]
 }
 
 test "a pin goes wherever its press does" {
@@ -133,7 +136,8 @@ test "a pin goes wherever its press does" {
 }
 
 test "a pinned modifier is still pinned when it's pressed at the cut" {
-  edited = cut(set_pinned(shouting(), [0], true), Span { from: 0, to: 50 })
+  source = set_pinned(shouting(), [0], true)
+  edited = cut(source, Span { from: 0, to: 50 }.passage(source))
   expect clips_of(edited).filter(clip => clip.is_pinned).map(clip => clip.name()) == ["Shift"]
 }
 
@@ -207,7 +211,7 @@ test "an edit keeps the meaning of every press that it leaves" (
   macro = recordings.each_macro()
   span = span_of(macro, a, b)
   (head, tail) = (Span { from: 0, to: span.from }, Span { from: span.to, to: macro.length })
-  expect_presses(cut(macro, span), macro, [head, tail])
+  expect_presses(cut(macro, span.passage(macro)), macro, [head, tail])
   expect_presses(keep_only(macro, span.passage(macro)), macro, [span])
   expect_presses(loop_passage(macro, span.passage(macro), 3), macro, [head, span, span, span, tail])
 }
@@ -218,7 +222,7 @@ test "cutting nothing, or looping once, changes nothing" (
   b: Percent,
 ) {
   macro = recordings.each_macro()
-  expect cut(macro, span_of(macro, a, a)) == macro
+  expect cut(macro, span_of(macro, a, a).passage(macro)) == macro
   expect loop_passage(macro, span_of(macro, a, b).passage(macro), 1) == macro
 }
 
@@ -238,7 +242,7 @@ test "no cut or loop through a flurry of clicks gives one a new meaning" {
     for to in edges[index..] {
       (head, span, tail) =
         (Span { from: 0, to: from }, Span { from, to }, Span { from: to, to: macro.length })
-      expect_presses(cut(macro, span), macro, [head, tail])
+      expect_presses(cut(macro, span.passage(macro)), macro, [head, tail])
       expect_presses(loop_passage(macro, span.passage(macro), 2), macro, [head, span, span, tail])
     }
   }
@@ -340,7 +344,7 @@ test "an edit has the repeats, moves, releases and times of a plain model" (
   macro = recordings.each_macro()
   span = span_at_events(macro, a, b)
   (head, tail) = (Span { from: 0, to: span.from }, Span { from: span.to, to: macro.length })
-  expect_model(cut(macro, span), modeled(macro, [head, tail]))
+  expect_model(cut(macro, span.passage(macro)), modeled(macro, [head, tail]))
   expect_model(keep_only(macro, span.passage(macro)), modeled(macro, [span]))
   expect_model(
     loop_passage(macro, span.passage(macro), 3),
@@ -395,7 +399,7 @@ test "a click that an edit leaves does to the form's buttons just what it did" (
   macro = recordings.each_macro()
   span = span_at_events(macro, a, b)
   (head, tail) = (Span { from: 0, to: span.from }, Span { from: span.to, to: macro.length })
-  expect_effects(cut(macro, span), macro, [head, tail])
+  expect_effects(cut(macro, span.passage(macro)), macro, [head, tail])
   expect_effects(keep_only(macro, span.passage(macro)), macro, [span])
   expect_effects(loop_passage(macro, span.passage(macro), 3), macro, [head, span, span, span, tail])
 }
@@ -425,10 +429,10 @@ test "whatever an edit leaves of a pinned clip is pinned" (
   macro = set_pinned(recorded, [clips[Int(choice) % clips.size].first], true)
   span = span_at_events(macro, a, b)
   (head, tail) = (Span { from: 0, to: span.from }, Span { from: span.to, to: macro.length })
-  expect_pins(cut(macro, span), macro, [head, tail])
+  expect_pins(cut(macro, span.passage(macro)), macro, [head, tail])
   expect_pins(keep_only(macro, span.passage(macro)), macro, [span])
   expect_pins(loop_passage(macro, span.passage(macro), 2), macro, [head, span, span, tail])
-  expect cut(macro, Span { from: span.from, to: span.from }) == macro
+  expect cut(macro, Span { from: span.from, to: span.from }.passage(macro)) == macro
 }
 
 test "removing any clip takes out just its own events" (recordings: Recordings, choice: u8) {
@@ -459,7 +463,7 @@ test "the repeats and moves that a cut leaves have the modifiers that they had" 
 ) {
   macro = recordings.each_macro()
   span = span_at_events(macro, a, b)
-  edited = cut(macro, span)
+  edited = cut(macro, span.passage(macro))
   var recorded = strokes_and_moves(macro, Span { from: 0, to: span.from })
     + strokes_and_moves(macro, Span { from: span.to, to: macro.length })
   for input in strokes_and_moves(edited, Span { from: 0, to: edited.length }) {

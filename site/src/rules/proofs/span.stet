@@ -1,11 +1,11 @@
 // The lemma that a span's passage rests on.
 part of span
 
-proof fn filter_is_range(events: [Event], count: Int, span: Span, first: Int, end: Int) {
+proof fn filter_is_range(events: [Event], count: Int, from: Int, to: Int, first: Int, end: Int) {
   require 0 <= count <= events.size, 0 <= first <= end
-  require every i in 0..events.size { (span.from <= events[i].at < span.to) == (first <= i < end) }
-  claim range_list(0, count).filter(i => span.from <= events[i].at < span.to)
+  require every i in 0..events.size { (from <= events[i].at < to) == (first <= i < end) }
+  claim range_list(0, count).filter(i => from <= events[i].at < to)
     == range_list(first, min(end, count))
 
-  if count > 0 { filter_is_range(events, count - 1, span, first, end) }
+  if count > 0 { filter_is_range(events, count - 1, from, to, first, end) }
 }
