@@ -140,7 +140,7 @@ examples:
 **Each turn of a loop with values adds as many accounts as the selection did, and each has its row's
 values.** The turn also ends with those values in the listed boxes. This is checked each time, by
 replaying the new macro, and the loop is refused if it isn't so. It's proved that the check is right
-([turns.stet](site/src/rules/turns.stet)), and that no loop is offered unless it has passed and is
+([turn_check.stet](site/src/rules/turn_check.stet)), and that no loop is offered unless it has passed and is
 within the limits ([value_loop.stet](site/src/rules/value_loop.stet)). That's about your edit. The
 cleanup keeps the accounts, but can drop a turn that adds none and has nothing pinned. These are
 only tested: reading the list, that a good list is accepted, where one turn ends and the next

@@ -4,7 +4,7 @@ import ./limits { limits_text }
 import ./macro { Macro }
 import ./span { Passage }
 import ./text_box { capacity }
-import ./turns { TurnFault }
+import ./turn_check { TurnFault }
 import ./value_list { Field, ListFault, Turns, ValueList, most_turns }
 import ./value_loop { NotTypedIn, PastLimits, ValueLoop, loop_with_values }
 import ./words { quoted }

@@ -5,7 +5,7 @@ import ./macro { Macro }
 import ./span { Passage }
 import ./splice { Looped, Retyping, loop_retyping }
 import ./template { Template }
-import ./turns { added_in, check_turns, count_added, is_faithful }
+import ./turn_check { added_in, check_turns, count_added, is_faithful }
 import ./value_list { Field, Row, Turns, ValueList }
 
 pub data NotTypedIn { field: Field }

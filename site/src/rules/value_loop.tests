@@ -9,7 +9,7 @@ import ./script { Script }
 import ./selection { Selection }
 import ./span { Span }
 import ./traceless { clean }
-import ./turns { TurnFault }
+import ./turn_check { TurnFault }
 import ./value_list { ListFault }
 
 // Lists are written as in the ticket, with " / " for a new line.
