@@ -120,7 +120,7 @@ leaves just the presses outside the range, that "Keep only this" leaves just tho
 that a loop plays those inside it as many times as you asked. They stay in order, and each keeps its
 key or place, its modifiers and its pin. Cutting one clip leaves all the other presses, and cutting
 a Shift clip, say, takes only that Shift off them. After any of these, two clicks make a double
-click only if the same two did before ([splice.stet](site/src/rules/splice.stet),
+click only if the same two did before ([edits.stet](site/src/rules/edits.stet),
 [presses.stet](site/src/rules/presses.stet)). These are only tested, on generated recordings and
 examples:
 
@@ -152,7 +152,7 @@ double click.** They keep their order, their modifiers and their pins. This is p
 two steps. The first takes out the selected typing in the listed boxes, and changes no click's time
 ([template.stet](site/src/rules/template.stet)). The second plays what's left of the selection once
 for each turn, and adds only Ctrl+A and each value's keys, with none of your modifiers
-([splice.stet](site/src/rules/splice.stet), [retype.stet](site/src/rules/retype.stet)). These are
+([turns.stet](site/src/rules/turns.stet), [retype.stet](site/src/rules/retype.stet)). These are
 only tested: that the two steps fit together, which keys count as typing, where each value is typed,
 the times, and which repeats and moves are left.
 

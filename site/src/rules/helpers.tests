@@ -1,3 +1,4 @@
+import ./clips { clips_of }
 import ./events { Action, Event, Key, Millis, Modifier, NamedKey, Point }
 import ./layout { Part }
 import ./macro { Macro }
@@ -199,4 +200,18 @@ pub fn typing_an_account(clicks_name: Bool = true) -> Macro {
   script.write("a@x")
   script.press(:enter)
   script.macro()
+}
+
+// Shift is down from 0 to 550, over "A" at 100, "B" at 250 and "C" at 400. "d" follows at 600.
+pub fn shouting() -> Macro {
+  var script = Script()
+  script.modifier_down(:shift)
+  script.write("abc")
+  script.modifier_up(:shift)
+  script.write("d")
+  script.macro()
+}
+
+pub fn outline(macro: Macro) -> List<Text> {
+  clips_of(macro).map(clip => "{clip.name()} {clip.from}-{clip.to}")
 }

@@ -1,5 +1,6 @@
 import ./cleaned { Cleaned }
 import ./clips { clips_of }
+import ./edits { cut, keep_only, loop_passage, remove_clip }
 import ./events { Point }
 import ./form { final_form }
 import ./helpers { Recordings, macro_of_deeds, span_at_events }
@@ -7,8 +8,8 @@ import ./layout { Part }
 import ./recorder { KeyReport, PointerReport, Recorder }
 import ./script { Script }
 import ./span { Span }
-import ./splice { Retyping, cut, keep_only, loop_retyping, loop_passage, remove_clip }
 import ./traceless { clean }
+import ./turns { Retyping, loop_retyping }
 
 test "each event is written with its meaning" {
   var script = Script()

@@ -1,4 +1,4 @@
-// The words in which the edits in splice.stet say which presses they keep. They go by which keys
+// The words in which the edits say which presses they keep. They go by which keys
 // are down, and not by Context, so a mistake in Context can't hide in both an edit and its claim.
 import ./clips { Clip }
 import ./events { Action, Control, Event, Modifier }

@@ -1,11 +1,11 @@
 import ./clips { clips_of }
+import ./edits { keep_only }
 import ./form { Form, final_form }
 import ./helpers { Percent, Place }
 import ./layout { Part }
 import ./meaning { inputs }
 import ./scene { scene_after }
 import ./span { Span }
-import ./splice { keep_only }
 import ./traceless { clean }
 
 const shift = Modifiers { shift: true }

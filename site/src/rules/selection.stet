@@ -1,8 +1,8 @@
 // What's selected on the timeline, and what a cut there would do.
 import ./clips { Clip, clips_of }
+import ./edits { cut, remove_clip }
 import ./macro { Macro }
 import ./span { Passage, Span }
-import ./splice { cut, remove_clip }
 import ./words { seconds }
 
 pub type Selection = range(Span) | clip(Clip)

@@ -1,9 +1,9 @@
+import ./edits { keep_only, loop_passage }
 import ./events { Control, Point }
 import ./helpers { Move, Pause, Recordings, clicks_in, macro_of, span_at_events }
 import ./layout { Part, part_at }
 import ./meaning { Modifiers, inputs }
 import ./script { Script }
-import ./splice { keep_only, loop_passage }
 
 fn presses_of(macro: Macro) -> List<Clip> { clips_of(macro).filter(clip => clip.kind != :modifier) }
 

@@ -6,7 +6,7 @@ import ./macro { Builder, Macro, depth, is_down, presses_non_modifier }
 import ./meaning { Input, inputs, meaning_at }
 import ./presses { Press, clicks_among, press_at, presses_in }
 import ./span { Passage }
-import ./splice { same_presses }
+import ./splicer { same_presses }
 import ./value_list { Field }
 
 // Her typing in this box began at this time, just before the template's event at `position`.

@@ -3,7 +3,7 @@ import ./form { Account, Form, form_after, replay }
 import ./macro { Macro }
 import ./meaning { Input, inputs }
 import ./span { Passage }
-import ./splice { Looped }
+import ./turns { Looped }
 import ./value_list { Field, Row }
 
 // `cause` is the position of the event that added the account. For a click that's its press, since

@@ -3,9 +3,9 @@ import ./form { Account }
 import ./limits { is_within_limits }
 import ./macro { Macro }
 import ./span { Passage }
-import ./splice { Looped, Retyping, loop_retyping }
 import ./template { Template }
 import ./turn_check { added_in, check_turns, count_added, is_faithful }
+import ./turns { Looped, Retyping, loop_retyping }
 import ./value_list { Field, Row, Turns, ValueList }
 
 pub data NotTypedIn { field: Field }

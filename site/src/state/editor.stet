@@ -2,12 +2,12 @@
 import widgets/toasts
 import ../rules/clips { Clip, clips_of }
 import ../rules/document { Document }
+import ../rules/edits { keep_only, loop_passage }
 import ../rules/limits { is_within_limits, limits_text }
 import ../rules/macro { Macro }
 import ../rules/pins { set_pinned }
 import ../rules/selection { Selection }
 import ../rules/span { Span }
-import ../rules/splice { keep_only, loop_passage }
 import ../rules/value_list { Turns }
 import ./player
 import ./project

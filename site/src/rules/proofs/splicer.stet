@@ -1,5 +1,5 @@
-// The lemmas that the edits' claims rest on.
-part of splice
+// The lemmas that a Splicer's claims rest on.
+part of splicer
 
 // The builder has just the modifiers down that the source has at this position, and nothing else
 // that the source hasn't. So whatever the source presses next, the builder can press too.
@@ -56,19 +56,6 @@ proof fn same_press(
   require after[before.size].is_pinned == source[position].is_pinned
   require skipped?.first != position
   claim presses_in(after) == presses_in(before) + press_at(source, position, skipped)
-}
-
-proof fn positions_of_turns(passage: Passage, times: Size) {
-  claim positions_in([passage].repeat(times)) == passage.positions().repeat(times)
-
-  if times > 0 { positions_of_turns(passage, times - 1) }
-}
-
-proof fn positions_of_loop(head: Passage, passage: Passage, times: Size, tail: Passage) {
-  claim positions_in([head] + [passage].repeat(times) + [tail])
-    == head.positions() + passage.positions().repeat(times) + tail.positions()
-
-  positions_of_turns(passage, times)
 }
 
 proof fn down_throughout(macro: Macro, clip: Clip, position: Int) {

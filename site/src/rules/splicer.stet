@@ -1,13 +1,11 @@
-// The edits that are made by hand. Each one plays stretches of a macro into a new one, and mends
-// the seams between them.
+// Plays passages of a macro into a new one, and mends the seams between them.
 import ./clips { Clip, clips_of }
-import ./events { Control, Event, Millis, Modifier }
+import ./events { Control, Event, Modifier }
 import ./layout { part_at }
 import ./macro { Builder, Macro, adds_no_press, depth, is_down, presses_non_modifier }
 import ./meaning { Context, Input, Modifiers, context_after, inputs, meaning_at }
 import ./presses {
-  Press, clicks_at, clicks_among, is_held, joins_no_clicks, plays, press_at, presses_at, presses_in,
-  were_joined,
+  clicks_at, clicks_among, is_held, joins_no_clicks, press_at, presses_at, presses_in, were_joined,
 }
 import ./promises {
   are_next_clicks, is_double_click, meaning_has_the_double_click, modifiers_apply_while_down,
@@ -16,118 +14,17 @@ import ./retype { presses_for, type_over }
 import ./span { Passage, Span }
 import ./tighten { apart_time }
 
-part proofs/splice
+part proofs/splicer
 
-pub fn cut(macro: Macro, passage: Passage) -> Macro {
-  spec kept = range_list(0, passage.first) + range_list(passage.end, macro.events.size)
-  claim plays(result.events, macro.events, kept, none)
-  claim joins_no_clicks(result.events, macro.events, kept, none)
-
-  splice(macro, [passage.head(), passage.tail(macro)])
-}
-
-pub fn keep_only(macro: Macro, passage: Passage) -> Macro {
-  claim plays(result.events, macro.events, passage.positions(), none)
-  claim joins_no_clicks(result.events, macro.events, passage.positions(), none)
-
-  splice(macro, [passage])
-}
-
-// Plays the passage this many times in all.
-pub fn loop_passage(macro: Macro, passage: Passage, times: Size) -> Macro {
-  spec turns = passage.positions().repeat(times)
-  spec kept = range_list(0, passage.first) + turns + range_list(passage.end, macro.events.size)
-  claim plays(result.events, macro.events, kept, none)
-  claim joins_no_clicks(result.events, macro.events, kept, none)
-
-  (head, tail) = (passage.head(), passage.tail(macro))
-  proof positions_of_loop(head, passage, times, tail)
-  splice(macro, [head] + List.filled(times, passage) + [tail])
-}
-
-// A value that a turn types at this time, just before the event at `position`.
-pub data Retyping { position: Size, at: Millis, value: List<Char> }
-
-// `seams` has the number of events before the first turn, and then at the end of each turn.
-pub data Looped { macro: Macro, seams: List<Size> }
-
-// Plays the passage once for each turn, without its hovering and with that turn's values.
-pub fn loop_retyping(macro: Macro, passage: Passage, turns: [List<Retyping>]) -> Looped {
-  spec head = range_list(0, passage.first)
-  spec tail = range_list(passage.end, macro.events.size)
-  spec kept = head + passage.positions().repeat(turns.size) + tail
-  claim presses_in(result.macro.events)
-    == presses_at(macro.events, head, none)
-      + turns.flat_map(turn => retyped(macro.events, passage.first, passage.end, turn))
-      + presses_at(macro.events, tail, none)
-  claim joins_no_clicks(result.macro.events, macro.events, kept, none)
-
-  var splicer = Splicer { source: macro, skipped: none, meanings: inputs(macro.events) }
-  splicer.play(passage.head())
-  var seams: List<Size> = [splicer.builder.events.size]
-  for index, turn in turns {
-    invariant splicer.played == head + passage.positions().repeat(index)
-    invariant presses_in(splicer.builder.events)
-      == presses_at(macro.events, head, none)
-        + turns[..index].flat_map(turn => retyped(macro.events, passage.first, passage.end, turn))
-
-    splicer.play_turn(passage, turn)
-    seams.push(splicer.builder.events.size)
-  }
-
-  splicer.play(passage.tail(macro))
-  Looped { macro: splicer.finish(), seams }
-}
-
-// The presses from position `first` up to `end`, with the keys for each value where it belongs.
-spec fn retyped(events: [Event], first: Int, end: Int, retypings: [Retyping]) -> [Press] {
-  last = retypings.last() else return presses_at(events, range_list(first, end), none)
-  retyped(events, first, last.position, retypings[..retypings.size - 1])
-    + presses_for(last.value)
-    + presses_at(events, range_list(last.position, end), none)
-}
-
-// Takes out one clip, and leaves whatever overlaps it.
-pub fn remove_clip(macro: Macro, clip: Clip) -> Macro {
-  require clip.is_in(macro)
-  claim plays(result.events, macro.events, range_list(0, macro.events.size), clip)
-  claim joins_no_clicks(result.events, macro.events, range_list(0, macro.events.size), clip)
-
-  whole = Passage { first: 0, end: macro.events.size, span: Span { from: 0, to: macro.length } }
-  splice(macro, [whole], skipped: clip)
-}
-
-fn splice(source: Macro, passages: [Passage], skipped: Clip? = none) -> Macro {
-  proved require if skipped is some(clip) {
-    clip.is_in(source) and passages.all(passage => passage.first == 0)
-  }
-
-  claim plays(result.events, source.events, positions_in(passages), skipped)
-  claim joins_no_clicks(result.events, source.events, positions_in(passages), skipped)
-
-  var splicer = Splicer { source, skipped, meanings: inputs(source.events) }
-  for index, passage in passages {
-    invariant splicer.played == positions_in(passages[..index])
-    invariant plays(splicer.builder.events, source.events, splicer.played, skipped)
-
-    splicer.play(passage)
-  }
-
-  splicer.finish()
-}
-
-spec fn positions_in(passages: [Passage]) -> [Int] {
-  passages.flat_map(passage => passage.positions())
-}
-
-type Splicer {
-  source: Macro,
-  skipped: Clip?,
+// The events of a `skipped` clip are left out.
+pub type Splicer {
+  pub readonly source: Macro,
+  pub readonly skipped: Clip?,
   meanings: List<Input>,
-  builder: Builder = Builder(),
+  pub readonly builder: Builder = Builder(),
   // Where in `source` the next event is, and where each one was that has been played or skipped.
-  position: Size = 0,
-  played: ProofOnly<List<Int>> = proof_only([]),
+  pub readonly position: Size = 0,
+  pub readonly played: ProofOnly<List<Int>> = proof_only([]),
   // The last click that was played: where it is in `source`, and the context that it left.
   last_click: Size? = none,
   context: Context = Context {},
@@ -140,7 +37,13 @@ type Splicer {
   claim are_meanings(@meanings, @source.events)
   claim every method { identical(@source, old @source) and @skipped == old @skipped }
 
-fn Splicer.play(edit self, passage: Passage) {
+pub fn Splicer.new(source: Macro, skipped: Clip?) -> Splicer {
+  proved require if skipped is some(clip) { clip.is_in(source) }
+
+  Splicer { source, skipped, meanings: inputs(source.events) }
+}
+
+pub fn Splicer.play(edit self, passage: Passage) {
   require passage.end <= @source.events.size
   proved require @skipped is none or passage.first == 0
   claim @played == old @played + passage.positions()
@@ -152,36 +55,8 @@ fn Splicer.play(edit self, passage: Passage) {
   @play_on(passage.end, passage.span, keeps_hovering: true)
 }
 
-fn Splicer.play_turn(edit self, passage: Passage, retypings: [Retyping]) {
-  require passage.end <= @source.events.size
-  proved require @skipped is none
-  claim @played == old @played + passage.positions()
-  claim presses_in(@builder.events)
-    == presses_in(old @builder.events)
-      + retyped(@source.events, passage.first, passage.end, retypings)
-
-  Passage { first, end, span } = passage
-  @jump_to(first)
-
-  var time = span.from
-  for index, retyping in retypings {
-    invariant identical(@source, old @source) and @skipped is none
-    invariant @position == (retypings[..index].last()?.position else first) and first <= @position
-    invariant @played == old @played + range_list(first, @position)
-    invariant presses_in(@builder.events)
-      == presses_in(old @builder.events)
-        + retyped(@source.events, first, @position, retypings[..index])
-
-    @play_on(retyping.position, Span { from: time, to: retyping.at }, keeps_hovering: false)
-    type_over(edit @builder, retyping.value)
-    time = retyping.at
-  }
-
-  @play_on(end, Span { from: time, to: span.to }, keeps_hovering: false)
-}
-
 // Plays the events from here up to position `end`, over the span of time that they're in.
-fn Splicer.play_on(edit self, end: Size, span: Span, keeps_hovering: Bool) {
+pub fn Splicer.play_on(edit self, end: Size, span: Span, keeps_hovering: Bool) {
   require @position <= end <= @source.events.size
   claim @position == end and @played == old @played + range_list(old @position, end)
   claim presses_in(@builder.events)
@@ -212,7 +87,15 @@ fn Splicer.play_on(edit self, end: Size, span: Span, keeps_hovering: Bool) {
   @builder.wait(span.to - time)
 }
 
-fn Splicer.finish(take self) -> Macro {
+// Types a value in place of what the box with the focus holds. None of its keys is from `source`.
+pub fn Splicer.type_value(edit self, value: [Char]) {
+  claim @position == old @position and @played == old @played
+  claim presses_in(@builder.events) == presses_in(old @builder.events) + presses_for(value)
+
+  type_over(edit @builder, value)
+}
+
+pub fn Splicer.finish(take self) -> Macro {
   claim presses_in(result.events) == presses_in(@builder.events)
   claim joins_no_clicks(result.events, @source.events, @played, @skipped)
 
@@ -227,7 +110,7 @@ fn Splicer.finish(take self) -> Macro {
 // A hold goes on across a seam only if it's the same hold on both sides. Otherwise the halves of
 // two clicks would make a drag. Modifiers are set to what the events after the seam were recorded
 // with.
-fn Splicer.jump_to(edit self, target: Size) {
+pub fn Splicer.jump_to(edit self, target: Size) {
   proved require target <= @source.events.size
   proved require @skipped is none or target == 0 or target == @source.events.size
   claim @position == target and @played == old @played
