@@ -7,9 +7,10 @@ import ./macro {
   Macro, depth, dragged_to, drags_can_be_performed, is_down, is_in_order, needs_no_mending,
   same_depth,
 }
-import ./meaning { Context, Input, context_after, inputs, is_same_spot, meaning_at }
-import ./promises { are_next_clicks, is_double_click, meaning_has_the_double_click }
-import ./tighten { apart_time }
+import ./meaning { Context, Input, apart_time, context_after, inputs, is_same_spot, meaning_at }
+import ./plain_terms {
+  are_next_clicks, is_double_click, last_click_in, last_press_in, meaning_has_the_double_click,
+}
 
 part proofs/aim
 

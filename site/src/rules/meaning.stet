@@ -3,8 +3,11 @@
 import ./events { Action, Event, Key, Millis, Modifier, Point, other_case }
 
 // A press adds to the last click if it comes within this time and this distance of it.
-pub const double_click_time = 500
+const double_click_time = 500
 const double_click_pixels = 4
+
+// Two separate clicks are kept this far apart, which allows for a late timer.
+pub const apart_time = double_click_time + 50
 
 pub data Modifiers {
   control: Bool = false,

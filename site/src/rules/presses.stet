@@ -4,7 +4,7 @@ import ./clips { Clip }
 import ./events { Action, Control, Event, Modifier }
 import ./macro { is_down, presses_non_modifier }
 import ./meaning { Modifiers }
-import ./promises { are_next_clicks, is_double_click }
+import ./plain_terms { are_next_clicks, is_double_click }
 
 // A press of the button, or of a key that isn't a modifier.
 pub spec data Press { action: Action, modifiers: Modifiers, is_pinned: Bool }

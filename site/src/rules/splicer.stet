@@ -3,16 +3,15 @@ import ./clips { Clip, clips_of }
 import ./events { Control, Event, Modifier }
 import ./layout { part_at }
 import ./macro { Builder, Macro, adds_no_press, depth, is_down, presses_non_modifier }
-import ./meaning { Context, Input, Modifiers, context_after, inputs, meaning_at }
+import ./meaning { Context, Input, Modifiers, apart_time, context_after, inputs, meaning_at }
+import ./plain_terms {
+  are_next_clicks, is_double_click, meaning_has_the_double_click, modifiers_apply_while_down,
+}
 import ./presses {
   clicks_at, clicks_among, is_held, joins_no_clicks, press_at, presses_at, presses_in, were_joined,
 }
-import ./promises {
-  are_next_clicks, is_double_click, meaning_has_the_double_click, modifiers_apply_while_down,
-}
 import ./retype { presses_for, type_over }
 import ./span { Passage, Span }
-import ./tighten { apart_time }
 
 part proofs/splicer
 

@@ -1,13 +1,13 @@
 // Takes the waiting out of a macro, and changes nothing but its times.
-import ./events { Action, Event, Millis }
-import ./macro { Macro, has_same_actions, is_in_order }
-import ./meaning { Context, context_after, double_click_time, inputs, is_within, meaning_at }
+import ./events { Action, Event, Millis, Modifier }
+import ./macro { Macro, depth, has_same_actions, is_in_order, same_depth }
+import ./meaning { Context, apart_time, context_after, inputs, is_within, meaning_at }
+import ./plain_terms { are_next_clicks, is_double_click, last_click_in }
+
+part promises
 
 // The longest pause that's left between two events, in milliseconds.
 pub type Pace = Int where 10 <= it <= 300
-
-// Two separate clicks are kept this far apart, which allows for a late timer.
-pub const apart_time = double_click_time + 50
 
 // A desktop may be more lenient than the form, and join two clicks that are this near.
 const near_pixels = 16

@@ -45,21 +45,6 @@ spec fn are_in_step(aimed: Context, recorded: Context, delay: Int) -> Bool {
   }
 }
 
-spec fn last_press_in(events: [Event]) -> Size? {
-  events.find_last_where(event => event.action is :button_down(_))
-}
-
-proof fn last_click_in(events: [Event]) {
-  claim match (context_after(events).last_click, last_press_in(events)) {
-    (none, none) => true
-    (some(click), some(press)) =>
-      click.at == events[press].at and events[press].action == :button_down(click.point)
-    else => false
-  }
-
-  if events.size > 0 { last_click_in(events[..events.size - 1]) }
-}
-
 proof fn is_still_a_macro(events: [Event], macro: Macro, length: Int) {
   require differ_only_in_place(events, macro.events), is_in_order(events)
   require drags_can_be_performed(events), every event in events { event.at < length }
