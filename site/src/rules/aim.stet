@@ -1,11 +1,10 @@
 // Moves each click on one of the form's buttons to that button's middle, and gives no click a new
 // meaning by it.
-import ./events { Action, Control, Event, Millis }
+import ./events { Action, Event, Millis }
 import ./form { Form, form_after }
 import ./layout { Part, part_at }
 import ./macro {
-  Macro, depth, dragged_to, drags_can_be_performed, is_down, is_in_order, needs_no_mending,
-  same_depth,
+  Macro, dragged_to, drags_can_be_performed, is_down, is_in_order, needs_no_mending, same_depths,
 }
 import ./meaning { Context, Input, apart_time, context_after, inputs, is_same_spot, meaning_at }
 import ./plain_terms {

@@ -6,6 +6,8 @@ import ./macro { Macro, is_down }
 import ./meaning { Clicks, Input, Modifiers, inputs, meaning_at }
 import ./text_box { TextBox }
 
+part proofs/form
+
 pub type Seats = Int where 1 <= it <= 99
 pub type Gigabytes = Int where 0 <= it <= 100
 
@@ -75,14 +77,6 @@ pub fn final_form(macro: Macro) -> Form {
   meanings = inputs(macro.events)
   proof pressed_while_down(macro, meanings, meanings.size)
   replay(meanings)
-}
-
-proof fn pressed_while_down(macro: Macro, meanings: [Input], count: Size) {
-  require count <= meanings.size == macro.events.size
-  require every i in 0..meanings.size { meanings[i] == meaning_at(macro.events, i) }
-  claim ends_pressed(meanings[..count]) == is_down(macro.events[..count], :button)
-
-  if count > 0 { pressed_while_down(macro, meanings, count - 1) }
 }
 
 pub fn Form.apply(edit self, input: Input) {

@@ -5,6 +5,8 @@ import ./events { Control, Event, Key, Modifier }
 import ./macro { Macro, depth }
 import ./meaning { Input, Modifiers, inputs }
 
+part proofs/listing
+
 pub type Kind = keydown | keyup | pointerdown | pointermove | pointerup
 
 // One event, with its meaning spelled out. `text` is the character that it types.
@@ -72,27 +74,6 @@ pub proof fn listed_presses_are_released(macro: Macro, index: Size) {
   same_listed_depth(entries, macro.events, index, key, control)
   same_listed_depth(entries, macro.events, index + 1, key, control)
   same_listed_depth(entries, macro.events, entries.size, key, control)
-}
-
-proof fn same_listed_depth(
-  entries: [Entry],
-  events: [Event],
-  count: Size,
-  key: Text?,
-  control: Control,
-) {
-  require lists(entries, events), count <= events.size, is_named(key, control)
-  claim listed_depth(entries[..count], key) == depth(events[..count], control)
-
-  if count > 0 {
-    same_listed_depth(entries, events, count - 1, key, control)
-    names_differ(key, control, entries[count - 1].key, events[count - 1].action.control())
-  }
-}
-
-proof fn names_differ(a_name: Text?, a: Control, b_name: Text?, b: Control) {
-  require is_named(a_name, a), is_named(b_name, b)
-  claim (a_name == b_name) == (a == b)
 }
 
 fn entry_of(event: Event, input: Input) -> Entry {

@@ -4,6 +4,8 @@ import ./events { Action, Control, Event, Key, Millis, Modifier, Point }
 import ./layout { part_at }
 import ./meaning { Modifiers }
 
+part proofs/macro
+
 // How many more times the control has been pressed than released.
 pub spec fn depth(events: [Event], control: Control) -> Int {
   events.count(event => event.action.pressed() == control)
@@ -115,34 +117,9 @@ pub fn Macro.retimed(self, take events: List<Event>) -> Macro {
   proved require has_same_actions(events, @events) and is_in_order(events)
   claim result.events == events
 
-  prove every control: Control {
-    every count in 0..=events.size {
-      depth(events[..count], control) == depth(@events[..count], control)
-    }
-  } by {
-    same_depth(events[..count], @events[..count], control)
-  }
-
+  proof same_depths(events, @events)
   proof same_drags(events, @events)
   Macro { events, length: end_of(events) }
-}
-
-pub proof fn same_drags(a: [Event], b: [Event]) {
-  require has_same_actions(a, b), drags_can_be_performed(b)
-  claim dragged_to(a) == dragged_to(b) and drags_can_be_performed(a)
-
-  if a.size > 0 { same_drags(a[..a.size - 1], b[..b.size - 1]) }
-}
-
-pub proof fn same_depth(a: [Event], b: [Event], control: Control) {
-  require a.size == b.size and every i in 0..a.size {
-    a[i].action.pressed() == b[i].action.pressed()
-      and a[i].action.released() == b[i].action.released()
-  }
-
-  claim depth(a, control) == depth(b, control)
-
-  if a.size > 0 { same_depth(a[..a.size - 1], b[..b.size - 1], control) }
 }
 
 fn end_of(events: [Event]) -> Millis {

@@ -2,9 +2,11 @@
 // are down, and not by Context, so a mistake in Context can't hide in both an edit and its claim.
 import ./clips { Clip }
 import ./events { Action, Control, Event, Modifier }
-import ./macro { is_down, presses_non_modifier }
+import ./macro { adds_no_press, is_down, presses_non_modifier }
 import ./meaning { Modifiers }
 import ./plain_terms { are_next_clicks, is_double_click }
+
+part proofs/presses
 
 // A press of the button, or of a key that isn't a modifier.
 pub spec data Press { action: Action, modifiers: Modifiers, is_pinned: Bool }

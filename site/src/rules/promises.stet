@@ -36,5 +36,5 @@ pub proof fn modifiers_stay_down(macro: Macro, pace: Pace, count: Size, modifier
   claim depth(tighten(macro, pace).events[..count], :key(:modifier(modifier)))
     == depth(macro.events[..count], :key(:modifier(modifier)))
 
-  same_depth(tighten(macro, pace).events[..count], macro.events[..count], :key(:modifier(modifier)))
+  same_depths(tighten(macro, pace).events, macro.events)
 }

@@ -8,7 +8,8 @@ import ./plain_terms {
   are_next_clicks, is_double_click, meaning_has_the_double_click, modifiers_apply_while_down,
 }
 import ./presses {
-  clicks_at, clicks_among, is_held, joins_no_clicks, press_at, presses_at, presses_in, were_joined,
+  clicks_among, clicks_at, is_held, joins_no_clicks, press_at, press_is_copied, presses_at,
+  presses_in, presses_stay, were_joined,
 }
 import ./retype { presses_for, type_over }
 import ./span { Passage, Span }
@@ -102,7 +103,7 @@ pub fn Splicer.finish(take self) -> Macro {
   @jump_to(@source.events.size)
   spec built = @builder.events
   edited = @builder.finish()
-  proof same_presses(built, edited.events)
+  proof presses_stay(built, edited.events)
   edited
 }
 
@@ -139,7 +140,7 @@ pub fn Splicer.jump_to(edit self, target: Size) {
   press_pinned_modifiers(edit @builder, @source.events[..target], jumped)
   @builder.hold_just(modifiers_after(@source, target))
   @position = target
-  proof same_presses(old @builder.events, @builder.events)
+  proof presses_stay(old @builder.events, @builder.events)
 }
 
 // What one of the form's buttons does depends on where it's released, and with which modifiers. So
@@ -220,7 +221,7 @@ fn Splicer.play_next(edit self) {
   prove presses_in(@builder.events)
       == presses_in(old @builder.events) + press_at(@source.events, index, @skipped) by {
     if @builder.events.size > (old @builder.events).size {
-      same_press(old @builder.events, @builder.events, @source.events, index, @skipped)
+      press_is_copied(old @builder.events, @builder.events, @source.events, index, @skipped)
     } else {
       prove @builder.events == old @builder.events
       prove depth(@source.events[..index + 1], event.action.control()) <= 1

@@ -1,12 +1,11 @@
 // Takes her typing out of a selection, and leaves a blank in each box for a turn to fill in.
-import ./events { Control, Event, Key, Millis, Modifier }
+import ./events { Control, Event, Key, Millis }
 import ./form { Form, form_after }
 import ./layout { part_at }
 import ./macro { Builder, Macro, depth, is_down, presses_non_modifier }
 import ./meaning { Input, inputs, meaning_at }
-import ./presses { Press, clicks_among, press_at, presses_in }
+import ./presses { Press, clicks_among, press_at, press_is_copied, presses_in, presses_stay }
 import ./span { Passage }
-import ./splicer { same_presses }
 import ./value_list { Field }
 
 // Her typing in this box began at this time, just before the template's event at `position`.
@@ -77,27 +76,17 @@ pub fn Template.new(source: Macro, passage: Passage, fields: [Field]) -> Templat
 
     proof if presses_non_modifier(event.action) and typing[index] is none {
       prove depth(source.events[..index + 1], event.action.control()) <= 1
-      copies_press(before, builder.events, source.events, index)
+      press_is_copied(before, builder.events, source.events, index, none)
     } else {
-      same_presses(before, builder.events)
+      presses_stay(before, builder.events)
     }
   }
 
   builder.wait_until(source.length)
   spec built = builder.events
   macro = builder.finish()
-  proof same_presses(built, macro.events)
+  proof presses_stay(built, macro.events)
   Template { macro, passage: Passage { ..passage, first, end }, blanks }
-}
-
-proof fn copies_press(before: [Event], after: [Event], source: [Event], index: Int) {
-  require 0 <= index < source.size, after == before + [source[index]]
-  require every modifier: Modifier {
-    is_down(before, :key(:modifier(modifier)))
-      == is_down(source[..index], :key(:modifier(modifier)))
-  }
-
-  claim presses_in(after) == presses_in(before) + press_at(source, index, none)
 }
 
 // For each press or repeat that has to go, the box that it was typed in. A repeat goes by where its

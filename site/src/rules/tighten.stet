@@ -1,6 +1,6 @@
 // Takes the waiting out of a macro, and changes nothing but its times.
 import ./events { Action, Event, Millis, Modifier }
-import ./macro { Macro, depth, has_same_actions, is_in_order, same_depth }
+import ./macro { Macro, depth, has_same_actions, is_in_order, same_depths }
 import ./meaning { Context, apart_time, context_after, inputs, is_within, meaning_at }
 import ./plain_terms { are_next_clicks, is_double_click, last_click_in }
 

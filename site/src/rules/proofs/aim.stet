@@ -50,13 +50,7 @@ proof fn is_still_a_macro(events: [Event], macro: Macro, length: Int) {
   require drags_can_be_performed(events), every event in events { event.at < length }
   claim needs_no_mending(events, length)
 
-  prove every control: Control {
-    every count in 0..=events.size {
-      depth(events[..count], control) == depth(macro.events[..count], control)
-    }
-  } by {
-    same_depth(events[..count], macro.events[..count], control)
-  }
+  same_depths(events, macro.events)
 }
 
 // Only clicks on buttons move, so each drag in a box or on the slider is as it was.

@@ -1,4 +1,4 @@
-// The lemma that a span's passage rests on.
+// The lemma that the claims of `Span.passage` rest on.
 part of span
 
 proof fn filter_is_range(events: [Event], count: Int, from: Int, to: Int, first: Int, end: Int) {

@@ -27,35 +27,12 @@ spec fn are_meanings(meanings: [Input], events: [Event]) -> Bool {
     and every i in 0..events.size { meanings[i] == meaning_at(events, i) }
 }
 
-pub proof fn same_presses(before: [Event], after: [Event]) {
-  require adds_no_press(before, after)
-  claim presses_in(after) == presses_in(before) and clicks_among(after) == clicks_among(before)
-
-  if after.size > before.size { same_presses(before, after[..after.size - 1]) }
-}
-
 proof fn untouched_stays(events: [Event], from: Int, to: Int, control: Control) {
   require 0 <= from <= to <= events.size
   require every i in from..to { not begins_or_ends(events[i], control) }
   claim depth(events[..to], control) == depth(events[..from], control)
 
   if to > from { untouched_stays(events, from, to - 1, control) }
-}
-
-proof fn same_press(
-  before: [Event],
-  after: [Event],
-  source: [Event],
-  position: Int,
-  skipped: Clip?,
-) {
-  require 0 <= position < source.size, is_in_step(before, source, position, skipped)
-  require after.size == before.size + 1, after[..before.size] == before
-  require after[before.size].action == source[position].action
-    or (after[before.size].action, source[position].action) is (:button_up(_), :button_up(_))
-  require after[before.size].is_pinned == source[position].is_pinned
-  require skipped?.first != position
-  claim presses_in(after) == presses_in(before) + press_at(source, position, skipped)
 }
 
 proof fn down_throughout(macro: Macro, clip: Clip, position: Int) {
