@@ -2,7 +2,7 @@ import ./cleaned { Cleaned }
 import ./clips { Clip, clips_of }
 import ./events { Action, Key, Point }
 import ./form { final_form }
-import ./helpers { Recordings, clicks_at, clicks_in, times_of }
+import ./helpers { Recordings, click, clicks_in, doing, timed_clicks, times_of }
 import ./macro { Builder }
 import ./pins { set_pinned }
 import ./report { clicks_aimed }
@@ -11,17 +11,6 @@ import ./tighten { Pace }
 import ./traceless { clean }
 
 fn at(x: Int, y: Int) -> Point { Point { x, y } }
-
-// The actions come 100 ms apart.
-fn doing(actions: [Action]) -> Macro {
-  var builder = Builder()
-  for action in actions {
-    builder.add(action)
-    builder.wait(100)
-  }
-
-  builder.finish()
-}
 
 fn places_in(macro: Macro) -> List<Point> { macro.events.filter_map(event => event.action.point()) }
 
@@ -78,20 +67,18 @@ test "an aimed click keeps its time, its pin and the keys that come during it" {
 
 test "two clicks that would join at the middle get a pause, and slower ones don't" {
   (gap, aimed_gap) = each((80, 550), (300, 550), (500, 550), (501, 501), (2000, 2000))
-  aimed = aim(Macro.of(clicks_at([(1000, at(272, 218)), (1000 + gap, at(398, 246))]), 5000))
-  expect aimed.events == clicks_at([(1000, at(335, 232)), (1000 + aimed_gap, at(335, 232))])
+  aimed = aim(Macro.of(timed_clicks([(1000, at(272, 218)), (1000 + gap, at(398, 246))]), 5000))
+  expect aimed.events == timed_clicks([(1000, at(335, 232)), (1000 + aimed_gap, at(335, 232))])
   expect aimed.length == 5000 + aimed_gap - gap
 }
 
 test "a pause delays all that follows, so a later double click stays one" {
   presses = [(0, at(182, 118)), (200, at(210, 146)), (400, at(209, 145)), (600, at(182, 118))]
-  aimed = aim(Macro.of(clicks_at(presses), 1000))
+  aimed = aim(Macro.of(timed_clicks(presses), 1000))
   expect places_in(aimed) == List.filled(8, at(196, 132))
   expect times_of(aimed) == [0, 80, 550, 630, 750, 830, 1300, 1380]
-  expect clicks_in(aimed) == [:single, :single, :double, :single]
+  expect clicks_in(aimed.events) == [:single, :single, :double, :single]
 }
-
-fn click(point: Point) -> List<Action> { [:button_down(point), :button_up(point)] }
 
 fn slide_off(point: Point) -> List<Action> { [:button_down(point), :button_up(at(3, 3))] }
 
@@ -114,7 +101,7 @@ test "half of a double click is aimed if that doesn't part it from the other" {
 
 test "clicks on opposite corners are tightened as clicks on the middle are" {
   (gap, tidied_gap) = each((300, 550), (520, 520), (2000, 550))
-  macro = Macro.of(clicks_at([(0, at(272, 218)), (gap, at(398, 246))]), 5000)
+  macro = Macro.of(timed_clicks([(0, at(272, 218)), (gap, at(398, 246))]), 5000)
   expect times_of(Cleaned(macro).tidied(20)) == [0, 20, 40, 60]
   expect times_of(Cleaned(macro).tidied(20, aims_clicks: true))
     == [0, 20, tidied_gap, tidied_gap + 20]
@@ -228,7 +215,7 @@ test "the switch changes no form, pin or kind of click" (gestures: List<Gesture>
   macro = macro_of_gestures(gestures)
   cleaned = each(clean(macro), Cleaned(macro))
   (off, on) = (cleaned.tidied(pace), cleaned.tidied(pace, aims_clicks: true))
-  expect clicks_in(on) == clicks_in(off)
+  expect clicks_in(on.events) == clicks_in(off.events)
   expect on.events.map(event => event.is_pinned) == off.events.map(event => event.is_pinned)
   for count in 0..=off.events.size {
     expect scene_after(on.events[..count]).form == scene_after(off.events[..count]).form

@@ -1,7 +1,10 @@
 import ./clips { clips_of }
 import ./events { Action, Event, Key, Point }
 import ./form { Form, final_form }
-import ./helpers { Percent, Recordings, clicks_in, macro_of, outline, shouting, span_at_events }
+import ./helpers {
+  Percent, Recordings, clicks_in, macro_of, outline, presses_of, shouting, span_at_events,
+  with_drawn_pins,
+}
 import ./layout { Part, part_at }
 import ./meaning { Input, inputs }
 import ./pins { set_pinned }
@@ -90,10 +93,10 @@ test "looping a click gives single clicks, and looping a double click gives doub
   var script = Script()
   script.click(Part.name.middle(), times: 2)
   expect clicks_in(
-    loop_passage(script.macro(), Span { from: 0, to: 300 }.passage(script.macro()), 2)
+    loop_passage(script.macro(), Span { from: 0, to: 300 }.passage(script.macro()), 2).events
   ) == [:single, :double, :single, :double]
   expect clicks_in(
-    loop_passage(script.macro(), Span { from: 0, to: 140 }.passage(script.macro()), 2)
+    loop_passage(script.macro(), Span { from: 0, to: 140 }.passage(script.macro()), 2).events
   ) == [:single, :single, :double]
 }
 
@@ -101,7 +104,7 @@ test "removing a click doesn't join those on either side of it" {
   var script = Script()
   for part in [Part.name, Part.email, Part.name] { script.click(part.middle()) }
   macro = script.macro()
-  expect clicks_in(remove_clip(macro, clips_of(macro)[1])) == [:single, :single]
+  expect clicks_in(remove_clip(macro, clips_of(macro)[1]).events) == [:single, :single]
 }
 
 test "the second half of a double click doesn't join some other click" {
@@ -109,7 +112,7 @@ test "the second half of a double click doesn't join some other click" {
   script.click(Part.name.middle())
   script.wait(1000)
   script.click(Part.name.middle(), times: 2)
-  expect clicks_in(cut(script.macro(), Span { from: 120, to: 1280 }.passage(script.macro())))
+  expect clicks_in(cut(script.macro(), Span { from: 120, to: 1280 }.passage(script.macro())).events)
     == [:single, :single]
 }
 
@@ -135,9 +138,9 @@ fn span_of(macro: Macro, a: Percent, b: Percent) -> Span {
 // The edited macro has the presses in these spans, each with the modifiers that it was recorded
 // with. A click may only be a double or triple click if it was one, and follows the same click.
 fn expect_presses(edited: Macro, source: Macro, spans: [Span]) {
-  recorded = clips_of(source).filter(clip => clip.kind != :modifier)
+  recorded = presses_of(source)
   played = spans.flat_map(span => recorded.filter(clip => span.has(clip.from)))
-  found = clips_of(edited).filter(clip => clip.kind != :modifier)
+  found = presses_of(edited)
   expect found.size == played.size
   for index, clip in found {
     if (clip.input, played[index].input)
@@ -351,10 +354,7 @@ test "whatever an edit leaves of a pinned clip is pinned" (
   a: u8,
   b: u8,
 ) {
-  recorded = recordings.each_macro()
-  clips = clips_of(recorded)
-  if clips.is_empty() { return }
-  macro = set_pinned(recorded, [clips[Int(choice) % clips.size].first], true)
+  macro = with_drawn_pins(recordings.each_macro(), [choice])
   span = span_at_events(macro, a, b)
   (head, tail) = (Span { from: 0, to: span.from }, Span { from: span.to, to: macro.length })
   expect_pins(cut(macro, span.passage(macro)), macro, [head, tail])

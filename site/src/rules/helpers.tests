@@ -1,8 +1,9 @@
-import ./clips { clips_of }
+import ./clips { Clip, clips_of }
 import ./events { Action, Event, Key, Millis, Modifier, NamedKey, Point }
 import ./layout { Part }
 import ./macro { Macro }
 import ./meaning { Clicks, inputs }
+import ./pins { set_pinned }
 import ./script { Script }
 import ./span { Span }
 
@@ -142,7 +143,7 @@ fn around(key: Key, actions: [Action]) -> List<Action> {
 
 fn tap(key: Key) -> List<Action> { around(key, []) }
 
-fn click(point: Point) -> List<Action> { [:button_down(point), :button_up(point)] }
+pub fn click(point: Point) -> List<Action> { [:button_down(point), :button_up(point)] }
 
 fn Stroke.key(self) -> Key {
   match self {
@@ -169,8 +170,18 @@ pub fn Place.point(self) -> Point {
   }
 }
 
+// An event for each action, `gap` milliseconds apart.
+pub fn spaced(actions: [Action], gap: Millis = 100, from: Millis = 0) -> List<Event> {
+  List.filled_by(actions.size, i => Event { at: from + gap * i, action: actions[i] })
+}
+
+// A macro of those events, with the same gap after the last.
+pub fn doing(actions: [Action], gap: Millis = 100) -> Macro {
+  Macro.of(spaced(actions, gap: gap), gap * actions.size)
+}
+
 // Clicks at these times and places, each held for 80 ms.
-pub fn clicks_at(presses: [(Int, Point)]) -> List<Event> {
+pub fn timed_clicks(presses: [(Int, Point)]) -> List<Event> {
   presses.flat_map(((at, point)) => [
     Event { at, action: :button_down(point) },
     Event { at: at + 80, action: :button_up(point) },
@@ -184,11 +195,22 @@ pub fn span_at_events(macro: Macro, a: u8, b: u8) -> Span {
   Span { from: min(from, to), to: max(from, to) }
 }
 
+// Pins the clips that these drawn numbers pick, if there are any clips.
+pub fn with_drawn_pins(macro: Macro, choices: [u8]) -> Macro {
+  clips = clips_of(macro)
+  if clips.is_empty() { return macro }
+  set_pinned(macro, choices.map(choice => clips[Int(choice) % clips.size].first), true)
+}
+
 pub fn times_of(macro: Macro) -> List<Int> { macro.events.map(event => Int(event.at)) }
 
-pub fn clicks_in(macro: Macro) -> List<Clicks> {
-  inputs(macro.events)
-    .filter_map(input => if input is :press(_, _, clicks) { clicks } else { none })
+// The clips of the button, and of the keys that aren't modifiers.
+pub fn presses_of(macro: Macro) -> List<Clip> {
+  clips_of(macro).filter(clip => clip.kind != :modifier)
+}
+
+pub fn clicks_in(events: [Event]) -> List<Clicks> {
+  inputs(events).filter_map(input => if input is :press(_, _, clicks) { clicks } else { none })
 }
 
 // She clicks Name, or else presses Tab, and then types "Ada", Tab, "a@x" and Enter.

@@ -1,22 +1,17 @@
+import ./helpers { spaced }
+
 const shift = Key.modifier(:shift)
 const letter = Key.character('a')
 
-fn timed(actions: [Action]) -> List<Event> {
-  List.filled_by(actions.size, i => Event { at: 10 * i, action: actions[i] })
-}
-
 fn mended(actions: [Action]) -> List<Action> {
-  Macro.of(timed(actions), 100).events.map(event => event.action)
+  Macro.of(spaced(actions, gap: 10), 100).events.map(event => event.action)
 }
 
 test "sound events are kept as they are" {
-  events = timed([
-    :key_down(shift),
-    :key_down(letter),
-    :key_repeat(letter),
-    :key_up(shift),
-    :key_up(letter),
-  ])
+  events = spaced(
+    [:key_down(shift), :key_down(letter), :key_repeat(letter), :key_up(shift), :key_up(letter)],
+    gap: 10,
+  )
   expect Macro.of(events, 100).events == events
   expect Macro.of(events, 100).length == 100
 }

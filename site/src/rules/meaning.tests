@@ -1,25 +1,21 @@
+import ./helpers { clicks_in, timed_clicks }
 import ./script { Script }
-
-fn clicks_of(presses: [(Millis, Point)]) -> List<Clicks> {
-  events = presses.map(((at, point)) => Event { at, action: :button_down(point) })
-  inputs(events).filter_map(input => if input is :press(_, _, clicks) { clicks } else { none })
-}
 
 const spot = Point { x: 100, y: 100 }
 
 test "a double click is two presses within 500 ms" {
-  expect clicks_of([(0, spot), (500, spot)]) == [:single, :double]
-  expect clicks_of([(0, spot), (501, spot)]) == [:single, :single]
+  expect clicks_in(timed_clicks([(0, spot), (500, spot)])) == [:single, :double]
+  expect clicks_in(timed_clicks([(0, spot), (501, spot)])) == [:single, :single]
 }
 
 test "a double click is two presses within 4 pixels" {
-  expect clicks_of([(0, spot), (9, Point { x: 104, y: 96 })]) == [:single, :double]
-  expect clicks_of([(0, spot), (9, Point { x: 95, y: 100 })]) == [:single, :single]
-  expect clicks_of([(0, spot), (9, Point { x: 100, y: 105 })]) == [:single, :single]
+  expect clicks_in(timed_clicks([(0, spot), (9, Point { x: 104, y: 96 })])) == [:single, :double]
+  expect clicks_in(timed_clicks([(0, spot), (9, Point { x: 95, y: 100 })])) == [:single, :single]
+  expect clicks_in(timed_clicks([(0, spot), (9, Point { x: 100, y: 105 })])) == [:single, :single]
 }
 
 test "each click is timed from the one before" {
-  expect clicks_of([(0, spot), (400, spot), (800, spot), (1200, spot), (1800, spot)])
+  expect clicks_in(timed_clicks([(0, spot), (400, spot), (800, spot), (1200, spot), (1800, spot)]))
     == [:single, :double, :triple, :triple, :single]
 }
 

@@ -1,7 +1,6 @@
-import ./clips { clips_of }
 import ./edits { keep_only }
 import ./form { Form, final_form }
-import ./helpers { Percent, Place }
+import ./helpers { Percent, Place, outline }
 import ./layout { Part }
 import ./meaning { inputs }
 import ./scene { scene_after }
@@ -21,17 +20,13 @@ fn down(
   _ = recorder.key_down(KeyReport { at, name, code, modifiers })
 }
 
-fn outline(recorder: Recorder) -> List<Text> {
-  clips_of(recorder.macro(1000)).map(clip => "{clip.name()} {clip.from}-{clip.to}")
-}
-
 test "a key is matched to its release though Shift went up first" {
   var recorder = Recorder()
   down(edit recorder, 10, "Shift", "ShiftLeft", modifiers: shift)
   down(edit recorder, 20, "/", "Digit7", modifiers: shift)
   recorder.key_up(KeyReport { at: 30, name: "Shift", code: "ShiftLeft" })
   recorder.key_up(KeyReport { at: 40, name: "7", code: "Digit7" })
-  expect outline(recorder) == ["Shift 10-30", "“/” 20-40"]
+  expect outline(recorder.macro(1000)) == ["Shift 10-30", "“/” 20-40"]
 }
 
 test "letters are typed as they were reported, with or without Caps Lock" {
@@ -50,7 +45,7 @@ test "keys that were pressed under Meta are released with it" {
   down(edit recorder, 20, "v", "KeyV", modifiers: meta)
   down(edit recorder, 30, "v", "KeyV", modifiers: meta)
   recorder.key_up(KeyReport { at: 50, name: "Meta", code: "MetaLeft" })
-  expect outline(recorder) == ["Meta 10-50", "Meta+v 20-30", "Meta+v 30-50"]
+  expect outline(recorder.macro(1000)) == ["Meta 10-50", "Meta+v 20-30", "Meta+v 30-50"]
 }
 
 test "letting go of one Enter doesn't end a hold of the other" {
@@ -60,7 +55,7 @@ test "letting go of one Enter doesn't end a hold of the other" {
   recorder.key_up(KeyReport { at: 30, name: "Enter", code: "NumpadEnter" })
   _ = recorder.key_down(KeyReport { at: 500, name: "Enter", code: "Enter" }, is_repeat: true)
   recorder.key_up(KeyReport { at: 520, name: "Enter", code: "Enter" })
-  expect outline(recorder) == ["Enter 10-20", "Enter held for 2 strokes 20-520"]
+  expect outline(recorder.macro(1000)) == ["Enter 10-20", "Enter held for 2 strokes 20-520"]
 }
 
 test "a key that was down before the recording began is ignored" {

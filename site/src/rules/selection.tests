@@ -1,11 +1,9 @@
 import ./edits { keep_only, loop_passage }
 import ./events { Control, Point }
-import ./helpers { Move, Pause, Recordings, clicks_in, macro_of, span_at_events }
+import ./helpers { Move, Pause, Recordings, clicks_in, macro_of, presses_of, span_at_events }
 import ./layout { Part, part_at }
 import ./meaning { Modifiers, inputs }
 import ./script { Script }
-
-fn presses_of(macro: Macro) -> List<Clip> { clips_of(macro).filter(clip => clip.kind != :modifier) }
 
 // A click's count is left out, since looping half of a double click parts it.
 fn strokes_of(clips: [Clip]) -> List<(Control, Point?, Modifiers)> {
@@ -92,10 +90,12 @@ test "a selection has a warning just if it parts a double click, and otherwise n
   warning = parting_warning(:range(span), macro)
   expect_warning(warning, parted_targets(macro, clip => span.has(clip.from), range: span))
   if warning.is_empty() {
-    (kept, left) =
-      (clicks_in(keep_only(macro, span.passage(macro))), clicks_in(cut(macro, span.passage(macro))))
+    (kept, left) = (
+      clicks_in(keep_only(macro, span.passage(macro)).events),
+      clicks_in(cut(macro, span.passage(macro)).events),
+    )
     expect (kept + left).sorted_by(clicks => Int(clicks))
-      == clicks_in(macro).sorted_by(clicks => Int(clicks))
+      == clicks_in(macro.events).sorted_by(clicks => Int(clicks))
   }
 }
 

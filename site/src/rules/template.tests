@@ -1,5 +1,6 @@
 import ./clips { clips_of }
 import ./events { Action }
+import ./helpers { doing }
 import ./layout { Part }
 import ./pins { set_pinned }
 import ./script { Script }
@@ -65,21 +66,20 @@ test "typing outside the selection stays, with a modifier that it shares" {
   expect Template(macro, Span { from: 0, to: 250 }.passage(macro), [:name]).blanks == []
 }
 
-fn one_by_one(actions: [Action]) -> Macro {
-  Macro.of(List.filled_by(actions.size, i => Event { at: i, action: actions[i] }), actions.size)
-}
-
 test "a repeat goes by where its key was pressed" {
   (tab, q) = (Key.named(:tab), Key.character('q'))
-  macro = one_by_one([
-    :key_down(tab),
-    :key_up(tab),
-    :key_down(q),
-    :key_repeat(q),
-    :key_down(tab),
-    :key_repeat(q),
-    :key_repeat(q),
-  ])
+  macro = doing(
+    [
+      :key_down(tab),
+      :key_up(tab),
+      :key_down(q),
+      :key_repeat(q),
+      :key_down(tab),
+      :key_repeat(q),
+      :key_repeat(q),
+    ],
+    gap: 1,
+  )
   expect left_of(macro, [:name]) == ["Tab", "Tab"]
   expect left_of(macro, [:email]) == ["Tab", "“q” held for 4 strokes", "Tab"]
   expect left_of(macro, [:name], span: Span { from: 0, to: 3 }) == ["Tab", "Tab"]
@@ -93,12 +93,13 @@ test "a repeat goes by where its key was pressed" {
 test "a modifier stays for the release of one of the form's buttons, but not of a click in a box" {
   (shift, a) = (Key.modifier(:shift), Key.character('a'))
   (name, more) = (Part.name.middle(), Part.more.middle())
-  early = one_by_one([:button_down(name), :key_down(shift), :button_up(name), :key_down(a)])
+  early = doing([:button_down(name), :key_down(shift), :button_up(name), :key_down(a)], gap: 1)
   expect left_of(early, [:name]) == ["Click on Name"]
 
   back = [Action.key_down(:named(:tab)), :key_up(:named(:tab))].repeat(4)
-  late = one_by_one(
-    [Action.button_down(more)] + back + [Action.key_down(shift), :key_down(a), :button_up(more)]
+  late = doing(
+    [Action.button_down(more)] + back + [Action.key_down(shift), :key_down(a), :button_up(more)],
+    gap: 1,
   )
   expect left_of(late, [:name]) == ["Click on More seats", "Tab", "Tab", "Tab", "Tab", "Shift"]
 }

@@ -24,7 +24,7 @@ test "long pauses shrink to the pace, and short ones stay" {
 test "two clicks on one spot stay two clicks" {
   tight = tighten(two_clicks(2000, spot), 20)
   expect times_of(tight) == [0, 20, 550, 570]
-  expect clicks_in(tight) == [:single, :single]
+  expect clicks_in(tight.events) == [:single, :single]
 }
 
 test "clicks that were only just separate aren't pushed further apart" {

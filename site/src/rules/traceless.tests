@@ -1,6 +1,6 @@
 import ./events { NamedKey }
 import ./form { final_form }
-import ./helpers { Recordings }
+import ./helpers { Recordings, with_drawn_pins }
 import ./layout { Part }
 import ./pins { set_pinned }
 import ./scene { scene_after }
@@ -141,10 +141,7 @@ test "a clip goes whole or stays whole, and a pinned one stays" (
   recordings: Recordings,
   pins: [u8],
 ) {
-  recorded = recordings.each_macro()
-  presses = clips_of(recorded).map(clip => clip.first)
-  if presses.is_empty() { return }
-  pinned = set_pinned(recorded, pins.map(pin => presses[Int(pin) % presses.size]), true)
+  pinned = with_drawn_pins(recordings.each_macro(), pins)
   kept = Set.of(clean(pinned).kept)
   for clip in clips_of(pinned) {
     for index in clip.first..=clip.last {
@@ -163,10 +160,7 @@ fn forms_at_pins(macro: Macro) -> List<Form> {
 }
 
 test "each pinned press meets the form that it did" (recordings: Recordings, pins: [u8]) {
-  recorded = recordings.each_macro()
-  presses = clips_of(recorded).map(clip => clip.first)
-  if presses.is_empty() { return }
-  pinned = set_pinned(recorded, pins.map(pin => presses[Int(pin) % presses.size]), true)
+  pinned = with_drawn_pins(recordings.each_macro(), pins)
   expect forms_at_pins(clean(pinned).tidied(60)) == forms_at_pins(pinned)
 }
 

@@ -1,7 +1,7 @@
 import ./clips { Clip, clips_of }
 import ./events { Action, Control, Event, Key, Point }
 import ./form { final_form, replay }
-import ./helpers { Percent, Recordings, typing_an_account }
+import ./helpers { Percent, Recordings, presses_of, typing_an_account, with_drawn_pins }
 import ./layout { Part }
 import ./meaning { Modifiers, inputs }
 import ./pins { set_pinned }
@@ -25,8 +25,7 @@ fn people(accounts: [Account]) -> List<Text> {
 }
 
 fn ValueLoop.presses(self, turn: Size) -> Text {
-  clips_of(@looped.macro)
-    .filter(clip => clip.kind != :modifier)
+  presses_of(@looped.macro)
     .filter(clip => @looped.seams[turn - 1] <= clip.first < @looped.seams[turn])
     .map(clip => clip.name())
     .join(" ")
@@ -172,8 +171,6 @@ fn stroke_of(clip: Clip) -> Stroke {
   }
 }
 
-fn presses_of(macro: Macro) -> List<Clip> { clips_of(macro).filter(clip => clip.kind != :modifier) }
-
 fn box_typed_in(macro: Macro, clip: Clip) -> Field? {
   held = clip.input.modifiers()
   types = match clip.control {
@@ -234,11 +231,9 @@ data Chore { recordings: Recordings, pins: List<u8>, from: Percent, to: Percent 
 
 fn Chore.each_selection(self) -> (Macro, Span) {
   recorded = @recordings.each_macro()
-  clips = clips_of(recorded)
-  pins = if clips.is_empty() { [] } else { @pins.map(pin => clips[Int(pin) % clips.size].first) }
   (a, b) = (recorded.length * @from / 100, recorded.length * @to / 100)
   span = each(Span { from: 0, to: recorded.length }, Span { from: min(a, b), to: max(a, b) })
-  (set_pinned(recorded, pins, true), span)
+  (with_drawn_pins(recorded, @pins), span)
 }
 
 test "the turns have the presses of a plain model, and no new double click" (chore: Chore) {

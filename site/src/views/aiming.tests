@@ -4,7 +4,7 @@ import test_tabs { BrowserTab, css, open_tab, wait }
 import ../pages { download, final_accounts, open_sample_at, open_with, show_version, text_in }
 import ../rules/document { Document }
 import ../rules/events { Event, Point }
-import ../rules/helpers { clicks_at }
+import ../rules/helpers { timed_clicks }
 import ../rules/listing { Entry }
 import ../rules/macro { Macro }
 import ../rules/script { Script }
@@ -156,7 +156,7 @@ test "the sample has nothing to aim" {
 
 test "two quick clicks on opposite corners stay two clicks, with idle time removed or not" {
   presses = [(1000, Point { x: 272, y: 218 }), (1300, Point { x: 398, y: 246 })]
-  tab = open_aiming(Macro.of(clicks_at(presses), 2000))
+  tab = open_aiming(Macro.of(timed_clicks(presses), 2000))
   keeps_idle = each(false, true)
   if keeps_idle { tab.click("Remove idle time") }
   expect download(tab).filter_map(entry => entry.clicks.map(count => (entry.at, count)))

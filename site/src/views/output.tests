@@ -5,6 +5,7 @@ import ../pages {
   select_range, text_in,
 }
 import ../rules/events { Action, Event, Key, Modifier, Point }
+import ../rules/helpers { spaced }
 import ../rules/macro { Macro }
 import ../rules/script { Script }
 
@@ -140,8 +141,7 @@ fn dragging(before: [Event], xs: [Int], y: Int, key: Key) -> Macro {
   actions = [Action.button_down(path[0])]
     + path[1..].map(point => Action.pointer_move(point))
     + [Action.button_up(path[path.size - 1]), :key_down(key), :key_up(key)]
-  events = List.filled_by(actions.size, i => Event { at: 2000 + 100 * i, action: actions[i] })
-  Macro.of(before + events, 3000)
+  Macro.of(before + spaced(actions, from: 2000), 3000)
 }
 
 test "a drag on the slider is released where what's left of it has got to" {

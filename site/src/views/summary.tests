@@ -1,7 +1,7 @@
 import test_tabs { becomes_true, css, open_tab, wait }
 import ../pages { keys_in, name_in, open_with, scrub, selection_in, show_version, text_in }
 import ../rules/events { Point }
-import ../rules/helpers { clicks_at }
+import ../rules/helpers { timed_clicks }
 import ../rules/layout { Part }
 import ../rules/macro { Macro }
 import ../rules/script { Script }
@@ -67,7 +67,7 @@ test "two clicks that are nearly on one spot are kept apart, and the page shows 
     (190, 193, 1300, "180|pointerdown|193, 132|2nd click", none),
   )
   events =
-    clicks_at([(1000, Point { x: first_x, y: 132 }), (second_at, Point { x: second_x, y: 132 })])
+    timed_clicks([(1000, Point { x: first_x, y: 132 }), (second_at, Point { x: second_x, y: 132 })])
   tab = open_with(Macro.of(events, 4000))
   expect text_in(tab, ".output tbody td").starts_with("60|pointerdown|{first_x}, 132|1st click|")
   expect tab.texts(css(".output tbody td"))[8..12].join("|") == second_row

@@ -3,7 +3,7 @@ import ../pages {
   keys_in, name_in, open_with, scrub, scrub_to_end, select_range, status_of, text_in,
 }
 import ../rules/events { Event, Key, Point }
-import ../rules/helpers { clicks_at }
+import ../rules/helpers { timed_clicks }
 import ../rules/layout { Part }
 import ../rules/macro { Macro }
 import ../rules/script { Script }
@@ -88,7 +88,7 @@ fn replacing_a_word() -> Macro {
   script.write("ab cd")
   (word, x) = (Point { x: 145, y: 36 }, Key.character('x'))
   typing = [Event { at: 5000, action: :key_down(x) }, Event { at: 5080, action: :key_up(x) }]
-  Macro.of(script.macro().events + clicks_at([(4000, word), (4200, word)]) + typing, 5500)
+  Macro.of(script.macro().events + timed_clicks([(4000, word), (4200, word)]) + typing, 5500)
 }
 
 test "the page says when a selection parts a double click" {
@@ -217,7 +217,7 @@ test "a key is looped or kept alone, though another went down in the same millis
     Event { at: 580, action: :key_up(a) },
     Event { at: 580, action: :key_up(b) },
   ]
-  tab = open_with(Macro.of(clicks_at([(100, Part.name.middle())]) + typing, 1000))
+  tab = open_with(Macro.of(timed_clicks([(100, Part.name.middle())]) + typing, 1000))
   for (key, name) in [("a", "aaab"), ("b", "abbb")] {
     tab.click(css(".edit-strip .clip", text: key))
     tab.click("Loop")
@@ -241,7 +241,7 @@ test "a key is looped or kept without a Shift that went down after it" {
     Event { at: 1280, action: :key_up(b) },
     Event { at: 1400, action: :key_up(shift) },
   ]
-  tab = open_with(Macro.of(clicks_at([(100, Part.name.middle())]) + typing, 1500))
+  tab = open_with(Macro.of(timed_clicks([(100, Part.name.middle())]) + typing, 1500))
   tab.click(css(".edit-strip .clip", text: "a"))
   tab.click("Loop")
   scrub_to_end(tab)
