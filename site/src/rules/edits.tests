@@ -135,6 +135,18 @@ fn span_of(macro: Macro, a: Percent, b: Percent) -> Span {
   Span { from: macro.length * min(a, b) / 100, to: macro.length * max(a, b) / 100 }
 }
 
+// What Cut, Keep only this and Loop make of the span, each with the spans that it should have
+// played.
+fn three_edits(macro: Macro, span: Span, turns: Size = 3) -> List<(Macro, List<Span>)> {
+  (head, tail) = (Span { from: 0, to: span.from }, Span { from: span.to, to: macro.length })
+  passage = span.passage(macro)
+  [
+    (cut(macro, passage), [head, tail]),
+    (keep_only(macro, passage), [span]),
+    (loop_passage(macro, passage, turns), [head] + List.filled(turns, span) + [tail]),
+  ]
+}
+
 // The edited macro has the presses in these spans, each with the modifiers that it was recorded
 // with. A click may only be a double or triple click if it was one, and follows the same click.
 fn expect_presses(edited: Macro, source: Macro, spans: [Span]) {
@@ -164,11 +176,9 @@ test "an edit keeps the meaning of every press that it leaves" (
   b: Percent,
 ) {
   macro = recordings.each_macro()
-  span = span_of(macro, a, b)
-  (head, tail) = (Span { from: 0, to: span.from }, Span { from: span.to, to: macro.length })
-  expect_presses(cut(macro, span.passage(macro)), macro, [head, tail])
-  expect_presses(keep_only(macro, span.passage(macro)), macro, [span])
-  expect_presses(loop_passage(macro, span.passage(macro), 3), macro, [head, span, span, span, tail])
+  for (edited, spans) in three_edits(macro, span_of(macro, a, b)) {
+    expect_presses(edited, macro, spans)
+  }
 }
 
 test "cutting nothing, or looping once, changes nothing" (
@@ -181,7 +191,7 @@ test "cutting nothing, or looping once, changes nothing" (
   expect loop_passage(macro, span_of(macro, a, b).passage(macro), 1) == macro
 }
 
-test "no cut or loop through a flurry of clicks gives one a new meaning" {
+test "no edit through a flurry of clicks gives one a new meaning" {
   macro = macro_of([
     (:short, :click(:name)),
     (:long, :down(:shift)),
@@ -195,10 +205,9 @@ test "no cut or loop through a flurry of clicks gives one a new meaning" {
   edges = macro.events.flat_map(event => [event.at, event.at + 1])
   for index, from in edges {
     for to in edges[index..] {
-      (head, span, tail) =
-        (Span { from: 0, to: from }, Span { from, to }, Span { from: to, to: macro.length })
-      expect_presses(cut(macro, span.passage(macro)), macro, [head, tail])
-      expect_presses(loop_passage(macro, span.passage(macro), 2), macro, [head, span, span, tail])
+      for (edited, spans) in three_edits(macro, Span { from, to }, turns: 2) {
+        expect_presses(edited, macro, spans)
+      }
     }
   }
 }
@@ -297,14 +306,9 @@ test "an edit has the repeats, moves, releases and times of a plain model" (
   b: u8,
 ) {
   macro = recordings.each_macro()
-  span = span_at_events(macro, a, b)
-  (head, tail) = (Span { from: 0, to: span.from }, Span { from: span.to, to: macro.length })
-  expect_model(cut(macro, span.passage(macro)), modeled(macro, [head, tail]))
-  expect_model(keep_only(macro, span.passage(macro)), modeled(macro, [span]))
-  expect_model(
-    loop_passage(macro, span.passage(macro), 3),
-    modeled(macro, [head, span, span, span, tail]),
-  )
+  for (edited, spans) in three_edits(macro, span_at_events(macro, a, b)) {
+    expect_model(edited, modeled(macro, spans))
+  }
 }
 
 // What each of these clicks or drags would do to the seats, the tick and the accounts.
@@ -328,11 +332,9 @@ test "a click that an edit leaves does to the form's buttons just what it did" (
   b: u8,
 ) {
   macro = recordings.each_macro()
-  span = span_at_events(macro, a, b)
-  (head, tail) = (Span { from: 0, to: span.from }, Span { from: span.to, to: macro.length })
-  expect_effects(cut(macro, span.passage(macro)), macro, [head, tail])
-  expect_effects(keep_only(macro, span.passage(macro)), macro, [span])
-  expect_effects(loop_passage(macro, span.passage(macro), 3), macro, [head, span, span, span, tail])
+  for (edited, spans) in three_edits(macro, span_at_events(macro, a, b)) {
+    expect_effects(edited, macro, spans)
+  }
 }
 
 // A modifier's hold is left if any of it is, and any other clip if its press is.
@@ -356,10 +358,7 @@ test "whatever an edit leaves of a pinned clip is pinned" (
 ) {
   macro = with_drawn_pins(recordings.each_macro(), [choice])
   span = span_at_events(macro, a, b)
-  (head, tail) = (Span { from: 0, to: span.from }, Span { from: span.to, to: macro.length })
-  expect_pins(cut(macro, span.passage(macro)), macro, [head, tail])
-  expect_pins(keep_only(macro, span.passage(macro)), macro, [span])
-  expect_pins(loop_passage(macro, span.passage(macro), 2), macro, [head, span, span, tail])
+  for (edited, spans) in three_edits(macro, span, turns: 2) { expect_pins(edited, macro, spans) }
   expect cut(macro, Span { from: span.from, to: span.from }.passage(macro)) == macro
 }
 
