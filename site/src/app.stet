@@ -1,3 +1,4 @@
+import browser
 import widgets/toasts
 import widgets/tooltips
 import ./state/commands
@@ -19,7 +20,7 @@ view Page() {
     class="app dark"
     on.keydown={commands.key_down(event)}
     on.keyup={recording.key_up(event)}
-    on.pointermove={recording.check_press(event)}
+    on.mount={recording.watch_for_lost_releases(element)}
   >
     <Header/>
     if key_lock.is_locked { <StoppedNotice/> }

@@ -24,6 +24,8 @@ pub fn Recorder.new() -> Recorder { Recorder {} }
 
 pub fn Recorder.events(self) -> [Event] { @builder.events }
 
+pub fn Recorder.is_button_down(self) -> Bool { @builder.held.has(:button) }
+
 // This leaves room for one more report, and for the releases that are owed.
 pub fn Recorder.is_full(self, at: Millis) -> Bool {
   @builder.events.size + @builder.held.size > most_events - 20 or at > longest_time - 1000
@@ -68,7 +70,7 @@ pub fn Recorder.button_down(edit self, report: PointerReport) {
 pub fn Recorder.pointer_move(edit self, report: PointerReport) {
   @catch_up(report.at, report.modifiers)
   if @last_pointer is some(last) {
-    is_too_soon = report.at - last.at < hover_interval and not @builder.held.has(:button)
+    is_too_soon = report.at - last.at < hover_interval and not @is_button_down()
     if is_too_soon or report.point == last.point { return }
   }
 

@@ -1,4 +1,5 @@
 // A recording that's under way.
+import browser
 import router
 import widgets/toasts
 import ../rules/document { Document }
@@ -20,8 +21,8 @@ var recorder = Recorder()
 var start_stamp = 0.0
 pub var elapsed: Millis = 0
 
-// The pointer that's down. A second finger is ignored.
-var pointer_id: Int? = none
+// The pointer that made the latest press. The recorder alone knows whether that press is over.
+var last_pointer_id = 0
 
 pub live scene = scene_after(@recorder.events())
 
@@ -34,7 +35,7 @@ pub live draft = @recorder.draft(@draft_end)
 pub fn start(stamp: F64) {
   editor.deselect()
   player.pause()
-  (@is_on, @recorder, @start_stamp, @elapsed, @pointer_id) = (true, Recorder(), stamp, 0, none)
+  (@is_on, @recorder, @start_stamp, @elapsed) = (true, Recorder(), stamp, 0)
   Window.focus("form")
 }
 
@@ -78,7 +79,6 @@ task release_on_leaving {
   loop {
     await Window.wait_for(["blur"])
     @recorder.release_all(@elapsed)
-    @pointer_id = none
   }
 }
 
@@ -101,63 +101,63 @@ pub fn key_up(event: KeyEvent) {
   stop_if_full(event.time_stamp)
 }
 
-// Interrupts the press if its pointer is seen with the left button up, in the form or outside it.
-pub fn check_press(event: PointerEvent) {
-  if not @is_on or @pointer_id != event.id or is_left_down(event) { return }
-  @pointer_id = none
-  @recorder.interrupt_press(time_of(event.time_stamp))
+// The pointer whose press is under way.
+fn pressing_pointer() -> Int? {
+  if @is_on and @recorder.is_button_down() { @last_pointer_id } else { none }
+}
+
+// A second finger is ignored.
+fn follows(event: PointerEvent) -> Bool {
+  @is_on and (pressing_pointer() else event.id) == event.id
+}
+
+// Interrupts a press whose pointer is seen with the left button up, anywhere in the page. These
+// listeners come before the form's handlers, which so never see a press that has lost its release.
+pub fn watch_for_lost_releases(page: HTMLElement) {
+  page.on_pointerdown(event => interrupt_if_up(event), capture: true)
+  page.on_pointermove(event => interrupt_if_up(event), capture: true)
+  page.on_pointerup(event => if event.button != 0 { interrupt_if_up(event) }, capture: true)
+}
+
+fn interrupt_if_up(event: browser.PointerEvent) {
+  if pressing_pointer() == event.pointer_id and not is_left_down(event) {
+    @recorder.interrupt_press(time_of(event.time_stamp))
+  }
 }
 
 pub fn pointer_down(event: PointerEvent) {
-  check_press(event)
-  if not @is_on or event.button != 0 or is_another_pointer(event) { return }
-  @pointer_id = event.id
+  if not follows(event) or event.button != 0 { return }
+  @last_pointer_id = event.id
   @recorder.button_down(pointer_report(event))
   stop_if_full(event.time_stamp)
 }
 
 pub fn pointer_move(event: PointerEvent) {
-  check_press(event)
-  if not @is_on or is_another_pointer(event) { return }
+  if not follows(event) { return }
   @recorder.pointer_move(pointer_report(event))
   stop_if_full(event.time_stamp)
 }
 
+// This needs no `stop_if_full`, since `is_full` has already counted the release. A move or a
+// modifier that comes with it fits in the room that's left, until the next frame or report checks.
 pub fn pointer_up(event: PointerEvent) {
-  if event.button != 0 { return check_press(event) }
-  if not @is_on or @pointer_id != event.id { return }
-  @pointer_id = none
-  @recorder.button_up(pointer_report(event))
+  if pressing_pointer() == event.id and event.button == 0 {
+    @recorder.button_up(pointer_report(event))
+  }
 }
 
 // The browser gives no position when it takes a pointer over.
 pub fn pointer_cancel(event: PointerEvent) {
-  if not @is_on or @pointer_id != event.id { return }
-  @pointer_id = none
-  @recorder.release_all(time_of(event.time_stamp))
+  if pressing_pointer() == event.id { @recorder.release_all(time_of(event.time_stamp)) }
 }
 
-fn is_another_pointer(event: PointerEvent) -> Bool { @pointer_id is some(id) and id != event.id }
-
 fn key_report(event: KeyEvent) -> KeyReport {
-  modifiers = Modifiers {
-    control: event.ctrl,
-    alt: event.alt,
-    shift: event.shift,
-    meta: event.meta,
-  }
-
+  modifiers = modifiers_of(event.ctrl, event.alt, event.shift, event.meta)
   KeyReport { at: time_of(event.time_stamp), name: event.key, code: event.code, modifiers }
 }
 
 fn pointer_report(event: PointerEvent) -> PointerReport {
-  modifiers = Modifiers {
-    control: event.ctrl,
-    alt: event.alt,
-    shift: event.shift,
-    meta: event.meta,
-  }
-
+  modifiers = modifiers_of(event.ctrl, event.alt, event.shift, event.meta)
   scale = F64(layout.width) / max(event.width, 1.0)
   point = Point {
     x: (event.x * scale).round().to_int_clamped(0, layout.width),
@@ -165,4 +165,9 @@ fn pointer_report(event: PointerEvent) -> PointerReport {
   }
 
   PointerReport { at: time_of(event.time_stamp), point, modifiers }
+}
+
+// A key's event and a pointer's have these same flags, but share no type.
+fn modifiers_of(control: Bool, alt: Bool, shift: Bool, meta: Bool) -> Modifiers {
+  Modifiers { control, alt, shift, meta }
 }

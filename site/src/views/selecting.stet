@@ -3,9 +3,9 @@ import ../rules/clips { Clip, clips_of, hovers_of }
 import ../rules/events { Millis }
 import ../rules/report { removals }
 import ../state/editor
-import ../state/mouse { is_left_down }
 import ../state/player
 import ../state/project
+import ./press_area { PressArea }
 import ./scale { Scale }
 import ./strip { Lanes, Stretch }
 
@@ -18,15 +18,17 @@ type Grip = lane | clip(Clip) | edge(anchor: Millis)
 data Drag { anchor: Millis, start_x: F64, has_moved: Bool = false }
 
 pub view SelectableLanes(scale: Scale) {
-  // A clip or an edge sets this, just before its press bubbles up to `press`.
+  // A clip or an edge sets this, just before its press bubbles up to `press`. That only hears the
+  // left button, so no other may leave a grip behind.
   var grip = Grip.lane
-  var drag: Drag? = none
+
+  // The drag that the latest press began.
+  var drag = Drag { anchor: 0, start_x: 0.0 }
 
   live removed = Set.of(removals(project.cleaned).flat_map(removal => removal.presses))
 
   fn press(event: PointerEvent) {
     gripped = replace(edit @grip, :lane)
-    if event.button != 0 { return }
     time = scale.time_at(event)
     @drag = Drag {
       anchor: if gripped is :edge(anchor) { anchor } else { time },
@@ -44,22 +46,13 @@ pub view SelectableLanes(scale: Scale) {
   }
 
   fn move(event: PointerEvent) {
-    if not is_left_down(event) { @drag = none }
-    begun = copy @drag else return
-    if not begun.has_moved and (event.client_x - begun.start_x).abs() < drag_threshold { return }
-    @drag = Drag { ..begun, has_moved: true }
-    editor.select_between(begun.anchor, scale.time_at(event))
+    if not @drag.has_moved and (event.client_x - @drag.start_x).abs() < drag_threshold { return }
+    @drag.has_moved = true
+    editor.select_between(@drag.anchor, scale.time_at(event))
     player.seek(:edited, scale.time_at(event))
   }
 
-  <div
-    class="lanes"
-    on.pointerdown={press(event)}
-    on.pointermove={move(event)}
-    on.pointerup={@drag = none}
-    on.pointercancel={@drag = none}
-    on.lostpointercapture={@drag = none}
-  >
+  <PressArea class="lanes" on.press={press(value)} on.drag={move(value)}>
     <Lanes
       clips={clips_of(project.edited)}
       hovers={hovers_of(project.edited)}
@@ -70,9 +63,15 @@ pub view SelectableLanes(scale: Scale) {
     />
     if editor.selection is some(:range(span)) {
       <Stretch class="range" from={span.from} to={span.to} scale={scale}>
-        <div class="edge first" on.pointerdown={@grip = :edge(span.to)}></div>
-        <div class="edge last" on.pointerdown={@grip = :edge(span.from)}></div>
+        <div
+          class="edge first"
+          on.pointerdown={if event.button == 0 { @grip = :edge(span.to) }}
+        ></div>
+        <div
+          class="edge last"
+          on.pointerdown={if event.button == 0 { @grip = :edge(span.from) }}
+        ></div>
       </Stretch>
     }
-  </div>
+  </PressArea>
 }

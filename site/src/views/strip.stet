@@ -2,31 +2,15 @@
 import ../rules/clips { Clip }
 import ../rules/events { Millis }
 import ../rules/lanes { Lane, Placed, place, tick_label, ticks }
-import ../state/mouse { is_left_down }
 import ../state/zoom
+import ./press_area { PressArea }
 import ./scale { Scale }
 
 // Calls `on.scrub` with the time under the pointer, for as long as it's down.
 pub view Scrubber(scale: Scale, on.scrub: Int, children: view(), ...div) {
-  var is_down = false
-
-  <div
-    on.pointerdown={
-      if event.button != 0 { return }
-      @is_down = true
-      on.scrub(scale.time_at(event))
-    }
-    on.pointermove={
-      if not is_left_down(event) { @is_down = false }
-      if @is_down { on.scrub(scale.time_at(event)) }
-    }
-    on.pointerup={@is_down = false}
-    on.pointercancel={@is_down = false}
-    on.lostpointercapture={@is_down = false}
-    ...
-  >
+  <PressArea on.press={on.scrub(scale.time_at(value))} on.drag={on.scrub(scale.time_at(value))} ...>
     children()
-  </div>
+  </PressArea>
 }
 
 pub view Ruler(scale: Scale, magnified: Int) {
@@ -96,7 +80,7 @@ view ClipBox(placed: Placed, scale: Scale, is_removed: Bool, is_selected: Bool, 
       data-tip={if is_removed { "{@clip.name()}: left no trace" } else { @clip.name() }}
       style.left="{@left}%"
       style.width="{scale.percent(@clip.to - @clip.from)}%"
-      on.pointerdown={on.press()}
+      on.pointerdown={if event.button == 0 { on.press() }}
     >
       if @clip.kind == :key { {@clip.label()} }
     </div>

@@ -69,6 +69,17 @@ test "a click on an empty part of a lane clears the selection" {
   expect tab.count(css(".range")) == 0 and name_in(tab) == "Ada Kign"
 }
 
+test "a right click on a clip or on a range's edge leaves nothing for the next click to grab" {
+  tab = open_tab("/")
+  select_range(tab, 1000, 2000)
+  tab.right_click(each(css(".edit-strip .clip", text: "z"), css(".edge.first"), css(".edge.last")))
+  expect status_of(tab).starts_with("1.00 s to 2.00 s")
+  point_at_time(tab, 2.8)
+  tab.pointer_down()
+  tab.pointer_up()
+  expect status_of(tab).starts_with("Click a clip") and name_in(tab) == "Ada Kign"
+}
+
 test "the page says what a cut through a hold will do, and does it" {
   tab = open_tab("/")
   select_range(tab, 1250, 1420)
