@@ -245,7 +245,7 @@ fn kept_apart(moved: [Event], recorded: [Event]) -> (List<Event>, Millis) {
   var events = List<Event>(), context = Context {}, delay: Millis = 0
   for index, input in inputs(recorded) {
     invariant is_delayed(events, moved[..index], delay) and context == context_after(events)
-    invariant are_in_step(context, context_after(recorded[..index]), delay)
+    invariant differ_by_aiming(context, context_after(recorded[..index]), delay)
     invariant every i in 0..index { mean_alike(meaning_at(events, i), meaning_at(recorded, i)) }
 
     proof last_click_in(events)

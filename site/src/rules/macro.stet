@@ -119,10 +119,11 @@ pub fn Macro.retimed(self, take events: List<Event>) -> Macro {
 
   proof same_depths(events, @events)
   proof same_drags(events, @events)
-  Macro { events, length: end_of(events) }
+  Macro { events, length: shortest_length(events) }
 }
 
-fn end_of(events: [Event]) -> Millis {
+// A macro has to last until just after its last event.
+fn shortest_length(events: [Event]) -> Millis {
   if events.last() is some(last) { last.at + 1 } else { 0 }
 }
 
@@ -174,7 +175,8 @@ fn Builder.placed(self, action: Action) -> Action {
   if @is_dragging and action is :button_up(_) { :button_up(@pointer) } else { action }
 }
 
-// Adds the action at the present time, unless it's impossible.
+// Adds the action at the present time, unless it's impossible. The release of a drag in a box or on
+// the slider is moved to where that drag has got to.
 pub fn Builder.add(edit self, action: Action, is_pinned: Bool = false) {
   claim if old @allows(action) {
     @events == old @events + [Event { at: @now, action: old @placed(action), is_pinned }]
@@ -260,5 +262,5 @@ pub fn Builder.finish(take self) -> Macro {
   claim adds_no_press(@events, result.events)
 
   @release_all()
-  Macro { events: @events, length: max(@now, end_of(@events)) }
+  Macro { events: @events, length: max(@now, shortest_length(@events)) }
 }

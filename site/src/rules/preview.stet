@@ -1,11 +1,11 @@
 // What the dialog says of a loop with values, before she confirms it.
 import ./form { Account }
-import ./limits { limits_text }
+import ./limits { Turns, limits_text, most_turns }
 import ./macro { Macro }
 import ./span { Passage }
 import ./text_box { capacity }
 import ./turn_check { TurnFault }
-import ./value_list { Field, ListFault, Turns, ValueList, most_turns }
+import ./value_list { Field, ListFault, ValueList }
 import ./value_loop { NotTypedIn, PastLimits, ValueLoop, loop_with_values }
 import ./words { quoted }
 

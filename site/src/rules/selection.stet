@@ -11,7 +11,7 @@ pub fn Selection.passage(self, macro: Macro) -> Passage {
   match self {
     :range(span) => span.passage(macro)
     :clip(clip) => {
-      end = end_of(clip, macro)
+      end = end_position(clip, macro)
       to = min(clip.to + 1, macro.events.get(end)?.at else macro.length)
       Passage { first: clip.first, end, span: Span { from: clip.from, to } }
     }
@@ -20,7 +20,7 @@ pub fn Selection.passage(self, macro: Macro) -> Passage {
 
 // A clip's passage includes its release. But a quick typist presses the next key before the last is
 // up, so a tap or a click ends at the next press, if that's sooner.
-fn end_of(clip: Clip, macro: Macro) -> Size {
+fn end_position(clip: Clip, macro: Macro) -> Size {
   is_tap = clip.kind is :key | :click and clip.repeats == 0
   next = clips_of(macro).first_where(other => other.first > clip.first)
   if is_tap and next is some(press) { min(press.first, clip.last + 1) } else { clip.last + 1 }

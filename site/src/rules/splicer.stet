@@ -30,7 +30,7 @@ pub type Splicer {
   context: Context = Context {},
 }
   claim if @skipped is some(clip) { clip.is_in(@source) }
-  claim is_in_step(@builder.events, @source.events, @position, @skipped)
+  claim can_follow_source(@builder.events, @source.events, @position, @skipped)
   claim joins_no_clicks(@builder.events, @source.events, @played, @skipped)
   claim @last_click == clicks_at(@source.events, @played, @skipped).last()
   claim remembers(@context, clicks_among(@builder.events))

@@ -54,7 +54,7 @@ pub fn tighten(macro: Macro, pace: Pace) -> Macro {
       and tightened == context_after(events)
     invariant recorded_time == (macro.events[..index].last()?.at else 0)
     invariant time == (events.last()?.at else 0) and time <= recorded_time
-    invariant are_in_step(recorded, recorded_time, tightened, time)
+    invariant differ_by_tightening(recorded, recorded_time, tightened, time)
     invariant every i in 0..index { meaning_at(events, i) == meaning_at(macro.events, i) }
     invariant every i in 0..index { has_waited(events, macro.events, i) }
 
@@ -82,7 +82,12 @@ spec fn has_waited(tightened: [Event], recorded: [Event], index: Int) -> Bool {
 }
 
 // The two contexts differ only in that the last click came sooner, and no longer ago.
-spec fn are_in_step(recorded: Context, recorded_time: Int, tightened: Context, time: Int) -> Bool {
+spec fn differ_by_tightening(
+  recorded: Context,
+  recorded_time: Int,
+  tightened: Context,
+  time: Int,
+) -> Bool {
   recorded.modifiers == tightened.modifiers and match (recorded.last_click, tightened.last_click) {
     (none, none) => true
     (some(was), some(now)) => was.point == now.point

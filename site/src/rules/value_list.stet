@@ -1,6 +1,7 @@
 // Reads the list that a loop with values goes by: a heading, and then a row for each turn.
 import unicode
 import ./layout { Part }
+import ./limits { Turns, most_turns }
 import ./text_box { capacity }
 
 // The boxes that a list can fill in.
@@ -13,10 +14,6 @@ pub fn Field.label(self) -> Str { @part.label }
 
 // One turn's value for each listed box.
 pub type Row = Map<Field, Text>
-
-pub const most_turns = 50
-
-pub type Turns = Int where 2 <= it <= most_turns, "Loop from 2 to 50 times."
 
 const turn_number = `{n}`
 

@@ -1,12 +1,12 @@
 // Loops a selection with other values on each turn, or says why it can't.
 import ./form { Account }
-import ./limits { is_within_limits }
+import ./limits { Turns, is_within_limits }
 import ./macro { Macro }
 import ./span { Passage }
 import ./template { Template }
 import ./turn_check { added_in, check_turns, count_added, is_faithful }
 import ./turns { Looped, Retyping, loop_retyping }
-import ./value_list { Field, Row, Turns, ValueList }
+import ./value_list { Field, Row, ValueList }
 
 pub data NotTypedIn { field: Field }
 

@@ -12,7 +12,7 @@ import ./traceless { clean }
 import ./turn_check { TurnFault }
 import ./value_list { ListFault }
 
-// Lists are written as in the ticket, with " / " for a new line.
+// The list has " / " for a new line.
 fn looped(macro: Macro, list: Str, turns: Turns = 2, span: Span? = none) -> ValueLoop {
   selected = span else Span { from: 0, to: macro.length }
   loop_with_values(macro, selected.passage(macro), ValueList(list.replace(" / ", "\n")), turns)
@@ -159,7 +159,7 @@ test "a selected tap is all that's replaced, though others came in the same mill
   expect people(final_form(made.looped.macro).accounts) == ["yb|"]
 }
 
-// A plain model of the presses, which goes by clips and by the ticket's words.
+// A plain model of the presses, which goes by clips and by README.md's rules.
 data Stroke { control: Control, point: Point?, held: Modifiers, is_pinned: Bool = false }
 
 fn stroke_of(clip: Clip) -> Stroke {

@@ -2,13 +2,12 @@
 import widgets/toasts
 import ../rules/clips { Clip, clips_of }
 import ../rules/document { Document }
-import ../rules/edits { keep_only, loop_passage }
-import ../rules/limits { is_within_limits, limits_text }
+import ../rules/edits
+import ../rules/limits { Turns, is_within_limits, limits_text }
 import ../rules/macro { Macro }
 import ../rules/pins { set_pinned }
 import ../rules/selection { Selection }
 import ../rules/span { Span }
-import ../rules/value_list { Turns }
 import ./player
 import ./project
 
@@ -38,7 +37,7 @@ pub fn open(document: Document) {
 pub fn deselect() {
   @selection = none
   @asks_for_values = false
-  player.stop_looping()
+  player.stop_playing_range()
 }
 
 pub fn select_between(a: Int, b: Int) {
@@ -97,14 +96,14 @@ pub fn cut() {
   change(selected.cut_from(project.edited), playhead: selected.passage(project.edited).span.from)
 }
 
-pub fn trim() {
+pub fn keep_only() {
   passage = @selection?.passage(project.edited) else return
-  change(keep_only(project.edited, passage), playhead: 0)
+  change(edits.keep_only(project.edited, passage), playhead: 0)
 }
 
 pub fn loop_selection(turns: Turns) {
   passage = @selection?.passage(project.edited) else return
-  put_loop(loop_passage(project.edited, passage, turns), passage.span)
+  put_loop(edits.loop_passage(project.edited, passage, turns), passage.span)
 }
 
 pub fn ask_for_values(is_asking: Bool) { @asks_for_values = is_asking }

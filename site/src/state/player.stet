@@ -14,8 +14,8 @@ pub var version = Version.edited
 var position: Millis = if project.is_sample { sample.poster_time } else { project.edited.length }
 pub var is_playing = false
 
-// The range of the edit that's being played over and over.
-var looped: Span? = none
+// The range of the edit that "Play range" is playing over and over.
+var playing_range: Span? = none
 
 pub live macro = if @version == :edited { project.edited } else { project.tidied }
 pub live time: Millis = min(@position, @macro.length)
@@ -26,7 +26,7 @@ pub live scene = scene_after(@macro.events[..@played])
 
 pub fn seek(shown: Version, to: Int) {
   @is_playing = false
-  @looped = none
+  @playing_range = none
   @version = shown
   @position = to.clamp(0, @macro.length)
 }
@@ -42,7 +42,7 @@ pub fn switch_to(shown: Version) {
   }
 
   was_at_end = @time == @macro.length
-  stop_looping()
+  stop_playing_range()
   @version = shown
   @position = if was_at_end { @macro.length } else { @macro.events[..count].last()?.at else 0 }
 }
@@ -52,14 +52,14 @@ pub fn play_tidied() {
   @is_playing = true
 }
 
-pub fn play_over_and_over(span: Span) {
+pub fn play_range(span: Span) {
   seek(:edited, span.from)
-  @looped = span
+  @playing_range = span
   @is_playing = true
 }
 
-pub fn stop_looping() {
-  if @looped.take() is not none { @is_playing = false }
+pub fn stop_playing_range() {
+  if @playing_range.take() is not none { @is_playing = false }
 }
 
 pub fn step_back() {
@@ -81,12 +81,12 @@ task play {
   run while @is_playing
 
   var last_frame = await Window.next_frame()
-  while @time < @macro.length or @looped is not none {
+  while @time < @macro.length or @playing_range is not none {
     frame = await Window.next_frame()
 
     // A hidden tab gets no frames, so a long gap counts as a short one.
     @position = @time + (frame.round() - last_frame.round()).to_int_clamped(0, 250)
-    if @looped is some(span) and @position >= span.to { @position = span.from }
+    if @playing_range is some(span) and @position >= span.to { @position = span.from }
     last_frame = frame
   }
 

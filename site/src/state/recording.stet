@@ -112,7 +112,7 @@ fn follows(event: PointerEvent) -> Bool {
 }
 
 // Interrupts a press whose pointer is seen with the left button up, anywhere in the page. These
-// listeners come before the form's handlers, which so never see a press that has lost its release.
+// listeners run before the form's handlers, so those never see a press that has lost its release.
 pub fn watch_for_lost_releases(page: HTMLElement) {
   page.on_pointerdown(event => interrupt_if_up(event), capture: true)
   page.on_pointermove(event => interrupt_if_up(event), capture: true)

@@ -187,7 +187,7 @@ test "the browser asks before a reload throws away a recording that's under way"
   expect tab.browser_messages() == ["Leave site?"]
 }
 
-test "it only asks while there's a press that isn't saved" {
+test "the browser only asks before a reload while there's a press that isn't saved" {
   tab = start_recording()
   point_in_form(tab, Part.name.middle())
   is_clicked = each(false, true)
@@ -281,7 +281,7 @@ test "a click or a tap outside the form goes on, and does what it usually does" 
   expect status_of(tab).starts_with("“k” at ")
 }
 
-test "so does a click on a disabled button, but not a scroll or a drag out of the form" {
+test "a click on a disabled button unlocks the keys, but not a scroll or a drag out of the form" {
   set_time_limit(120s)
   tab = stopped_by_itself()
   point_in_form(tab, Part.name.middle())

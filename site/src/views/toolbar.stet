@@ -1,6 +1,6 @@
 // The timeline's buttons, and a line that says what's selected.
 import icons { Icon }
-import ../rules/value_list { Turns }
+import ../rules/limits { Turns }
 import ../state/editor
 import ../state/player
 import ../state/project
@@ -24,7 +24,7 @@ pub view Toolbar() {
       <button disabled={@has_nothing} on.click={editor.cut()}>
         <Icon name={icons.scissors}/>"Cut"
       </button>
-      <button disabled={@has_nothing} on.click={editor.trim()}>
+      <button disabled={@has_nothing} on.click={editor.keep_only()}>
         <Icon name={icons.crop}/>"Keep only this"
       </button>
       <LoopTool/>
@@ -42,9 +42,7 @@ pub view Toolbar() {
       <button
         class="ghost"
         disabled={@has_nothing}
-        on.click={player.play_over_and_over(
-          editor.selection?.passage(project.edited).span else return
-        )}
+        on.click={player.play_range(editor.selection?.passage(project.edited).span else return)}
       >
         <Icon name={icons.play}/>"Play range"
       </button>

@@ -122,7 +122,7 @@ test "the page says when a selection parts a double click" {
   expect name_in(tab) == "ab cxd"
 }
 
-test "so does a range between its two presses, if it has a press to loop" {
+test "the page says that a range between a double click's presses parts it, if it has a press" {
   var script = Script()
   script.click(Part.name.middle())
   script.write("ab cd")

@@ -1,9 +1,10 @@
 // The dialog for a loop with values, which shows what the turns would do as the list is typed.
 import icons { Icon }
 import widgets/dialog
+import ../rules/limits { Turns }
 import ../rules/preview { preview_of, warning_of }
 import ../rules/span { Passage }
-import ../rules/value_list { Turns, ValueList }
+import ../rules/value_list { ValueList }
 import ../rules/value_loop { ValueLoop }
 import ../rules/words { account_details, account_name }
 import ../state/editor

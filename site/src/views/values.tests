@@ -18,7 +18,7 @@ fn open_dialog_on(macro: Macro) -> BrowserTab {
   tab
 }
 
-// Lists are written as in the ticket, with " / " for a new line.
+// The list has " / " for a new line.
 fn enter(tab: BrowserTab, list: Str) { tab.type(css("textarea"), list.replace(" / ", "\n")) }
 
 fn previewed(tab: BrowserTab) -> Text { text_in(tab, ".values li > *") }
@@ -145,7 +145,7 @@ test "each turn's click on Add account is aimed" {
   expect tab.is_visible("3 clicks aimed at the middle")
 }
 
-test "it's available whenever Loop is, and its list stays until a reload" {
+test "Loop with values is available whenever Loop is, and its list stays until a reload" {
   tab = open_tab("/")
   expect tab.is_disabled("Loop with values")
   select_range(tab, 6300, 6600)

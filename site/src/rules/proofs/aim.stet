@@ -37,7 +37,7 @@ spec fn is_delayed(events: [Event], source: [Event], delay: Int) -> Bool {
 }
 
 // The two contexts differ only in where the last click was, and in that it came `delay` later.
-spec fn are_in_step(aimed: Context, recorded: Context, delay: Int) -> Bool {
+spec fn differ_by_aiming(aimed: Context, recorded: Context, delay: Int) -> Bool {
   aimed.modifiers == recorded.modifiers and match (aimed.last_click, recorded.last_click) {
     (none, none) => true
     (some(now), some(was)) => now.clicks == was.clicks and now.at == was.at + delay

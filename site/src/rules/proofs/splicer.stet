@@ -3,7 +3,7 @@ part of splicer
 
 // The builder has just the modifiers down that the source has at this position, and nothing else
 // that the source hasn't. So whatever the source presses next, the builder can press too.
-spec fn is_in_step(built: [Event], source: [Event], position: Int, skipped: Clip?) -> Bool {
+spec fn can_follow_source(built: [Event], source: [Event], position: Int, skipped: Clip?) -> Bool {
   0 <= position <= source.size and every control: Control {
     if control.is_modifier() {
       is_down(built, control) == is_held(source, position, control, skipped)
