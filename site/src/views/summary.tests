@@ -1,8 +1,11 @@
 import test_tabs { becomes_true, css, open_tab, wait }
-import ../pages { keys_in, name_in, open_with, scrub, selection_in, show_version, text_in }
+import ../pages {
+  download, keys_in, name_in, open_with, scrub, selection_in, show_version, text_in,
+}
 import ../rules/events { Point }
 import ../rules/helpers { timed_clicks }
 import ../rules/layout { Part }
+import ../rules/listing { as_json }
 import ../rules/macro { Macro }
 import ../rules/script { Script }
 
@@ -27,12 +30,18 @@ test "the figures and the findings say what was tidied" {
 }
 
 // This is README.md's example.
-test "cutting the sample's stray z changes the figures and the verdict" {
+test "cutting the sample's stray z gives the figures, the verdict and the list" {
   tab = open_tab("/")
   tab.click(css(".edit-strip .clip", text: "z"))
   tab.click("Cut")
   expect text_in(tab, ".summary dl :is(dt, dd)")
     == "Length|14.80 s → 4.26 s|Events|122 → 72|Final form|3 changes"
+  expect as_json(download(tab)).lines()[..4] == [
+    `[`,
+    `  {"at":60,"type":"pointerdown","x":250,"y":36,"clicks":1},`,
+    `  {"at":120,"type":"pointerup","x":250,"y":36},`,
+    `  {"at":180,"type":"keydown","key":"Shift"},`,
+  ]
 }
 
 test "each kind of tidying can be turned off" {
