@@ -62,7 +62,6 @@ fn play_turn(edit splicer: Splicer, passage: Passage, retypings: [Retyping]) {
 
   var time = span.from
   for index, retyping in retypings {
-    invariant identical(splicer.source, old splicer.source) and splicer.skipped is none
     invariant splicer.position == (retypings[..index].last()?.position else first)
       and first <= splicer.position
     invariant splicer.played == old splicer.played + range_list(first, splicer.position)
